@@ -1,0 +1,19 @@
+// Helpers for the tests that run the real server on a simulated network, disk and clock.
+import json
+import server/scenarios { Reply, TestClient, as_user }
+import ./main
+
+const operator_token = "a-long-token-for-the-operator"
+
+pub fn with_server(scene: fn()) {
+  scenarios.run(main.main, settings: ["OPERATOR_TOKENS=olga:{operator_token}"], scene)
+}
+
+pub fn operator() -> TestClient {
+  as_user("olga").with_header("authorization", "Bearer {operator_token}")
+}
+
+pub fn add_component(name: Str, quorum: Int = 1, fresh_seconds: Int = 60) -> Reply {
+  body = json.object().put("name", name).put("quorum", quorum).put("fresh_seconds", fresh_seconds)
+  operator().post("/components", body.finish())
+}

@@ -1,0 +1,9 @@
+// Time is counted in whole seconds.
+import time
+
+// The second that begins this many seconds after the start of 1970, in UTC.
+pub type Second = Int
+
+pub fn timestamp(second: Second) -> time.Timestamp {
+  time.Timestamp.of(Moment.from_seconds(second))
+}
