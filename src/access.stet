@@ -1,11 +1,22 @@
-// Who is calling, and what they may do.
+// Who is calling, and what they may do. Operators' tokens come from a setting, and everyone else
+// has a key that an operator issued.
+import codec
 import server/auth
 import server/config
 import server/http
+import ./state { database }
 
 // A route that takes an `http.Staff` is for operators only.
 pub const operator_role = 1
+const key_holder_role = 0
 
 pub fn sign_in(operators: config.Tokens, request: http.SignInRequest) -> auth.SignIn<Text> {
-  auth.by_proof(auth.verify_token(request.bearer(), operators), operator_role)
+  if auth.verify_token(request.bearer(), operators) is some(proof) {
+    return auth.by_proof(proof, operator_role)
+  }
+
+  auth.by_hash(request.bearer(), hash => {
+    (id, _) = database.state().keys.find(it => it.hash, codec.hex(hash)) else return :unknown
+    :found(id, key_holder_role)
+  })
 }

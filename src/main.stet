@@ -8,10 +8,12 @@ import server/http
 import server/saved_state
 import ./access
 import ./components
+import ./keys
 import ./state { database }
 
 fn add_routes(edit router: http.Router<Text>) {
   components.add_routes(edit router)
+  keys.add_routes(edit router)
   router.health("/healthz", () => true)
 }
 

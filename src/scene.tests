@@ -17,3 +17,11 @@ pub fn add_component(name: Str, quorum: Int = 1, fresh_seconds: Int = 60) -> Rep
   body = json.object().put("name", name).put("quorum", quorum).put("fresh_seconds", fresh_seconds)
   operator().post("/components", body.finish())
 }
+
+pub fn issue_probe_key(location: Str) -> Reply {
+  operator().post("/keys", json.object().put("kind", "probe").put("location", location).finish())
+}
+
+pub fn holder_of(issued: Reply) -> TestClient {
+  as_user(issued.text_at("id")).with_header("authorization", "Bearer {issued.text_at("token")}")
+}

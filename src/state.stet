@@ -1,4 +1,6 @@
 // The stored data, and the rules that every change to it has to pass.
+import error
+import json { Json }
 import server/saved_state { Tx }
 import server/store
 import ./seconds { Second }
@@ -15,15 +17,41 @@ pub type Freshness = Int where 1 <= it <= 3600
 
 pub data Component { quorum: Quorum, fresh_seconds: Freshness, created: Second }
 
-pub type State { pub components: store.Table<Text, Component> = store.Table() }
+// Whom a key was issued to.
+pub type Holder = probe(Probe)
+pub Holder is Json { tag = :member("kind") }
+
+pub data Probe { location: Name }
+
+// Only a hash of the key's token is kept.
+pub data IssuedKey { hash: Text, holder: Holder, issued: Second }
+
+pub data KeyIndexes { hash: store.Index<Text> }
+
+KeyIndexes is store.Indexes<Text, IssuedKey> {
+  fn add_keys(edit self, _id: Text, key: IssuedKey) { @hash.add_unique(key.hash) }
+}
+
+pub type State {
+  pub keys: store.Table<Text, IssuedKey, store.InMemory, KeyIndexes> = store.Table(),  // by id
+  pub components: store.Table<Text, Component> = store.Table(),                        // by name
+}
+
 pub State is store.Tables
 
 pub const database = saved_state.Database<State>.new()
 
 pub State is saved_state.Stored {
+  // A key may be revoked while a request that used it is still running.
+  fn check_caller(self, user: saved_state.AppUser, _now: Moment) {
+    if user.key_hash is not none and not @keys.has(user.id) {
+      fail error.new(401, code: "key_revoked")
+    }
+  }
+
   fn rules(before: State, after: State, edit tx: Tx) {
     // A new table won't compile until it's listed here. Give it a rule, or write `name: _`.
-    State { components } = after
+    State { keys: _, components } = after
 
     // A late check is judged by the component's settings, so new ones would reach into the past.
     are_components_fixed = components.all_old_rows(before.components, _ => false)

@@ -1,0 +1,50 @@
+// The routes by which operators issue and revoke keys.
+import codec
+import error
+import json { Json }
+import time
+import server/auth
+import server/http { Created, Reply, Request, Response, Staff }
+import server/verbs { Verbs }
+import ./paging { Page, WantedPage }
+import ./seconds { timestamp }
+import ./state { database, Holder, IssuedKey }
+
+pub fn add_routes(edit router: http.Router<Text>) {
+  router.write("POST /keys", issue)
+  router.read("GET /keys", list)
+  router.write("DELETE /keys/:id", revoke)
+}
+
+data KeyView is Json { id: Text, holder: Holder, issued_at: time.Timestamp }
+
+fn view(id: Str, key: IssuedKey) -> KeyView {
+  KeyView { id, holder: key.holder, issued_at: timestamp(key.issued) }
+}
+
+fn issue(operator: Staff<Text>, request: Request, holder: Holder) -> Response {
+  token = auth.new_token()
+  response = database.write(request, operator, (state, tx) => {
+    id = tx.new_id()
+    key = IssuedKey { hash: codec.hex(token.hash), holder, issued: tx.now.seconds() }
+    state.keys.insert(id, key)
+    Created(view(id, key)).respond()
+  })
+
+  response.with_token("token", token)
+}
+
+fn list(_: Staff<Text>, request: Request, wanted: WantedPage) -> Page<KeyView> {
+  database.read(request, state => {
+    page = state.keys.all().page(wanted.from, wanted.limit, (id, key) => some(view(id, key)))
+    Page { items: page.items, next: page.next }
+  })
+}
+
+fn revoke(operator: Staff<Text>, request: Request, id: Str) -> Response {
+  database.write(request, operator, (state, _) => {
+    if not state.keys.has(id) { fail error.not_found() }
+    state.keys.remove(id)
+    http.empty(204)
+  })
+}
