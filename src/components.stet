@@ -4,8 +4,9 @@ import json { Json }
 import time
 import server/http { Created, Reply, Request, Response, Staff }
 import server/verbs { Verbs }
+import ./health { Freshness, Policy, Quorum }
 import ./seconds { timestamp }
-import ./state { database, Component, Freshness, Name, Quorum }
+import ./state { database, Component, Name }
 
 pub fn add_routes(edit router: http.Router<Text>) { router.write("POST /components", create) }
 
@@ -19,8 +20,8 @@ data ComponentView is Json {
 fn view(name: Str, component: Component) -> ComponentView {
   ComponentView {
     name,
-    quorum: component.quorum,
-    fresh_seconds: component.fresh_seconds,
+    quorum: component.policy.quorum,
+    fresh_seconds: component.policy.fresh_seconds,
     created_at: timestamp(component.created),
   }
 }
@@ -33,12 +34,8 @@ fn create(operator: Staff<Text>, request: Request, new: NewComponent) -> Respons
       fail error.conflict("There's already a component with that name.", code: "name_taken")
     }
 
-    component = Component {
-      quorum: new.quorum,
-      fresh_seconds: new.fresh_seconds,
-      created: tx.now.seconds(),
-    }
-
+    policy = Policy { quorum: new.quorum, fresh_seconds: new.fresh_seconds }
+    component = Component { policy, created: tx.now.seconds() }
     state.components.insert(new.name, component)
     Created(view(new.name, component)).respond()
   })

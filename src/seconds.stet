@@ -7,3 +7,6 @@ pub type Second = Int
 pub fn timestamp(second: Second) -> time.Timestamp {
   time.Timestamp.of(Moment.from_seconds(second))
 }
+
+// Later than any real second, for something that holds until further notice.
+pub const end_of_time = 1 << 62

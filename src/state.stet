@@ -3,6 +3,7 @@ import error
 import json { Json }
 import server/saved_state { Tx }
 import server/store
+import ./health { Policy }
 import ./seconds { Second }
 
 // Names appear in paths, and have one spelling each.
@@ -12,10 +13,7 @@ fn is_name(text: Str) -> Bool {
   1 <= text.size <= 64 and text.bytes.all(byte => byte is 'a'..='z' | '0'..='9' | '-' | '_')
 }
 
-pub type Quorum = Int where 1 <= it <= 100
-pub type Freshness = Int where 1 <= it <= 3600
-
-pub data Component { quorum: Quorum, fresh_seconds: Freshness, created: Second }
+pub data Component { policy: Policy, created: Second }
 
 // Whom a key was issued to.
 pub type Holder = probe(Probe)

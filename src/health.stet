@@ -1,0 +1,165 @@
+// Decides from the probes' checks whether a component is up, and when its outages begin and end.
+import ./seconds { end_of_time, Second }
+
+// What the probes show, before maintenance is taken into account.
+pub type Health = up | down | unknown
+
+pub type Quorum = Int where 1 <= it <= 100
+pub type Freshness = Int where 1 <= it <= 3600
+
+// A check is fresh for `fresh_seconds`, and it takes `quorum` locations to settle the matter.
+pub data Policy { quorum: Quorum, fresh_seconds: Freshness }
+
+pub data Check { at: Second, passed: Bool }
+
+// One location's checks of one component, oldest first.
+pub type Checks = List<Check> where every i in 1..it.size { it[i - 1].at < it[i].at }
+
+// Whether a location's latest check as of `second` is still fresh, and has this result.
+spec fn says(checks: [Check], passed: Bool, policy: Policy, second: Int) -> Bool {
+  any check in checks {
+    check.passed == passed
+      and check.at <= second < check.at + policy.fresh_seconds
+      and every other in checks { not (check.at < other.at <= second) }
+  }
+}
+
+spec fn saying(locations: [Checks], passed: Bool, policy: Policy, second: Int) -> Int {
+  locations.count(checks => says(checks, passed, policy, second))
+}
+
+// If there's a quorum on both sides then it's down, since some customers can't reach it.
+spec fn health_at(locations: [Checks], policy: Policy, second: Int) -> Health {
+  if saying(locations, false, policy, second) >= policy.quorum { return :down }
+  if saying(locations, true, policy, second) >= policy.quorum { :up } else { :unknown }
+}
+
+// `passed` is none for a location that's silent. The vote stands until the second `until`.
+data Vote { passed: Bool?, until: Second }
+
+fn vote(checks: Checks, policy: Policy, second: Second) -> Vote {
+  require second < end_of_time
+  claim second < result.until
+  claim every later in second..result.until {
+    says(checks, true, policy, later) == (result.passed == true)
+      and says(checks, false, policy, later) == (result.passed == false)
+  }
+
+  made = checks.partition_point(check => check.at <= second)
+  next_check = checks.get(made)?.at else end_of_time
+  if checks.get(made - 1) is some(latest) and second < latest.at + policy.fresh_seconds {
+    Vote { passed: latest.passed, until: min(latest.at + policy.fresh_seconds, next_check) }
+  } else {
+    Vote { passed: none, until: next_check }
+  }
+}
+
+// The verdict stands until the second `until`, when a check is made or goes stale.
+data Verdict { health: Health, until: Second }
+
+fn judge(locations: [Checks], policy: Policy, second: Second) -> Verdict {
+  require second < end_of_time
+  claim second < result.until
+  claim every later in second..result.until { result.health == health_at(locations, policy, later) }
+
+  var passing = 0, failing = 0, until = end_of_time
+  for done, checks in locations {
+    invariant second < until
+    invariant every later in second..until {
+      passing == saying(locations[..done], true, policy, later)
+        and failing == saying(locations[..done], false, policy, later)
+    }
+
+    cast = vote(checks, policy, second)
+    if cast.passed == true { passing += 1 }
+    if cast.passed == false { failing += 1 }
+    until = min(until, cast.until)
+  }
+
+  health: Health = if failing >= policy.quorum {
+    :down
+  } else if passing >= policy.quorum {
+    :up
+  } else {
+    :unknown
+  }
+
+  Verdict { health, until }
+}
+
+// The health of a component or a product, and the first second of the outage that it's in, if any.
+pub data Condition { health: Health = :unknown, outage_began: Second? = none }
+
+// Returns the condition at `second`, given the one just before it.
+pub fn Condition.followed_by(self, health: Health, second: Second) -> Condition {
+  claim result.health == health
+
+  // An outage begins at the first second that's down, and only being seen up ends it.
+  claim if health is :up { result.outage_began is none }
+  claim if health is not :up and @outage_began is not none { result.outage_began == @outage_began }
+  claim if @outage_began is none {
+    result.outage_began == if health is :down { some(second) } else { none }
+  }
+
+  outage_began: Second? = match health {
+    :up => none
+    :down => @outage_began else second
+    :unknown => @outage_began
+  }
+
+  Condition { health, outage_began }
+}
+
+pub data Change { at: Second, condition: Condition }
+
+spec fn recorded_at(history: [Change], before: Condition, second: Int) -> Health {
+  last = history.last() else return before.health
+  if last.at <= second { return last.condition.health }
+  recorded_at(history[..history.size - 1], before, second)
+}
+
+// Returns each change in a component's condition from the second `from` on, given its condition
+// just before. That includes those still to come if no more checks arrive, so silence turns into
+// unknown time without anything having to run.
+pub fn changes(
+  locations: [Checks],
+  policy: Policy,
+  before: Condition,
+  from: Second,
+) -> List<Change> {
+  claim every second in from..end_of_time {
+    recorded_at(result, before, second) == health_at(locations, policy, second)
+  }
+
+  // Silence never counts as up.
+  claim every second in from..end_of_time {
+    if recorded_at(result, before, second) is :up {
+      any checks in locations {
+        any check in checks {
+          check.passed and 0 <= second - check.at < policy.fresh_seconds
+        }
+      }
+    }
+  }
+
+  var found = List<Change>(), condition = before, second = from
+  while second < end_of_time {
+    invariant every earlier in from..second {
+      recorded_at(found, before, earlier) == health_at(locations, policy, earlier)
+    }
+
+    invariant every later in second..end_of_time {
+      recorded_at(found, before, later) == condition.health
+    }
+
+    verdict = judge(locations, policy, second)
+    if verdict.health != condition.health {
+      condition = condition.followed_by(verdict.health, second)
+      found.push(Change { at: second, condition })
+    }
+
+    second = verdict.until
+  }
+
+  found
+}
