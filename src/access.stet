@@ -1,10 +1,11 @@
 // Who is calling, and what they may do. Operators' tokens come from a setting, and everyone else
 // has a key that an operator issued.
 import codec
+import error
 import server/auth
 import server/config
 import server/http
-import ./state { database }
+import ./state { database, State }
 
 // A route that takes an `http.Staff` is for operators only.
 pub const operator_role = 1
@@ -19,4 +20,10 @@ pub fn sign_in(operators: config.Tokens, request: http.SignInRequest) -> auth.Si
     (id, _) = database.state().keys.find(it => it.hash, codec.hex(hash)) else return :unknown
     :found(id, key_holder_role)
   })
+}
+
+// The key says where a probe is, so one probe can't speak for two locations.
+pub fn probe_location(state: State, caller: http.SignedIn<Text>) -> Text {
+  if state.keys.get(caller.id)?.holder is some(:probe(probe)) { return probe.location }
+  fail error.forbidden("Only a probe can report checks.")
 }

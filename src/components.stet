@@ -4,25 +4,47 @@ import json { Json }
 import time
 import server/http { Created, Reply, Request, Response, Staff }
 import server/verbs { Verbs }
-import ./health { Freshness, Policy, Quorum }
-import ./seconds { timestamp }
-import ./state { database, Component, Name }
+import ./health { Freshness, Health, Policy, Quorum }
+import ./history
+import ./paging { Page, WantedPage }
+import ./seconds { timestamp, Second }
+import ./state { database, Component, Name, State }
 
-pub fn add_routes(edit router: http.Router<Text>) { router.write("POST /components", create) }
+pub fn add_routes(edit router: http.Router<Text>) {
+  router.write("POST /components", create)
+  router.read("GET /components", list)
+  router.read("GET /components/:name", show)
+}
 
-data ComponentView is Json {
+data CheckView { location: Text, at: time.Timestamp, passed: Bool }
+
+data ComponentView {
   name: Text,
   quorum: Int,
   fresh_seconds: Int,
   created_at: time.Timestamp,
+  health: Health,
+  outage_began_at: time.Timestamp?,
+  latest_checks: List<CheckView>,
 }
 
-fn view(name: Str, component: Component) -> ComponentView {
+ComponentView is Json { writes_null = true }
+
+fn view(state: State, name: Str, component: Component, now: Second) -> ComponentView {
+  condition = history.condition_at(state, name, now)
+  latest_checks = history.locations(state, name).filter_map(location => {
+    check = try history.latest_check(state, name, location, now)
+    CheckView { location, at: timestamp(check.at), passed: check.passed }
+  })
+
   ComponentView {
     name,
     quorum: component.policy.quorum,
     fresh_seconds: component.policy.fresh_seconds,
     created_at: timestamp(component.created),
+    health: condition.health,
+    outage_began_at: condition.outage_began.map(began => timestamp(began)),
+    latest_checks,
   }
 }
 
@@ -37,6 +59,22 @@ fn create(operator: Staff<Text>, request: Request, new: NewComponent) -> Respons
     policy = Policy { quorum: new.quorum, fresh_seconds: new.fresh_seconds }
     component = Component { policy, created: tx.now.seconds() }
     state.components.insert(new.name, component)
-    Created(view(new.name, component)).respond()
+    Created(view(state, new.name, component, tx.now.seconds())).respond()
   })
+}
+
+fn list(_: Staff<Text>, request: Request, wanted: WantedPage) -> Page<ComponentView> {
+  now = Clock.now().seconds()
+  database.read(request, state => {
+    page = state.components.all().page(wanted.from, wanted.limit, (name, component) => {
+      some(view(state, name, component, now))
+    })
+
+    Page { items: page.items, next: page.next }
+  })
+}
+
+fn show(_: Staff<Text>, request: Request, name: Str) -> ComponentView {
+  now = Clock.now().seconds()
+  database.read(request, state => view(state, name, error.found(state.components.get(name)), now))
 }

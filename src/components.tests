@@ -1,5 +1,5 @@
 import server/scenarios { anonymous, kill, start }
-import ./scene { add_component, with_server }
+import ./scene { add_component, operator, with_server }
 
 with scenarios
 
@@ -22,5 +22,16 @@ test "a component needs an operator and sound settings" {
     expect add_component("api", quorum: 0).text_at("field") == "quorum"
     expect add_component("api", fresh_seconds: 0).text_at("field") == "fresh_seconds"
     expect add_component("api", fresh_seconds: 3601).text_at("field") == "fresh_seconds"
+  })
+}
+
+test "components are listed by name, a page at a time" {
+  with_server(() => {
+    for name in ["web", "api", "db"] { _ = add_component(name) }
+    first = operator().get("/components?limit=2")
+    second = operator().get("/components?limit=2&from={first.text_at("next")}")
+    expect first.text_at("items.1.name") == "db" and second.text_at("items.0.name") == "web"
+    expect second.json_at("next") == "null"
+    expect operator().get("/components/mail").status() == 404
   })
 }

@@ -7,11 +7,13 @@ import server/config
 import server/http
 import server/saved_state
 import ./access
+import ./checks
 import ./components
 import ./keys
 import ./state { database }
 
 fn add_routes(edit router: http.Router<Text>) {
+  checks.add_routes(edit router)
   components.add_routes(edit router)
   keys.add_routes(edit router)
   router.health("/healthz", () => true)

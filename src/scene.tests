@@ -1,7 +1,8 @@
 // Helpers for the tests that run the real server on a simulated network, disk and clock.
 import json
-import server/scenarios { Reply, TestClient, as_user }
+import server/scenarios { Reply, TestClient, as_user, checkpoint }
 import ./main
+import ./seconds { timestamp, Second }
 
 const operator_token = "a-long-token-for-the-operator"
 
@@ -24,4 +25,17 @@ pub fn issue_probe_key(location: Str) -> Reply {
 
 pub fn holder_of(issued: Reply) -> TestClient {
   as_user(issued.text_at("id")).with_header("authorization", "Bearer {issued.text_at("token")}")
+}
+
+pub fn probe(location: Str) -> TestClient { holder_of(issue_probe_key(location)) }
+
+// The server's time.
+pub fn now() -> Second { checkpoint().at / 1000 }
+
+pub fn stamp(second: Second) -> Text { "{timestamp(second)}" }
+
+pub fn report(client: TestClient, component: Str, passed: Bool, at: Second? = none) -> Reply {
+  check =
+    json.object().put("component", component).put("passed", passed).put("at", stamp(at else now()))
+  client.post("/checks", "\{\"checks\":[{check.finish()}]}")
 }

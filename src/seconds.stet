@@ -10,3 +10,6 @@ pub fn timestamp(second: Second) -> time.Timestamp {
 
 // Later than any real second, for something that holds until further notice.
 pub const end_of_time = 1 << 62
+
+// Drops any fraction of a second.
+pub fn second_of(stamp: time.Timestamp) -> Second { stamp.moment().seconds() }

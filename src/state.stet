@@ -3,7 +3,7 @@ import error
 import json { Json }
 import server/saved_state { Tx }
 import server/store
-import ./health { Policy }
+import ./health { Condition, Policy }
 import ./seconds { Second }
 
 // Names appear in paths, and have one spelling each.
@@ -12,6 +12,9 @@ pub type Name = Text where is_name(it), "must be 1 to 64 lowercase letters, digi
 fn is_name(text: Str) -> Bool {
   1 <= text.size <= 64 and text.bytes.all(byte => byte is 'a'..='z' | '0'..='9' | '-' | '_')
 }
+
+// How many seconds late a check may arrive. History that's older than this is final.
+pub const max_delay = 900
 
 pub data Component { policy: Policy, created: Second }
 
@@ -33,6 +36,12 @@ KeyIndexes is store.Indexes<Text, IssuedKey> {
 pub type State {
   pub keys: store.Table<Text, IssuedKey, store.InMemory, KeyIndexes> = store.Table(),  // by id
   pub components: store.Table<Text, Component> = store.Table(),                        // by name
+
+  // Whether each recent check passed, by component, location and time.
+  pub checks: store.Table<(Text, Text, Second), Bool> = store.Table(),
+
+  // Each change in a component's condition, by component and time.
+  pub history: store.Table<(Text, Second), Condition> = store.Table(),
 }
 
 pub State is store.Tables
@@ -49,11 +58,15 @@ pub State is saved_state.Stored {
 
   fn rules(before: State, after: State, edit tx: Tx) {
     // A new table won't compile until it's listed here. Give it a rule, or write `name: _`.
-    State { keys: _, components } = after
+    State { keys: _, components, checks: _, history } = after
+    now = tx.now.seconds()
 
     // A late check is judged by the component's settings, so new ones would reach into the past.
     are_components_fixed = components.all_old_rows(before.components, _ => false)
     kept_components = tx.keeps_rule("a component is never changed or removed", are_components_fixed)
     proved require kept_components
+
+    is_history_final = history.all_changes(before.history, ((_, at), _, _) => at >= now - max_delay)
+    tx.guard_rule("history is final once it's too late for checks", is_history_final)
   }
 }

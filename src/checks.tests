@@ -1,0 +1,75 @@
+import tasks
+import server/scenarios { wait }
+import ./scene {
+  add_component, holder_of, issue_probe_key, now, operator, probe, report, stamp, with_server,
+}
+
+with scenarios
+
+test "two locations declare an outage, and silence leaves it open" {
+  with_server(() => {
+    _ = add_component("api", quorum: 2)
+    (paris, oslo) = (probe("paris"), probe("oslo"))
+    _ = report(paris, "api", false)
+    _ = report(probe("paris"), "api", false)  // A second probe there is no second opinion.
+    expect operator().get("/components/api").text_at("health") == "unknown"
+
+    wait(10s)
+    began = stamp(now())
+    _ = report(oslo, "api", false)
+    shown = operator().get("/components/api")
+    expect shown.text_at("health") == "down" and shown.text_at("outage_began_at") == began
+    expect shown.text_at("latest_checks.0.location") == "oslo"
+
+    wait(60s)
+    later = operator().get("/components/api")
+    expect later.text_at("health") == "unknown" and later.text_at("outage_began_at") == began
+  })
+}
+
+test "a bad check doesn't stop the rest of its batch" {
+  with_server(() => {
+    _ = add_component("api")
+    receipt = probe("paris").post(
+      "/checks",
+      """
+        \{"checks":[
+          \{"component":"typo","at":"{stamp(now())}","passed":true},
+          \{"component":"api","at":"{stamp(now())}","passed":true},
+          \{"component":"api","at":"9999-12-31T23:59:59Z","passed":false},
+          \{"component":"api","at":"0000-01-01T00:00:00Z","passed":false}
+        ]}
+        """,
+    )
+
+    expect receipt.int_at("accepted") == 1
+    expect receipt.json_at("refused.0") == `{"index":0,"reason":"no_such_component"}`
+    expect receipt.json_at("refused.1") == `{"index":2,"reason":"in_the_future"}`
+    expect receipt.json_at("refused.2") == `{"index":3,"reason":"too_late"}`
+    expect operator().get("/components/api").text_at("health") == "up"
+  })
+}
+
+test "an operator can't report checks, and nor can a revoked key" {
+  with_server(() => {
+    _ = add_component("api")
+    issued = issue_probe_key("paris")
+    _ = operator().delete("/keys/{issued.text_at("id")}")
+    expect report(operator(), "api", true).status() == 403
+    expect report(holder_of(issued), "api", true).status() == 401
+  })
+}
+
+test "whatever fails while probes report at once, each acknowledged check counts" {
+  with_server(() => {
+    _ = add_component("api", quorum: 3, fresh_seconds: 3600)
+    places = ["lima", "oslo", "paris"]
+    (probes, at) = (places.map(place => probe(place)), now())
+    replies = simulate(() => tasks.map_index(3, i => report(probes[i], "api", false, at)))
+    for i, reply in replies {
+      if reply.end is not :status(200) { _ = report(probes[i], "api", false, at) }
+    }
+
+    expect operator().get("/components/api").text_at("outage_began_at") == stamp(at)
+  })
+}

@@ -1,0 +1,68 @@
+import ./seconds { timestamp }
+import ./state { Component }
+
+fn with_api(quorum: health.Quorum) -> State {
+  var state = State {}
+  policy = Policy { quorum, fresh_seconds: 60 }
+  state.components.insert("api", Component { policy, created: 0 })
+  state
+}
+
+fn report(edit state: State, location: Str, at: Second, passed: Bool, now: Second) -> Refusal? {
+  check = ReportedCheck { component: "api", at: timestamp(at), passed }
+  record(edit state, location, [check], now).first()?.reason
+}
+
+test "a check may be 15 minutes late or 10 seconds early, and no more" {
+  var state = with_api(quorum: 1)
+  expect report(edit state, "paris", 99, false, now: 1000) == :too_late
+  expect report(edit state, "paris", 1011, false, now: 1000) == :in_the_future
+  expect state.history.size() == 0
+  expect report(edit state, "paris", 100, true, now: 1000) is none
+  expect report(edit state, "paris", 1010, false, now: 1000) is none
+  expect condition_at(state, "api", 100).health is :up
+  expect condition_at(state, "api", 1000).outage_began == 1000
+}
+
+test "a late check moves an outage's beginning, even past a silence" {
+  var state = with_api(quorum: 1)
+  _ = report(edit state, "paris", 500, false, now: 500)
+  _ = report(edit state, "paris", 100, false, now: 510)
+  expect condition_at(state, "api", 300) == Condition { health: :unknown, outage_began: 100 }
+  expect condition_at(state, "api", 505) == Condition { health: :down, outage_began: 100 }
+}
+
+test "old checks are forgotten, but not one that the latest check allowed could agree with" {
+  var state = with_api(quorum: 2)
+  for at in [10, 41, 1000] { _ = report(edit state, "paris", at, false, now: at) }
+  expect state.checks.size() == 2
+  _ = report(edit state, "oslo", 100, false, now: 1000)
+  expect condition_at(state, "api", 100).health is :down
+}
+
+test "locations whose names begin alike are told apart" {
+  var state = with_api(quorum: 1)
+  for location in ["eu-1", "eu", "eu-10"] {
+    for at in 0..3 { _ = report(edit state, location, at, true, now: 3) }
+  }
+
+  expect locations(state, "api") == ["eu", "eu-1", "eu-10"] and locations(state, "ap") == []
+}
+
+type Place = paris | oslo | lima
+type Tick = Int where 0 <= it <= 12
+data Sent { place: Place, tick: Tick, passed: Bool }
+
+fn history_after(sent: [Sent]) -> List<((Text, Second), Condition)> {
+  var state = with_api(quorum: 2)
+  for one in sent {
+    _ = report(edit state, one.place.name, one.tick * 20, one.passed, now: 300)
+  }
+
+  state.history.all().to_list()
+}
+
+test "neither the order of checks nor repeats change the history" (sent: List<Sent>) {
+  in_order = history_after(sent.sorted_by(one => one.tick))
+  expect history_after(sent) == in_order and history_after(sent.reversed() + sent) == in_order
+}

@@ -1,0 +1,31 @@
+// These tests break each rule in `State.rules` on purpose. The routes never do, so nothing else
+// would notice if a rule were weakened.
+
+const now = 10_000
+
+fn sample() -> State {
+  var state = State {}
+  policy = Policy { quorum: 1, fresh_seconds: 60 }
+  state.components.insert("api", Component { policy, created: 0 })
+  state.history.insert(("api", 0), Condition { health: :down, outage_began: 0 })
+  state
+}
+
+fn is_allowed(make_edit: fn(edit State)) -> Bool {
+  before = sample()
+  var after = copy before, tx = saved_state.fake_tx("olga", Moment.from_seconds(now))
+  make_edit(edit after)
+  saved_state.run_rules(before, after, edit tx)
+  tx.broken_rule is none
+}
+
+test "a component is never changed or removed" {
+  expect not is_allowed(state => state.components.remove("api"))
+  expect not is_allowed(state => _ = state.components.update("api", it => it.policy.quorum = 2))
+}
+
+test "history is final once it's too late for checks" {
+  expect is_allowed(state => state.history.put(("api", now - 900), Condition { health: :up }))
+  expect not is_allowed(state => state.history.put(("api", now - 901), Condition { health: :up }))
+  expect not is_allowed(state => state.history.remove(("api", 0)))
+}
