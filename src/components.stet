@@ -16,6 +16,13 @@ pub fn add_routes(edit router: http.Router<Text>) {
   router.read("GET /components/:name", show)
 }
 
+// Refuses a request whose field "components" names one that doesn't exist.
+pub fn check_exist(state: State, names: [Name]) {
+  if not names.all(name => state.components.has(name)) {
+    fail error.with_field(error.bad_request("names one that doesn't exist"), "components")
+  }
+}
+
 data CheckView { location: Text, at: time.Timestamp, passed: Bool }
 
 data ComponentView {

@@ -10,12 +10,14 @@ import ./access
 import ./checks
 import ./components
 import ./keys
+import ./products
 import ./state { database }
 
 fn add_routes(edit router: http.Router<Text>) {
   checks.add_routes(edit router)
   components.add_routes(edit router)
   keys.add_routes(edit router)
+  products.add_routes(edit router)
   router.health("/healthz", () => true)
 }
 

@@ -39,3 +39,14 @@ pub fn report(client: TestClient, component: Str, passed: Bool, at: Second? = no
     json.object().put("component", component).put("passed", passed).put("at", stamp(at else now()))
   client.post("/checks", "\{\"checks\":[{check.finish()}]}")
 }
+
+// `needs` and `target` are JSON.
+pub fn describe_product(
+  name: Str,
+  components: List<Text>,
+  needs: Str,
+  target: Str = "99.9",
+) -> Reply {
+  body = "\{\"components\":{json.encode(components)},\"needs\":{needs},\"target_percent\":{target}}"
+  operator().put("/products/{name}", body)
+}

@@ -13,10 +13,44 @@ fn is_name(text: Str) -> Bool {
   1 <= text.size <= 64 and text.bytes.all(byte => byte is 'a'..='z' | '0'..='9' | '-' | '_')
 }
 
+pub type Names = List<Name>
+  where 1 <= it.size <= 100 and Set.of(it).size == it.size, "must be 1 to 100 different names"
+
 // How many seconds late a check may arrive. History that's older than this is final.
 pub const max_delay = 900
 
 pub data Component { policy: Policy, created: Second }
+
+// How many of its components a product needs.
+pub type Needs = all | any | at_least(PartCount)
+pub type PartCount = Int where 1 <= it <= 100
+
+pub data Definition { components: Names, needs: Needs }
+  where 1 <= needs.out_of(components.size) <= components.size
+
+pub fn Needs.out_of(self, total: Int) -> Int {
+  match self {
+    :all => total
+    :any => 1
+    :at_least(count) => count
+  }
+}
+
+pub type Percent = Decimal(4)
+pub type Target = Percent where 0 < it <= 100
+
+// What a product is from the second `since` until its next revision.
+pub data Revision { since: Second, definition: Definition, target: Target }
+
+pub data Product { revisions: List<Revision> }
+  where revisions.size >= 1,
+    every i in 1..revisions.size { revisions[i - 1].since < revisions[i].since }
+
+pub fn Product.latest(self) -> Revision { @revisions[@revisions.size - 1] }
+
+pub fn Product.revisions_before(self, second: Second) -> List<Revision> {
+  @revisions.filter(revision => revision.since < second)
+}
 
 // Whom a key was issued to.
 pub type Holder = probe(Probe)
@@ -36,6 +70,7 @@ KeyIndexes is store.Indexes<Text, IssuedKey> {
 pub type State {
   pub keys: store.Table<Text, IssuedKey, store.InMemory, KeyIndexes> = store.Table(),  // by id
   pub components: store.Table<Text, Component> = store.Table(),                        // by name
+  pub products: store.Table<Text, Product> = store.Table(),                            // by name
 
   // Whether each recent check passed, by component, location and time.
   pub checks: store.Table<(Text, Text, Second), Bool> = store.Table(),
@@ -58,13 +93,20 @@ pub State is saved_state.Stored {
 
   fn rules(before: State, after: State, edit tx: Tx) {
     // A new table won't compile until it's listed here. Give it a rule, or write `name: _`.
-    State { keys: _, components, checks: _, history } = after
+    State { keys: _, components, products, checks: _, history } = after
     now = tx.now.seconds()
 
     // A late check is judged by the component's settings, so new ones would reach into the past.
     are_components_fixed = components.all_old_rows(before.components, _ => false)
     kept_components = tx.keeps_rule("a component is never changed or removed", are_components_fixed)
     proved require kept_components
+
+    is_past_kept = products.all_changes(before.products, (_, old_product, new_product) => {
+      product = new_product else return false
+      product.revisions_before(now) == (old_product?.revisions_before(now) else [])
+    })
+
+    tx.guard_rule("a product is never removed, and its past is never revised", is_past_kept)
 
     is_history_final = history.all_changes(before.history, ((_, at), _, _) => at >= now - max_delay)
     tx.guard_rule("history is final once it's too late for checks", is_history_final)

@@ -3,10 +3,16 @@
 
 const now = 10_000
 
+fn revised_at(times: List<Second>) -> Product {
+  definition = Definition { components: ["api"], needs: :all }
+  Product { revisions: times.map(since => Revision { since, definition, target: 99 }) }
+}
+
 fn sample() -> State {
   var state = State {}
   policy = Policy { quorum: 1, fresh_seconds: 60 }
   state.components.insert("api", Component { policy, created: 0 })
+  state.products.insert("shop", revised_at([0]))
   state.history.insert(("api", 0), Condition { health: :down, outage_began: 0 })
   state
 }
@@ -28,4 +34,12 @@ test "history is final once it's too late for checks" {
   expect is_allowed(state => state.history.put(("api", now - 900), Condition { health: :up }))
   expect not is_allowed(state => state.history.put(("api", now - 901), Condition { health: :up }))
   expect not is_allowed(state => state.history.remove(("api", 0)))
+}
+
+test "a product is never removed, and its past is never revised" {
+  expect is_allowed(state => state.products.put("shop", revised_at([0, now])))
+  expect not is_allowed(state => state.products.put("shop", revised_at([0, now - 1])))
+  expect not is_allowed(state => state.products.put("shop", revised_at([now])))
+  expect not is_allowed(state => state.products.put("blog", revised_at([now - 1])))
+  expect not is_allowed(state => state.products.remove("shop"))
 }
