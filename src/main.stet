@@ -10,6 +10,7 @@ import ./access
 import ./checks
 import ./components
 import ./keys
+import ./maintenance
 import ./products
 import ./state { database }
 
@@ -17,6 +18,7 @@ fn add_routes(edit router: http.Router<Text>) {
   checks.add_routes(edit router)
   components.add_routes(edit router)
   keys.add_routes(edit router)
+  maintenance.add_routes(edit router)
   products.add_routes(edit router)
   router.health("/healthz", () => true)
 }

@@ -50,3 +50,8 @@ pub fn describe_product(
   body = "\{\"components\":{json.encode(components)},\"needs\":{needs},\"target_percent\":{target}}"
   operator().put("/products/{name}", body)
 }
+
+pub fn plan_maintenance(components: List<Text>, starts: Second, ends: Second) -> Reply {
+  times = json.object().put("starts_at", stamp(starts)).put("ends_at", stamp(ends))
+  operator().post("/maintenance", times.put("components", components).finish())
+}

@@ -52,6 +52,18 @@ pub fn Product.revisions_before(self, second: Second) -> List<Revision> {
   @revisions.filter(revision => revision.since < second)
 }
 
+pub type Note = Text where it.size <= 2000
+
+// Announced maintenance, from the second `starts` up to but not including `ends`.
+pub data Window {
+  components: Names,
+  note: Note,
+  announced: Second,
+  starts: Second,
+  ends: Second,
+  canceled: Second? = none,
+} where announced <= starts < ends
+
 // Whom a key was issued to.
 pub type Holder = probe(Probe)
 pub Holder is Json { tag = :member("kind") }
@@ -71,6 +83,7 @@ pub type State {
   pub keys: store.Table<Text, IssuedKey, store.InMemory, KeyIndexes> = store.Table(),  // by id
   pub components: store.Table<Text, Component> = store.Table(),                        // by name
   pub products: store.Table<Text, Product> = store.Table(),                            // by name
+  pub windows: store.Table<Text, Window> = store.Table(),                              // by id
 
   // Whether each recent check passed, by component, location and time.
   pub checks: store.Table<(Text, Text, Second), Bool> = store.Table(),
@@ -93,7 +106,7 @@ pub State is saved_state.Stored {
 
   fn rules(before: State, after: State, edit tx: Tx) {
     // A new table won't compile until it's listed here. Give it a rule, or write `name: _`.
-    State { keys: _, components, products, checks: _, history } = after
+    State { keys: _, components, products, windows, checks: _, history } = after
     now = tx.now.seconds()
 
     // A late check is judged by the component's settings, so new ones would reach into the past.
@@ -107,6 +120,16 @@ pub State is saved_state.Stored {
     })
 
     tx.guard_rule("a product is never removed, and its past is never revised", is_past_kept)
+
+    are_windows_honest = windows.all_changes(before.windows, (_, old_window, new_window) => {
+      window = new_window else return false
+      was = old_window else return window.announced == now
+      was.canceled is none and window == Window { ..was, canceled: now }
+    })
+
+    kept_windows =
+      tx.keeps_rule("maintenance is only announced or canceled as of now", are_windows_honest)
+    proved require kept_windows
 
     is_history_final = history.all_changes(before.history, ((_, at), _, _) => at >= now - max_delay)
     tx.guard_rule("history is final once it's too late for checks", is_history_final)

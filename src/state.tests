@@ -8,11 +8,16 @@ fn revised_at(times: List<Second>) -> Product {
   Product { revisions: times.map(since => Revision { since, definition, target: 99 }) }
 }
 
+fn announced_at(second: Second) -> Window {
+  Window { components: ["api"], note: "", announced: second, starts: second, ends: now + 60 }
+}
+
 fn sample() -> State {
   var state = State {}
   policy = Policy { quorum: 1, fresh_seconds: 60 }
   state.components.insert("api", Component { policy, created: 0 })
   state.products.insert("shop", revised_at([0]))
+  state.windows.insert("w", announced_at(0))
   state.history.insert(("api", 0), Condition { health: :down, outage_began: 0 })
   state
 }
@@ -42,4 +47,13 @@ test "a product is never removed, and its past is never revised" {
   expect not is_allowed(state => state.products.put("shop", revised_at([now])))
   expect not is_allowed(state => state.products.put("blog", revised_at([now - 1])))
   expect not is_allowed(state => state.products.remove("shop"))
+}
+
+test "maintenance is only announced or canceled as of now" {
+  expect is_allowed(state => state.windows.put("new", announced_at(now)))
+  expect not is_allowed(state => state.windows.put("new", announced_at(now - 1)))
+  expect is_allowed(state => _ = state.windows.update("w", it => it.canceled = now))
+  expect not is_allowed(state => _ = state.windows.update("w", it => it.canceled = now - 1))
+  expect not is_allowed(state => _ = state.windows.update("w", it => it.ends += 1))
+  expect not is_allowed(state => state.windows.remove("w"))
 }

@@ -1,0 +1,93 @@
+// The routes for announcing maintenance and calling it off.
+import error
+import json { Json }
+import time
+import server/http { Created, Reply, Request, Response, Staff }
+import server/verbs { Verbs }
+import ./components
+import ./paging { Page, WantedPage }
+import ./seconds { second_of, timestamp }
+import ./state { database, Names, Note, Window }
+
+pub fn add_routes(edit router: http.Router<Text>) {
+  router.write("POST /maintenance", announce)
+  router.read("GET /maintenance", list)
+  router.write("POST /maintenance/:id/cancel", cancel)
+}
+
+data WindowView {
+  id: Text,
+  components: List<Text>,
+  note: Text,
+  announced_at: time.Timestamp,
+  starts_at: time.Timestamp,
+  ends_at: time.Timestamp,
+  canceled_at: time.Timestamp?,
+}
+
+WindowView is Json { writes_null = true }
+
+fn view(id: Str, window: Window) -> WindowView {
+  WindowView {
+    id,
+    components: window.components.map(name => Text(name)),
+    note: window.note,
+    announced_at: timestamp(window.announced),
+    starts_at: timestamp(window.starts),
+    ends_at: timestamp(window.ends),
+    canceled_at: window.canceled.map(second => timestamp(second)),
+  }
+}
+
+// With no `starts_at`, it starts at once.
+data Announcement is Json {
+  components: Names,
+  starts_at: time.Timestamp?,
+  ends_at: time.Timestamp,
+  note: Note = "",
+}
+
+fn announce(operator: Staff<Text>, request: Request, new: Announcement) -> Response {
+  database.write(request, operator, (state, tx) => {
+    components.check_exist(state, new.components)
+    now = tx.now.seconds()
+    starts = new.starts_at.map(stamp => second_of(stamp)) else now
+    ends = second_of(new.ends_at)
+    if starts < now {
+      fail error.with_field(error.bad_request("is in the past"), "starts_at")
+    }
+
+    if ends <= starts {
+      fail error.with_field(error.bad_request("must be after the start"), "ends_at")
+    }
+
+    id = tx.new_id()
+    window = Window { components: new.components, note: new.note, announced: now, starts, ends }
+    state.windows.insert(id, window)
+    Created(view(id, window)).respond()
+  })
+}
+
+// Newest first.
+fn list(_: Staff<Text>, request: Request, wanted: WantedPage) -> Page<WindowView> {
+  database.read(request, state => {
+    rows = state.windows.all().reversed()
+    page = rows.page(wanted.from, wanted.limit, (id, window) => some(view(id, window)))
+    Page { items: page.items, next: page.next }
+  })
+}
+
+// Calls off what's left of a window. The part that has passed stays maintenance.
+fn cancel(operator: Staff<Text>, request: Request, id: Str) -> Response {
+  database.write(request, operator, (state, tx) => {
+    var window = error.found(state.windows.get(id))
+    now = tx.now.seconds()
+    if window.canceled is not none or window.ends <= now {
+      fail error.conflict("That maintenance is already over.", code: "already_over")
+    }
+
+    window.canceled = now
+    state.windows.put(id, window)
+    http.json_of(200, view(id, window))
+  })
+}
