@@ -1,0 +1,112 @@
+// Decides what one second counts as for a product, from its components and their maintenance.
+import ./health { Condition, Health }
+import ./seconds { end_of_time, Second }
+
+pub type Status = up | down | maintenance | unknown
+
+// Maintenance from the second `starts` up to but not including `ends`.
+pub data Plan { announced: Second, starts: Second, ends: Second }
+
+// When the maintenance that's under way was announced, if there is any. It stands until `until`.
+pub data Cover { announced: Second?, until: Second }
+
+// Where windows overlap, the earliest announcement counts, since it excuses all that a later one
+// would.
+pub fn cover(plans: [Plan], second: Second) -> Cover {
+  require second < end_of_time
+  claim second < result.until
+  claim every later in second..result.until {
+    if result.announced is some(announced) {
+      any plan in plans {
+        plan.starts <= later < plan.ends and plan.announced == announced
+      }
+    }
+  }
+
+  claim every later in second..result.until {
+    every plan in plans {
+      if plan.starts <= later < plan.ends {
+        result.announced is some(first) and first <= plan.announced
+      }
+    }
+  }
+
+  var announced: Second? = none, until = end_of_time
+  for plan in plans {
+    if second < plan.starts {
+      until = min(until, plan.starts)
+    } else if second < plan.ends {
+      until = min(until, plan.ends)
+      announced = min(plan.announced, announced else plan.announced)
+    }
+  }
+
+  Cover { announced, until }
+}
+
+// One of a product's components during one second. `announced` is that of its `Cover`.
+pub data Part { condition: Condition, announced: Second? }
+
+// A product is up if enough components are, and down if it would be even with all the unknown ones
+// up.
+pub fn product_health(parts: [Part], needed: Int) -> Health {
+  require 1 <= needed <= parts.size
+  claim (result is :up) == (parts.count(part => part.condition.health is :up) >= needed)
+  claim (result is :down) == (parts.count(part => part.condition.health is not :down) < needed)
+
+  up = parts.count(part => part.condition.health is :up)
+  down = parts.count(part => part.condition.health is :down)
+  if up >= needed { :up } else if down > parts.size - needed { :down } else { :unknown }
+}
+
+// An announcement in the very second that an outage began is too late, as it may have come second.
+// The product's outage matters as well as the component's, since it can pass from one to another.
+fn Part.is_excused(self, product_outage_began: Second?) -> Bool {
+  announced = @announced else return false
+  is_before(announced, @condition.outage_began) and is_before(announced, product_outage_began)
+}
+
+fn is_before(second: Second, outage_began: Second?) -> Bool {
+  began = outage_began else return true
+  second < began
+}
+
+spec fn came_in_time(part: Part, product: Condition) -> Bool {
+  part.announced is some(announced)
+    and not (part.condition.outage_began is some(began) and began <= announced)
+    and not (product.outage_began is some(began) and began <= announced)
+}
+
+// `product` is the product's own condition. The second is maintenance if the announced work alone
+// leaves too few components, unless the failures outside it would have done that anyway.
+pub fn status(parts: [Part], needed: Int, product: Condition) -> Status {
+  require 1 <= needed <= parts.size
+  claim (result is :maintenance)
+    == (parts.count(part => came_in_time(part, product)) > parts.size - needed
+      and parts.count(part => part.condition.health is :down and not came_in_time(part, product))
+        <= parts.size - needed)
+  claim match result {
+    :up => product.health is :up
+    :down => product.health is :down
+    :unknown => product.health is :unknown
+    :maintenance => true
+  }
+
+  // Maintenance announced after an outage began can't excuse it.
+  claim if product.health is :down and product.outage_began is some(began) {
+    if parts.all(part => (part.announced else began) >= began) { result is :down }
+  }
+
+  spare = parts.size - needed
+  planned = parts.count(part => part.is_excused(product.outage_began))
+  unplanned = parts.count(part => {
+    part.condition.health is :down and not part.is_excused(product.outage_began)
+  })
+
+  if planned > spare and unplanned <= spare { return :maintenance }
+  match product.health {
+    :up => :up
+    :down => :down
+    :unknown => :unknown
+  }
+}
