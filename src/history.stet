@@ -4,7 +4,7 @@
 // it necessary to judge their seconds again.
 import time
 import ./health { Check, Checks, Condition, Policy }
-import ./seconds { second_of, Second }
+import ./seconds { end_of_time, second_of, Second }
 import ./state { max_delay, Name, State }
 
 // How many seconds fast a probe's clock may be.
@@ -102,4 +102,14 @@ pub fn condition_at(state: State, component: Str, second: Second) -> Condition {
   so_far = state.history.all().under(component).through((component, second))
   [condition] = so_far.reversed().limit(1).values() else return Condition {}
   condition
+}
+
+// When a component's condition first changes after `second`.
+pub fn next_change(state: State, component: Str, second: Second) -> Second {
+  require second < end_of_time
+  claim second < result
+
+  rest = state.history.all().under(component).after((component, second))
+  [(_, at)] = rest.limit(1).keys() else return end_of_time
+  at
 }

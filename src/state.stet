@@ -4,7 +4,7 @@ import json { Json }
 import server/saved_state { Tx }
 import server/store
 import ./health { Condition, Policy }
-import ./seconds { Second }
+import ./seconds { end_of_time, Second }
 
 // Names appear in paths, and have one spelling each.
 pub type Name = Text where is_name(it), "must be 1 to 64 lowercase letters, digits, - or _"
@@ -36,6 +36,8 @@ pub fn Needs.out_of(self, total: Int) -> Int {
   }
 }
 
+pub fn Definition.needed(self) -> Int { @needs.out_of(@components.size) }
+
 pub type Percent = Decimal(4)
 pub type Target = Percent where 0 < it <= 100
 
@@ -46,10 +48,23 @@ pub data Product { revisions: List<Revision> }
   where revisions.size >= 1,
     every i in 1..revisions.size { revisions[i - 1].since < revisions[i].since }
 
+pub fn Product.created(self) -> Second { @revisions[0].since }
+
 pub fn Product.latest(self) -> Revision { @revisions[@revisions.size - 1] }
 
 pub fn Product.revisions_before(self, second: Second) -> List<Revision> {
   @revisions.filter(revision => revision.since < second)
+}
+
+pub fn Product.revision_at(self, second: Second) -> Revision {
+  require @created() <= second
+
+  @revisions[@revisions.partition_point(revision => revision.since <= second) - 1]
+}
+
+// When the first revision after `second` takes over.
+pub fn Product.next_revision(self, second: Second) -> Second {
+  @revisions.first_where(revision => revision.since > second)?.since else end_of_time
 }
 
 pub type Note = Text where it.size <= 2000
@@ -63,6 +78,17 @@ pub data Window {
   ends: Second,
   canceled: Second? = none,
 } where announced <= starts < ends
+
+// When it really ends. That's before `starts` if it was canceled ahead of time.
+pub fn Window.until(self) -> Second { @canceled else @ends }
+
+pub data WindowIndexes { ending: store.Index<(Text, Second)> }  // by component and end
+
+WindowIndexes is store.Indexes<Text, Window> {
+  fn add_keys(edit self, _id: Text, window: Window) {
+    for component in window.components { @ending.add((component, window.until())) }
+  }
+}
 
 // Whom a key was issued to.
 pub type Holder = probe(Probe)
@@ -80,10 +106,10 @@ KeyIndexes is store.Indexes<Text, IssuedKey> {
 }
 
 pub type State {
-  pub keys: store.Table<Text, IssuedKey, store.InMemory, KeyIndexes> = store.Table(),  // by id
-  pub components: store.Table<Text, Component> = store.Table(),                        // by name
-  pub products: store.Table<Text, Product> = store.Table(),                            // by name
-  pub windows: store.Table<Text, Window> = store.Table(),                              // by id
+  pub keys: store.Table<Text, IssuedKey, store.InMemory, KeyIndexes> = store.Table(),     // by id
+  pub components: store.Table<Text, Component> = store.Table(),                           // by name
+  pub products: store.Table<Text, Product> = store.Table(),                               // by name
+  pub windows: store.Table<Text, Window, store.InMemory, WindowIndexes> = store.Table(),  // by id
 
   // Whether each recent check passed, by component, location and time.
   pub checks: store.Table<(Text, Text, Second), Bool> = store.Table(),
