@@ -12,6 +12,7 @@ import ./components
 import ./keys
 import ./maintenance
 import ./products
+import ./reports
 import ./state { database }
 
 fn add_routes(edit router: http.Router<Text>) {
@@ -20,6 +21,7 @@ fn add_routes(edit router: http.Router<Text>) {
   keys.add_routes(edit router)
   maintenance.add_routes(edit router)
   products.add_routes(edit router)
+  reports.add_routes(edit router)
   router.health("/healthz", () => true)
 }
 

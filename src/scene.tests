@@ -1,6 +1,6 @@
 // Helpers for the tests that run the real server on a simulated network, disk and clock.
 import json
-import server/scenarios { Reply, TestClient, as_user, checkpoint }
+import server/scenarios { Reply, TestClient, as_user, checkpoint, move_clock }
 import ./main
 import ./seconds { timestamp, Second }
 
@@ -31,6 +31,11 @@ pub fn probe(location: Str) -> TestClient { holder_of(issue_probe_key(location))
 
 // The server's time.
 pub fn now() -> Second { checkpoint().at / 1000 }
+
+// Moves the clock to the start of a second.
+pub fn go_to(second: Second) {
+  move_clock(Duration.from_ms(second * 1000 - checkpoint().at))
+}
 
 pub fn stamp(second: Second) -> Text { "{timestamp(second)}" }
 

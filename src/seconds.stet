@@ -13,3 +13,12 @@ pub const end_of_time = 1 << 62
 
 // Drops any fraction of a second.
 pub fn second_of(stamp: time.Timestamp) -> Second { stamp.moment().seconds() }
+
+pub fn month_of(second: Second) -> time.YearMonth {
+  time.date(Moment.from_seconds(second)).year_month()
+}
+
+// Returns a month's first second, and the first of the next month.
+pub fn month_bounds(month: time.YearMonth) -> (Second, Second) {
+  (month.first_day().start_of_day().seconds(), (month.last_day().start_of_day() + 24h).seconds())
+}

@@ -1,0 +1,86 @@
+// The routes that say how a product has fared.
+import error
+import json { Json }
+import time
+import server/http { Request, Staff }
+import server/verbs { Verbs }
+import ./replay { Tally }
+import ./seconds { month_bounds, timestamp, Second }
+import ./state { database, max_delay, Percent, Product, Target }
+import ./status { Status }
+import ./uptime { Budget }
+
+pub fn add_routes(edit router: http.Router<Text>) {
+  router.read("GET /products/:name/status", show_status)
+  router.read("GET /products/:name/availability", show_availability)
+}
+
+data StatusView { at: time.Timestamp, status: Status, outage_began_at: time.Timestamp? }
+StatusView is Json { writes_null = true }
+
+fn show_status(_: Staff<Text>, request: Request, name: Str) -> StatusView {
+  now = Clock.now().seconds()
+  database.read(request, state => {
+    product = error.found(state.products.get(name))
+    if now < product.created() { fail error.not_found("The product didn't exist then.") }
+    var current = replay.starting_at(state, product, now)
+    stretch = current.next(state, product, limit: now + 1)
+    outage_began_at = stretch.outage_began.map(began => timestamp(began))
+    StatusView { at: timestamp(now), status: stretch.status, outage_began_at }
+  })
+}
+
+// The part of a month since a product was created runs from `from` to `end`, and the seconds before
+// `to` have passed.
+data Period { month: time.YearMonth, from: Second, to: Second, end: Second } where from <= to <= end
+
+// With no month, it's the current one.
+fn period_of(product: Product, wanted: time.YearMonth?, now: Second) -> Period {
+  month = wanted else seconds.month_of(now)
+  (start, end) = month_bounds(month)
+  from = max(start, product.created())
+  if from >= end or from > now { fail error.not_found("There are no figures for that month.") }
+  Period { month, from, to: min(end, now), end }
+}
+
+data WantedMonth is http.Query { month: time.YearMonth? }
+
+data Availability {
+  month: time.YearMonth,
+  from: time.Timestamp,
+  to: time.Timestamp,
+  is_final: Bool,
+  seconds: Tally,
+  availability_percent: Percent?,
+  target_percent: Target,
+  budget: Budget,
+}
+
+Availability is Json { writes_null = true }
+
+fn show_availability(
+  _: Staff<Text>,
+  request: Request,
+  name: Str,
+  wanted: WantedMonth,
+) -> Availability {
+  now = Clock.now().seconds()
+  database.read(request, state => {
+    product = error.found(state.products.get(name))
+    period = period_of(product, wanted.month, now)
+    tally = replay.tally(state, product, period.from, period.to)
+
+    // A month keeps the target that it began with, so a bad one can't be rescued by lowering it.
+    target = product.revision_at(period.from).target
+    Availability {
+      month: period.month,
+      from: timestamp(period.from),
+      to: timestamp(period.to),
+      is_final: period.end <= now - max_delay,
+      seconds: tally,
+      availability_percent: uptime.availability(tally),
+      target_percent: target,
+      budget: uptime.budget(target, tally, to_come: period.end - period.to),
+    }
+  })
+}

@@ -1,0 +1,94 @@
+import server/scenarios { Reply, power_loss, start }
+import ./scene {
+  add_component, describe_product, go_to, now, operator, plan_maintenance, probe, report, stamp,
+  with_server,
+}
+
+with scenarios
+
+const april = 1_806_537_600  // 2027-04-01T00:00:00Z
+
+fn figures(month: Str) -> Reply { operator().get("/products/shop/availability?month={month}") }
+
+// Creates the product at this second, with a target of 99%.
+fn open_shop(at: Second) {
+  go_to(at)
+  _ = add_component("api", fresh_seconds: 600)
+  expect describe_product("shop", ["api"], `"all"`, target: "99").status() == 201
+}
+
+test "a month's seconds are up, down, maintenance or unknown, and survive a power loss" {
+  with_server(() => {
+    open_shop(at: april)
+    paris = probe("paris")
+    _ = plan_maintenance(["api"], april + 300, april + 400)
+    for (offset, passed) in [(10, true), (350, false), (420, true)] {
+      go_to(april + offset)
+      _ = report(paris, "api", passed)
+    }
+
+    power_loss()
+    start([])
+    go_to(april + 1100)
+    shown = operator().get("/products/shop/availability")
+    expect shown.text_at("from") == stamp(april) and shown.text_at("to") == stamp(april + 1100)
+    expect shown.json_at("seconds") == `{"up":890,"down":20,"maintenance":100,"unknown":90}`
+    expect shown.json_at("availability_percent") == "89.0000"
+    expect shown.json_at("budget")
+      == `{"total_seconds":25919,"spent_seconds":110,"remaining_seconds":25809}`
+  })
+}
+
+test "a late check can change a month until it's final" {
+  with_server(() => {
+    open_shop(at: april - 100)
+    paris = probe("paris")
+    _ = report(paris, "api", true)
+
+    go_to(april + 899)
+    expect report(paris, "api", false, at: april - 1).int_at("accepted") == 1
+    expect figures("2027-03").json_at("is_final") == "false"
+
+    go_to(april + 900)
+    expect report(paris, "api", false, at: april - 1).int_at("accepted") == 0
+    expect figures("2027-03").json_at("is_final") == "true"
+    expect figures("2027-03").json_at("seconds") == `{"up":99,"down":1,"maintenance":0,"unknown":0}`
+    expect figures("2027-03").int_at("budget.remaining_seconds") == 0
+    expect figures("2027-04").int_at("seconds.down") == 599
+  })
+}
+
+test "a new target applies from the next month" {
+  with_server(() => {
+    open_shop(at: april - 100)
+    go_to(april - 50)
+    _ = describe_product("shop", ["api"], `"all"`, target: "50")
+    go_to(april + 50)
+    expect figures("2027-03").json_at("target_percent") == "99.0000"
+    expect figures("2027-04").json_at("target_percent") == "50.0000"
+  })
+}
+
+test "there are no figures from before a product, or for the future" {
+  with_server(() => {
+    open_shop(at: april)
+    expect figures("2027-04").json_at("availability_percent") == "null"
+    for month in ["0000-01", "2027-03", "2027-05", "9999-12"] {
+      expect figures(month).status() == 404
+    }
+
+    expect figures("2027-13").status() == 400
+  })
+}
+
+test "an outage shows at once, and a later announcement doesn't hide it" {
+  with_server(() => {
+    open_shop(at: april)
+    expect operator().get("/products/shop/status").text_at("status") == "unknown"
+    _ = report(probe("paris"), "api", false)
+    expect plan_maintenance(["api"], now(), now() + 600).status() == 201
+    go_to(april + 60)
+    shown = operator().get("/products/shop/status")
+    expect shown.text_at("status") == "down" and shown.text_at("outage_began_at") == stamp(april)
+  })
+}
