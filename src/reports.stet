@@ -1,18 +1,22 @@
-// The routes that say how a product has fared.
+// The routes that say how a product or a component has fared.
 import error
 import json { Json }
 import time
 import server/http { Request, Staff }
 import server/verbs { Verbs }
+import ./incidents
+import ./paging { Page, PageSize }
 import ./replay { Tally }
-import ./seconds { month_bounds, timestamp, Second }
-import ./state { database, max_delay, Percent, Product, Target }
+import ./seconds { month_bounds, second_of, timestamp, Second }
+import ./state { Name, database, max_delay, Percent, Product, State, Target }
 import ./status { Status }
 import ./uptime { Budget }
 
 pub fn add_routes(edit router: http.Router<Text>) {
   router.read("GET /products/:name/status", show_status)
   router.read("GET /products/:name/availability", show_availability)
+  router.read("GET /products/:name/incidents", list_product_incidents)
+  router.read("GET /components/:name/incidents", list_component_incidents)
 }
 
 data StatusView { at: time.Timestamp, status: Status, outage_began_at: time.Timestamp? }
@@ -83,4 +87,60 @@ fn show_availability(
       budget: uptime.budget(target, tally, to_come: period.end - period.to),
     }
   })
+}
+
+data WantedIncidents is http.Query {
+  month: time.YearMonth?,
+  from: time.Timestamp?,
+  limit: PageSize = 100,
+}
+
+data IncidentView { began_at: time.Timestamp, ended_at: time.Timestamp?, seconds: Tally }
+IncidentView is Json { writes_null = true }
+
+fn list_product_incidents(
+  _: Staff<Text>,
+  request: Request,
+  name: Str,
+  wanted: WantedIncidents,
+) -> Page<IncidentView> {
+  now = Clock.now().seconds()
+  database.read(
+    request,
+    state => incident_page(state, error.found(state.products.get(name)), wanted, now),
+  )
+}
+
+fn list_component_incidents(
+  _: Staff<Text>,
+  request: Request,
+  name: Name,
+  wanted: WantedIncidents,
+) -> Page<IncidentView> {
+  now = Clock.now().seconds()
+  database.read(request, state => {
+    incident_page(state, error.found(state.components.get(name)).as_product(name), wanted, now)
+  })
+}
+
+fn incident_page(
+  state: State,
+  product: Product,
+  wanted: WantedIncidents,
+  now: Second,
+) -> Page<IncidentView> {
+  period = period_of(product, wanted.month, now)
+  from = wanted.from.map(stamp => second_of(stamp)) else period.from
+  if not (period.from <= from <= period.to) {
+    fail error.with_field(error.bad_request("is outside the month's figures"), "from")
+  }
+
+  found = incidents.find(state, product, from, period.end, now, wanted.limit)
+  items = found.incidents.map(incident => IncidentView {
+    began_at: timestamp(incident.began),
+    ended_at: incident.ended.map(ended => timestamp(ended)),
+    seconds: incident.seconds,
+  })
+
+  Page { items, next: found.next.map(next => "{timestamp(next)}") }
 }

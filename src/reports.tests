@@ -92,3 +92,29 @@ test "an outage shows at once, and a later announcement doesn't hide it" {
     expect shown.text_at("status") == "down" and shown.text_at("outage_began_at") == stamp(april)
   })
 }
+
+test "incidents come in pages, and one that spans two months is in both" {
+  with_server(() => {
+    open_shop(at: april - 100)
+    paris = probe("paris")
+    go_to(april + 100)
+    for turn, offset in [-90, -80, -10, 30, 50] {
+      _ = report(paris, "api", turn % 2 == 1, at: april + offset)
+    }
+
+    path = each("/products/shop/incidents", "/components/api/incidents")
+    first = operator().get("{path}?month=2027-03&limit=1")
+    expect first.int_at("items.size") == 1
+      and first.text_at("items.0.began_at") == stamp(april - 90)
+
+    second = operator().get("{path}?month=2027-03&limit=1&from={first.text_at("next")}")
+    expect second.text_at("items.0.ended_at") == stamp(april + 30)
+    expect second.int_at("items.0.seconds.down") == 10 and second.json_at("next") == "null"
+
+    current = operator().get(path)
+    expect current.text_at("items.0.began_at") == stamp(april - 10)
+    expect current.int_at("items.0.seconds.down") == 30
+    expect current.json_at("items.1.ended_at") == "null"
+    expect operator().get("{path}?from={stamp(april - 1)}").text_at("field") == "from"
+  })
+}

@@ -67,6 +67,12 @@ pub fn Product.next_revision(self, second: Second) -> Second {
   @revisions.first_where(revision => revision.since > second)?.since else end_of_time
 }
 
+// A component's outages are those of a product that needs it alone.
+pub fn Component.as_product(self, name: Name) -> Product {
+  definition = Definition { components: [name], needs: :all }
+  Product { revisions: [Revision { since: @created, definition, target: 100 }] }
+}
+
 pub type Note = Text where it.size <= 2000
 
 // Announced maintenance, from the second `starts` up to but not including `ends`.
