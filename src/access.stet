@@ -5,7 +5,7 @@ import error
 import server/auth
 import server/config
 import server/http
-import ./state { database, State }
+import ./state { database, Holder, Product, State }
 
 // A route that takes an `http.Staff` is for operators only.
 pub const operator_role = 1
@@ -26,4 +26,27 @@ pub fn sign_in(operators: config.Tokens, request: http.SignInRequest) -> auth.Si
 pub fn probe_location(state: State, caller: http.SignedIn<Text>) -> Text {
   if state.keys.get(caller.id)?.holder is some(:probe(probe)) { return probe.location }
   fail error.forbidden("Only a probe can report checks.")
+}
+
+// Who is reading about products.
+pub type Viewer = operator | key_holder(Holder)
+
+pub fn viewer(state: State, caller: http.SignedIn<Text>) -> Viewer {
+  if caller.role == operator_role { return :operator }
+  key = state.keys.get(caller.id) else fail error.new(401, code: "key_revoked")
+  :key_holder(key.holder)
+}
+
+pub fn Viewer.may_see(self, product_name: Str) -> Bool {
+  match self {
+    :operator => true
+    :key_holder(:customer(customer)) => customer.products.any(name => name == product_name)
+    :key_holder(:probe(_)) => false
+  }
+}
+
+// Another customer's product gets 404, as if it didn't exist.
+pub fn product(state: State, caller: http.SignedIn<Text>, name: Str) -> Product {
+  if not viewer(state, caller).may_see(name) { fail error.not_found() }
+  error.found(state.products.get(name))
 }

@@ -25,6 +25,11 @@ fn view(id: Str, key: IssuedKey) -> KeyView {
 fn issue(operator: Staff<Text>, request: Request, holder: Holder) -> Response {
   token = auth.new_token()
   response = database.write(request, operator, (state, tx) => {
+    if holder is :customer(customer)
+        and not customer.products.all(name => state.products.has(name)) {
+      fail error.with_field(error.bad_request("names one that doesn't exist"), "products")
+    }
+
     id = tx.new_id()
     key = IssuedKey { hash: codec.hex(token.hash), holder, issued: tx.now.seconds() }
     state.keys.insert(id, key)

@@ -1,9 +1,10 @@
-// The routes for announcing maintenance and calling it off.
+// The routes for announcing maintenance, reading about it and calling it off.
 import error
 import json { Json }
 import time
-import server/http { Created, Reply, Request, Response, Staff }
+import server/http { Created, Reply, Request, Response, SignedIn, Staff }
 import server/verbs { Verbs }
+import ./access
 import ./components
 import ./paging { Page, WantedPage }
 import ./seconds { second_of, timestamp }
@@ -13,11 +14,12 @@ pub fn add_routes(edit router: http.Router<Text>) {
   router.write("POST /maintenance", announce)
   router.read("GET /maintenance", list)
   router.write("POST /maintenance/:id/cancel", cancel)
+  router.read("GET /products/:name/maintenance", list_for_product)
 }
 
 data WindowView {
   id: Text,
-  components: List<Text>,
+  components: Names,
   note: Text,
   announced_at: time.Timestamp,
   starts_at: time.Timestamp,
@@ -30,7 +32,7 @@ WindowView is Json { writes_null = true }
 fn view(id: Str, window: Window) -> WindowView {
   WindowView {
     id,
-    components: window.components.map(name => Text(name)),
+    components: window.components,
     note: window.note,
     announced_at: timestamp(window.announced),
     starts_at: timestamp(window.starts),
@@ -73,6 +75,24 @@ fn list(_: Staff<Text>, request: Request, wanted: WantedPage) -> Page<WindowView
   database.read(request, state => {
     rows = state.windows.all().reversed()
     page = rows.page(wanted.from, wanted.limit, (id, window) => some(view(id, window)))
+    Page { items: page.items, next: page.next }
+  })
+}
+
+// Newest first, and naming only the product's own components.
+fn list_for_product(
+  caller: SignedIn<Text>,
+  request: Request,
+  name: Str,
+  wanted: WantedPage,
+) -> Page<WindowView> {
+  database.read(request, state => {
+    product = access.product(state, caller, name)
+    page = state.windows.all().reversed().page(wanted.from, wanted.limit, (id, window) => {
+      own = try Names.of(window.components.filter(component => window.concerns(product, component)))
+      some(WindowView { ..view(id, window), components: own })
+    })
+
     Page { items: page.items, next: page.next }
   })
 }

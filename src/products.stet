@@ -1,9 +1,10 @@
-// The routes by which operators describe products.
+// The routes by which operators describe products, and customers see those descriptions.
 import error
 import json { Json }
 import time
-import server/http { Request, Response, Staff }
+import server/http { Request, Response, SignedIn, Staff }
 import server/verbs { Verbs }
+import ./access
 import ./components
 import ./paging { Page, WantedPage }
 import ./seconds { timestamp, Second }
@@ -72,14 +73,17 @@ fn revised(product: Product, revision: Revision) -> Product {
   Product { revisions: product.revisions_before(revision.since) + [revision] }
 }
 
-fn list(_: Staff<Text>, request: Request, wanted: WantedPage) -> Page<ProductView> {
+fn list(caller: SignedIn<Text>, request: Request, wanted: WantedPage) -> Page<ProductView> {
   database.read(request, state => {
-    rows = state.products.all()
-    page = rows.page(wanted.from, wanted.limit, (name, product) => some(view(name, product)))
+    viewer = access.viewer(state, caller)
+    page = state.products.all().page(wanted.from, wanted.limit, (name, product) => {
+      if viewer.may_see(name) { some(view(name, product)) } else { none }
+    })
+
     Page { items: page.items, next: page.next }
   })
 }
 
-fn show(_: Staff<Text>, request: Request, name: Str) -> ProductView {
-  database.read(request, state => view(name, error.found(state.products.get(name))))
+fn show(caller: SignedIn<Text>, request: Request, name: Str) -> ProductView {
+  database.read(request, state => view(name, access.product(state, caller, name)))
 }

@@ -2,8 +2,9 @@
 import error
 import json { Json }
 import time
-import server/http { Request, Staff }
+import server/http { Request, SignedIn, Staff }
 import server/verbs { Verbs }
+import ./access
 import ./incidents
 import ./paging { Page, PageSize }
 import ./replay { Tally }
@@ -22,10 +23,10 @@ pub fn add_routes(edit router: http.Router<Text>) {
 data StatusView { at: time.Timestamp, status: Status, outage_began_at: time.Timestamp? }
 StatusView is Json { writes_null = true }
 
-fn show_status(_: Staff<Text>, request: Request, name: Str) -> StatusView {
+fn show_status(caller: SignedIn<Text>, request: Request, name: Str) -> StatusView {
   now = Clock.now().seconds()
   database.read(request, state => {
-    product = error.found(state.products.get(name))
+    product = access.product(state, caller, name)
     if now < product.created() { fail error.not_found("The product didn't exist then.") }
     var current = replay.starting_at(state, product, now)
     stretch = current.next(state, product, limit: now + 1)
@@ -63,14 +64,14 @@ data Availability {
 Availability is Json { writes_null = true }
 
 fn show_availability(
-  _: Staff<Text>,
+  caller: SignedIn<Text>,
   request: Request,
   name: Str,
   wanted: WantedMonth,
 ) -> Availability {
   now = Clock.now().seconds()
   database.read(request, state => {
-    product = error.found(state.products.get(name))
+    product = access.product(state, caller, name)
     period = period_of(product, wanted.month, now)
     tally = replay.tally(state, product, period.from, period.to)
 
@@ -99,7 +100,7 @@ data IncidentView { began_at: time.Timestamp, ended_at: time.Timestamp?, seconds
 IncidentView is Json { writes_null = true }
 
 fn list_product_incidents(
-  _: Staff<Text>,
+  caller: SignedIn<Text>,
   request: Request,
   name: Str,
   wanted: WantedIncidents,
@@ -107,7 +108,7 @@ fn list_product_incidents(
   now = Clock.now().seconds()
   database.read(
     request,
-    state => incident_page(state, error.found(state.products.get(name)), wanted, now),
+    state => incident_page(state, access.product(state, caller, name), wanted, now),
   )
 }
 

@@ -23,6 +23,11 @@ pub fn issue_probe_key(location: Str) -> Reply {
   operator().post("/keys", json.object().put("kind", "probe").put("location", location).finish())
 }
 
+pub fn issue_customer_key(name: Str, products: List<Text>) -> Reply {
+  body = json.object().put("kind", "customer").put("name", name).put("products", products)
+  operator().post("/keys", body.finish())
+}
+
 pub fn holder_of(issued: Reply) -> TestClient {
   as_user(issued.text_at("id")).with_header("authorization", "Bearer {issued.text_at("token")}")
 }

@@ -88,6 +88,15 @@ pub data Window {
 // When it really ends. That's before `starts` if it was canceled ahead of time.
 pub fn Window.until(self) -> Second { @canceled else @ends }
 
+// Whether it was announced for a time when this component was one of the product's.
+pub fn Window.concerns(self, product: Product, component: Name) -> Bool {
+  product.revisions.any(revision => {
+    revision.definition.components.has(component)
+      and revision.since < @ends
+      and @starts < product.next_revision(revision.since)
+  })
+}
+
 pub data WindowIndexes { ending: store.Index<(Text, Second)> }  // by component and end
 
 WindowIndexes is store.Indexes<Text, Window> {
@@ -97,10 +106,11 @@ WindowIndexes is store.Indexes<Text, Window> {
 }
 
 // Whom a key was issued to.
-pub type Holder = probe(Probe)
+pub type Holder = probe(Probe) | customer(Customer)
 pub Holder is Json { tag = :member("kind") }
 
 pub data Probe { location: Name }
+pub data Customer { name: Name, products: Names }
 
 // Only a hash of the key's token is kept.
 pub data IssuedKey { hash: Text, holder: Holder, issued: Second }

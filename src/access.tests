@@ -1,0 +1,73 @@
+import server/access_test { Customer }
+import server/request_search
+import server/scenarios { anonymous, wait }
+import ./scene {
+  add_component, describe_product, holder_of, issue_customer_key, now, operator, plan_maintenance,
+  probe, report, with_server,
+}
+
+with scenarios
+
+// Gives a customer a product of their own, with an outage and some maintenance.
+fn set_up_customer(name: Str) -> Customer {
+  (api, shop) = ("{name}-api", "{name}-shop")
+  _ = add_component(api)
+  _ = describe_product(shop, [api], `"all"`)
+  _ = plan_maintenance([api], now() + 600, now() + 900)
+  paris = probe("paris")
+  _ = report(paris, api, false)
+  (own, spare) = (issue_customer_key(name, [shop]), issue_customer_key(name, [shop]))
+  Customer {
+    people: [holder_of(own)],
+    staff: [operator(), paris],
+    staff_only: ["/checks", "/components/*", "/keys/*", "/maintenance/*", "PUT /products/:name"],
+    leavers: [
+      (holder_of(spare), operator().new_request("DELETE", "/keys/{spare.text_at("id")}", "")),
+    ],
+  }
+}
+
+test "each route keeps customers apart" {
+  set_time_limit(5m)
+  access_test.run(with_server, set_up_customer)
+}
+
+test "no sequence of requests breaks a rule" (seed: request_search.Seed) {
+  request_search.run(with_server, seed, set_up_customer)
+}
+
+test "only an operator and its own customers can read about a product" {
+  with_server(() => {
+    (ann, bo) = (set_up_customer("ann").people[0], set_up_customer("bo").people[0])
+    for page in ["", "/status", "/availability", "/incidents", "/maintenance"] {
+      path = "/products/ann-shop{page}"
+      expect ann.get(path).status() == 200 and operator().get(path).status() == 200
+      expect bo.get(path).status() == 404 and probe("oslo").get(path).status() == 404
+      expect bo.get(path).body == bo.get("/products/nothing{page}").body
+      expect anonymous().get(path).status() == 401
+    }
+
+    listed = bo.get("/products")
+    expect listed.int_at("items.size") == 1 and listed.text_at("items.0.name") == "bo-shop"
+    expect report(ann, "ann-api", true).status() == 403
+    expect issue_customer_key("cy", ["typo"]).text_at("field") == "products"
+  })
+}
+
+test "a customer sees maintenance on what their product is made of at the time" {
+  with_server(() => {
+    for name in ["old", "new", "other"] { _ = add_component(name) }
+    _ = describe_product("shop", ["old"], `"all"`)
+    at = now()
+    _ = plan_maintenance(["old", "new", "other"], at + 10, at + 20)
+    _ = plan_maintenance(["old", "new", "other"], at + 600, at + 900)
+    _ = plan_maintenance(["other"], at + 10, at + 900)
+    wait(1m)
+    _ = describe_product("shop", ["new"], `"all"`)
+
+    listed = holder_of(issue_customer_key("ann", ["shop"])).get("/products/shop/maintenance")
+    expect listed.int_at("items.size") == 2
+    expect listed.json_at("items.0.components") == `["new"]`
+    expect listed.json_at("items.1.components") == `["old"]`
+  })
+}
