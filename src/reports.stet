@@ -48,6 +48,9 @@ fn period_of(product: Product, wanted: time.YearMonth?, now: Second) -> Period {
   Period { month, from, to: min(end, now), end }
 }
 
+// A check that arrived just in time may still be on its way to the disk, for this many seconds.
+const time_to_save = 60
+
 data WantedMonth is http.Query { month: time.YearMonth? }
 
 data Availability {
@@ -81,7 +84,7 @@ fn show_availability(
       month: period.month,
       from: timestamp(period.from),
       to: timestamp(period.to),
-      is_final: period.end <= now - max_delay,
+      is_final: period.end <= now - max_delay - time_to_save,
       seconds: tally,
       availability_percent: uptime.availability(tally),
       target_percent: target,

@@ -1,4 +1,5 @@
-import server/scenarios { Reply, power_loss, start }
+import tasks
+import server/scenarios { Reply, power_loss, set_disk_fault, start, wait }
 import ./scene {
   add_component, describe_product, go_to, now, operator, plan_maintenance, probe, report, stamp,
   with_server,
@@ -51,10 +52,31 @@ test "a late check can change a month until it's final" {
 
     go_to(april + 900)
     expect report(paris, "api", false, at: april - 1).int_at("accepted") == 0
+
+    go_to(april + 960)
     expect figures("2027-03").json_at("is_final") == "true"
     expect figures("2027-03").json_at("seconds") == `{"up":99,"down":1,"maintenance":0,"unknown":0}`
     expect figures("2027-03").int_at("budget.remaining_seconds") == 0
     expect figures("2027-04").int_at("seconds.down") == 599
+  })
+}
+
+test "a month isn't called final while its last check is still being saved" {
+  with_server(() => {
+    open_shop(at: april - 100)
+    paris = probe("paris")
+    go_to(april + 899)
+    set_disk_fault(:slow(5s))
+    (_, early) = tasks.all(
+      () => report(paris, "api", false, at: april - 1),
+      () => {
+        wait(2s)
+        figures("2027-03")
+      },
+    )
+
+    expect early.int_at("seconds.down") == 0 and figures("2027-03").int_at("seconds.down") == 1
+    expect early.json_at("is_final") == "false"
   })
 }
 
