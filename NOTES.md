@@ -23,3 +23,25 @@ The spec leaves these open. Each has the answer that the program gives today.
 6. The figure never flatters us, and nobody can change it afterward.
 7. Only probes report checks, only operators change anything else, and customers read only their
    own products.
+
+## Other rules
+- Names of components, products, locations and customers are 1 to 64 lowercase letters, digits,
+  `-` or `_`.
+- Times are whole seconds, and a fraction is dropped. The current second shows in a status and can
+  begin or end an incident, but isn't counted until it has passed.
+- A check dated up to 10 seconds ahead counts from when it arrived. One further ahead is refused.
+- If a location reports both results for one second, the failure stands.
+- Any probe may check any component. Its past checks still count after its key is revoked.
+- A component can't be changed or removed. Add another, and revise the products that use it.
+- A product can't be removed. A revision counts from the second in which it's made, and an outage
+  that's open stays open until the revised product is up.
+- A month keeps the target that it began with, so a new target applies from the next month.
+- A product's first month, and that month's budget, begin when the product was created. Earlier
+  months and future ones get 404.
+- A month is final 16 minutes after it ends. Until then, late checks can change it.
+- Availability is null if no second outside maintenance has passed.
+- Maintenance can't start in the past. It needs no notice, and has no longest length.
+- An outage is listed as an incident even if maintenance excuses all of it. Silence alone isn't one.
+- An incident that spans months is listed in each, with its true times and that month's seconds.
+- A customer's key names up to 100 products. Any other product gets 404, and a window shows them
+  only their product's components.
