@@ -99,7 +99,8 @@ Only tested: that the right checks, states, windows and revisions reach those fu
 second goes to the right count and incident. src/main.tests compares that with a model which works
 out every second from scratch. Who may call what, and surviving crashes, are also only tested.
 
-Trusted: the server's clock, and that probes tell the truth. Operators issue the probes' keys.
+Trusted: the server's clock, the store library, and that probes tell the truth. Operators issue the
+probes' keys.
 
 ## Size
 

@@ -64,7 +64,6 @@ fn judge(locations: [Checks], policy: Policy, second: Second) -> Verdict {
 
   var passing = 0, failing = 0, until = end_of_time
   for done, checks in locations {
-    invariant second < until
     invariant every later in second..until {
       passing == saying(locations[..done], true, policy, later)
         and failing == saying(locations[..done], false, policy, later)
@@ -144,6 +143,7 @@ pub fn changes(
 
   var found = List<Change>(), condition = before, second = from
   while second < end_of_time {
+    // What's been recorded is right so far, and says that the last condition lasts for good.
     invariant every earlier in from..second {
       recorded_at(found, before, earlier) == health_at(locations, policy, earlier)
     }

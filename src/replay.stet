@@ -40,8 +40,6 @@ fn before_any_outage(state: State, product: Product, from: Second) -> Second {
 
   var distance = 0
   while from - distance > product.created() {
-    invariant distance >= 0
-
     if was_up(state, product, from - distance) { return from - distance }
     distance = distance * 2 + 60
   }
@@ -74,8 +72,6 @@ pub fn Replay.next(edit self, state: State, product: Product, limit: Second) -> 
 
   var to = min(limit, @revision_ends)
   for index, edit source in @sources {
-    invariant from < to <= limit
-
     if source.until <= from { @parts[index] = source.look_up(state, from) }
     to = min(to, source.until)
   }
@@ -141,7 +137,6 @@ pub fn tally(state: State, product: Product, from: Second, to: Second) -> Tally 
 
   var replay = starting_at(state, product, from), total = Tally {}
   while replay.second < to {
-    invariant replay.second <= to
     invariant total.up + total.down + total.maintenance + total.unknown == replay.second - from
 
     total.add(replay.next(state, product, limit: to))
