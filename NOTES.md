@@ -41,6 +41,8 @@ The spec leaves these open. Each has the answer that the program gives today.
 - A month is final 16 minutes after it ends. Until then, late checks can change it.
 - Availability is null if no second outside maintenance has passed.
 - Maintenance can't start in the past. It needs no notice, and has no longest length.
+- If the server's clock is set back, announcing maintenance gets 409 until it has caught up with the
+  newest check, and so does revising a product until it has caught up with the last revision.
 - An outage is listed as an incident even if maintenance excuses all of it. Silence alone isn't one.
 - An incident that spans months is listed in each, with its true times and that month's seconds.
 - A customer's key names up to 100 products. Any other product gets 404, and a window shows them

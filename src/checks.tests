@@ -1,7 +1,8 @@
 import tasks
 import server/scenarios { wait }
 import ./scene {
-  add_component, holder_of, issue_probe_key, now, operator, probe, report, stamp, with_server,
+  add_component, go_to, holder_of, issue_probe_key, now, operator, probe, report, stamp,
+  with_server,
 }
 
 with scenarios
@@ -66,8 +67,12 @@ test "whatever fails while probes report at once, each acknowledged check counts
     places = ["lima", "oslo", "paris"]
     (probes, at) = (places.map(place => probe(place)), now())
     replies = simulate(() => tasks.map_index(3, i => report(probes[i], "api", false, at)))
+
+    // The clock may have jumped, which hides a check or has it refused until that's put right.
+    go_to(at + 600)
     for i, reply in replies {
-      if reply.end is not :status(200) { _ = report(probes[i], "api", false, at) }
+      is_acknowledged = reply.end is :status(200) and reply.int_at("accepted") == 1
+      if not is_acknowledged { _ = report(probes[i], "api", false, at) }
     }
 
     expect operator().get("/components/api").text_at("outage_began_at") == stamp(at)

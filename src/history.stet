@@ -37,6 +37,7 @@ pub fn record(
     // Of two results in one second the failure stands, so that their order doesn't matter.
     passed = check.passed and state.checks.get((check.component, location, at)) != false
     state.checks.put((check.component, location, at), passed)
+    state.newest_check = max(state.newest_check, at)
     earliest[check.component] = min(at, earliest.get(check.component) else at)
   }
 

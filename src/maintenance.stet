@@ -53,6 +53,12 @@ fn announce(operator: Staff<Text>, request: Request, new: Announcement) -> Respo
   database.write(request, operator, (state, tx) => {
     components.check_exist(state, new.components)
     now = tx.now.seconds()
+
+    // If the clock has been set back, this could be dated before an outage that's already known.
+    if now < state.newest_check {
+      fail error.conflict("The server's clock is behind the newest check.", code: "clock_behind")
+    }
+
     starts = new.starts_at.map(stamp => second_of(stamp)) else now
     ends = second_of(new.ends_at)
     if starts < now {

@@ -1,6 +1,6 @@
 import tasks
-import server/scenarios { wait }
-import ./scene { add_component, now, operator, plan_maintenance, stamp, with_server }
+import server/scenarios { move_clock, wait }
+import ./scene { add_component, now, operator, plan_maintenance, probe, report, stamp, with_server }
 
 with scenarios
 
@@ -43,5 +43,16 @@ test "when two operators cancel the same window, only one succeeds" {
     path = "/maintenance/{plan_maintenance(["api"], now() + 10, now() + 3600).text_at("id")}/cancel"
     statuses = simulate(only: [], () => tasks.map_index(2, _ => operator().post(path, "").status()))
     expect statuses.sorted() == [200, 409]
+  })
+}
+
+test "setting the clock back doesn't get an announcement in ahead of a known outage" {
+  with_server(() => {
+    _ = add_component("api")
+    _ = report(probe("paris"), "api", false)
+    move_clock(-1h)
+    expect plan_maintenance(["api"], now() + 60, now() + 9000).text_at("error") == "clock_behind"
+    move_clock(1h)
+    expect plan_maintenance(["api"], now() + 60, now() + 9000).status() == 201
   })
 }

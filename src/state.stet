@@ -132,6 +132,9 @@ pub type State {
 
   // Each change in a component's condition, by component and time.
   pub history: store.Table<(Text, Second), Condition> = store.Table(),
+
+  // When the newest check was made. It can't run ahead unless a probe's clock and ours both do.
+  pub newest_check: Second = 0,
 }
 
 pub State is store.Tables
@@ -148,7 +151,7 @@ pub State is saved_state.Stored {
 
   fn rules(before: State, after: State, edit tx: Tx) {
     // A new table won't compile until it's listed here. Give it a rule, or write `name: _`.
-    State { keys: _, components, products, windows, checks: _, history } = after
+    State { keys: _, components, products, windows, checks: _, history, newest_check } = after
     now = tx.now.seconds()
 
     // A late check is judged by the component's settings, so new ones would reach into the past.
@@ -165,7 +168,7 @@ pub State is saved_state.Stored {
 
     are_windows_honest = windows.all_changes(before.windows, (_, old_window, new_window) => {
       window = new_window else return false
-      was = old_window else return window.announced == now
+      was = old_window else return window.announced == now and now >= newest_check
       was.canceled is none and window == Window { ..was, canceled: now }
     })
 

@@ -57,3 +57,10 @@ test "maintenance is only announced or canceled as of now" {
   expect not is_allowed(state => _ = state.windows.update("w", it => it.ends += 1))
   expect not is_allowed(state => state.windows.remove("w"))
 }
+
+test "maintenance is never dated before a check that's been saved" {
+  expect not is_allowed(state => {
+    state.newest_check = now + 1
+    state.windows.put("new", announced_at(now))
+  })
+}
