@@ -8,15 +8,18 @@ import ./scene {
 
 with scenarios
 
-// Gives a customer a product of their own, with an outage and some maintenance.
+// Gives a customer two products of their own, with an outage and some maintenance.
 fn set_up_customer(name: Str) -> Customer {
-  (api, shop) = ("{name}-api", "{name}-shop")
+  (api, shop, blog) = ("{name}-api", "{name}-shop", "{name}-blog")
   _ = add_component(api)
-  _ = describe_product(shop, [api], `"all"`)
+  for product in [shop, blog] { _ = describe_product(product, [api], `"all"`) }
   _ = plan_maintenance([api], now() + 600, now() + 900)
+
+  // The access test copies the first POST /keys, and makes up its other forms. A made-up product is
+  // refused, so the first has to be a customer's key, with two products.
+  (own, spare) = (issue_customer_key(name, [shop, blog]), issue_customer_key(name, [shop]))
   paris = probe("paris")
   _ = report(paris, api, false)
-  (own, spare) = (issue_customer_key(name, [shop]), issue_customer_key(name, [shop]))
   Customer {
     people: [holder_of(own)],
     staff: [operator(), paris],
@@ -48,7 +51,9 @@ test "only an operator and its own customers can read about a product" {
     }
 
     listed = bo.get("/products")
-    expect listed.int_at("items.size") == 1 and listed.text_at("items.0.name") == "bo-shop"
+    expect listed.int_at("items.size") == 2
+    expect listed.text_at("items.0.name") == "bo-blog"
+      and listed.text_at("items.1.name") == "bo-shop"
     expect report(ann, "ann-api", true).status() == 403
     expect issue_customer_key("cy", ["typo"]).text_at("field") == "products"
   })
