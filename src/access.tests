@@ -1,6 +1,7 @@
 import server/access_test { Customer }
 import server/request_search
 import server/scenarios { anonymous, wait }
+import server/two_worlds
 import ./scene {
   add_component, describe_product, holder_of, issue_customer_key, now, operator, plan_maintenance,
   probe, report, with_server,
@@ -74,5 +75,50 @@ test "a customer sees maintenance on what their product is made of at the time" 
     expect listed.int_at("items.size") == 2
     expect listed.json_at("items.0.components") == `["new"]`
     expect listed.json_at("items.1.components") == `["old"]`
+  })
+}
+
+// What might happen to Ann's products, none of which is Bo's business.
+type Secret = new_product | revision | outage | new_window | canceled_window | new_key
+
+test "a customer's replies don't depend on another customer's products" {
+  set_time_limit(5m)
+  secret = each(Secret.all)
+  two_worlds.run(with_server, worlds => {
+    (bo, _) = (set_up_customer("bo").people[0], set_up_customer("ann"))
+    (oslo, at) = (probe("oslo"), now())
+    _ = add_component("ann-db")
+    _ = describe_product("ann-blog", ["ann-db"], `"all"`)
+    window = plan_maintenance(["ann-api"], at + 60, at + 90).text_at("id")
+
+    _ = worlds.secretly(owner: operator(), outsiders: [bo, oslo, anonymous()], () => match secret {
+      // It comes between Bo's products in a list, and shares his component.
+      :new_product => describe_product("bo-new", ["ann-api", "bo-api"], `"any"`)
+      :revision => describe_product("ann-shop", ["bo-api"], `"all"`, target: "50")
+      :outage => report(probe("lima"), "ann-db", false)
+      :new_window => plan_maintenance(["ann-api"], at + 60, at + 90)
+      :canceled_window => operator().post("/maintenance/{window}/cancel", "")
+      :new_key => issue_customer_key("cy", ["bo-shop"])
+    })
+
+    // The id of Bo's next window, or a page's cursor, could count what came before it.
+    _ = plan_maintenance(["bo-api"], at + 70, at + 80)
+    wait(2m)
+    worlds.also_get(["/products?limit=1", "/products/bo-shop/maintenance?limit=1"])
+  })
+}
+
+test "a customer can't tell what else a shared window covers" {
+  set_time_limit(5m)
+  two_worlds.run(with_server, worlds => {
+    (bo, _, at) = (set_up_customer("bo").people[0], set_up_customer("ann"), now())
+    _ = worlds.secretly_either(
+      owner: operator(),
+      outsiders: [bo],
+      () => plan_maintenance(["ann-api", "bo-api"], at + 60, at + 90),
+      () => plan_maintenance(["bo-api"], at + 60, at + 90),
+    )
+
+    wait(2m)
   })
 }
