@@ -3,14 +3,14 @@
 // code.
 import json { Json }
 import random
-import server/scenarios { kill, start }
+import server/scenarios { TestClient, kill, start }
 import ./scene {
-  add_component, describe_product, go_to, operator, plan_maintenance, probe, report, stamp,
-  with_server,
+  add_component, describe_product, go_to, operator, plan_maintenance, probe, stamp, with_server,
 }
 
 const april = 1_806_537_600  // 2027-04-01T00:00:00Z
 const opened = april - 700
+const first_check = opened - 60
 const places = ["lima", "oslo", "paris"]
 
 data Spec { name: Text, quorum: Int, fresh: Int }
@@ -23,7 +23,9 @@ const specs: List<Spec> = [
 
 data Seen { component: Text, place: Text, at: Int, passed: Bool }
 data Announced { id: Text, components: List<Text>, at: Int, starts: Int, ends: Int }
-data Described { at: Int, components: List<Text>, needed: Int }
+
+// `target` is in millionths.
+data Described { at: Int, components: List<Text>, needed: Int, target: Int }
 
 data Model {
   checks: List<Seen> = [],
@@ -50,14 +52,21 @@ fn Model.seen(self, component: Spec, second: Int) -> Word {
 
 data Counted { second: Int, word: Word, began: Int? }
 
-// Every second of the product from when it was opened through `now`.
-fn Model.seconds(self, now: Int) -> List<Counted> {
+// What the probes show of each component, at each second from `first_check` through `now`.
+fn Model.views(self, now: Int) -> List<Map<Text, Word>> {
+  List.filled_by(now + 1 - first_check, offset => {
+    Map.of(specs, component => (component.name, @seen(component, first_check + offset)))
+  })
+}
+
+// Every second of a product, from its first description on.
+fn Model.seconds(self, views: [Map<Text, Word>], descriptions: [Described]) -> List<Counted> {
   var counted = List<Counted>(), began = Map<Text, Int>()
-  for second in opened - 60..=now {
-    words = Map.of(specs, component => (component.name, @seen(component, second)))
+  for offset, words in views {
+    second = first_check + offset
     for name, word in words { track_outage(edit began, name, word, second) }
 
-    shop = @descriptions.last_where(described => described.at <= second) else continue
+    shop = descriptions.last_where(described => described.at <= second) else continue
     up = shop.components.count(name => words[name] is :up)
     maybe_up = shop.components.count(name => words[name] is not :down)
     seen: Word = if up >= shop.needed {
@@ -102,26 +111,85 @@ fn sums(counted: [Counted]) -> Sums {
   }
 }
 
-fn compare(model: Model, now: Int) {
-  all = model.seconds(now)
-  expect operator().get("/products/shop/status").text_at("status") == all[all.size - 1].word.name
-  for (month, is_april) in [("2027-03", false), ("2027-04", true)] {
-    in_month = all.filter(one => (one.second >= april) == is_april)
-    if in_month.is_empty() { continue }
-    passed = in_month.filter(one => one.second < now)
-    expect operator().get("/products/shop/availability?month={month}").json_at("seconds")
-      == json.encode(sums(passed))
+data Month { name: Text, start: Int, end: Int }
 
-    outages = Set.of(in_month.filter_map(one => one.began)).map(began => Outage {
-      began_at: stamp(began),
-      ended_at: all
-        .first_where(one => one.second > began and one.began is none)
-        .map(one => stamp(one.second)),
-      seconds: sums(passed.filter(one => one.began == began)),
-    })
+const months: List<Month> = [
+  Month { name: "2027-03", start: april - 31 * 86_400, end: april },
+  Month { name: "2027-04", start: april, end: april + 30 * 86_400 },
+]
 
-    expect operator().get("/products/shop/incidents?month={month}").json_at("items")
-      == json.encode(outages)
+fn Month.has(self, second: Int) -> Bool { @start <= second < @end }
+
+fn percent(millionths: Int) -> Text { "{millionths / 10_000}.{(millionths % 10_000).zero_pad(4)}" }
+
+fn Model.compare_figures(self, shop: [Counted], month: Month, now: Int) {
+  (from, to) = (max(month.start, opened), min(month.end, now))
+  total = sums(shop.filter(one => from <= one.second < to))
+  shown = operator().get("/products/shop/availability?month={month.name}")
+  expect shown.text_at("from") == stamp(from) and shown.text_at("to") == stamp(to)
+  expect shown.json_at("is_final") == "{now >= month.end + 16 * 60}"
+  expect shown.json_at("seconds") == json.encode(total)
+
+  lost = total.down + total.unknown
+  expect shown.json_at("availability_percent")
+    == if total.up + lost == 0 { "null" } else { percent(total.up * 1_000_000 / (total.up + lost)) }
+
+  target = @descriptions.last_where(described => described.at <= from)?.target else panic("none")
+  expect shown.json_at("target_percent") == percent(target)
+
+  // The budget is the whole month's, less the seconds that have to be up.
+  owed = month.end - from - total.maintenance
+  allowed = owed - (owed * target).ceil_div(1_000_000)
+  expect shown.int_at("budget.total_seconds") == allowed
+  expect shown.int_at("budget.spent_seconds") == lost
+  expect shown.int_at("budget.remaining_seconds") == allowed - lost
+}
+
+fn compare_incidents(path: Str, all: [Counted], month: Month, now: Int) {
+  in_month = all.filter(one => month.has(one.second))
+  outages = Set.of(in_month.filter_map(one => one.began)).map(began => Outage {
+    began_at: stamp(began),
+    ended_at: all
+      .first_where(one => one.second > began and one.began is none)
+      .map(one => stamp(one.second)),
+    seconds: sums(in_month.filter(one => one.second < now and one.began == began)),
+  })
+
+  first_page = "{path}/incidents?month={month.name}"
+  expect operator().get(first_page).json_at("items") == json.encode(outages)
+
+  for limit in [1, 2] {
+    var from = ""
+    for start in 0..outages.size by limit {
+      page = operator().get("{first_page}&limit={limit}&from={from}")
+      expect page.json_at("items") == json.encode(outages[start..].first_items(limit))
+      expect (page.json_at("next") == "null") == (start + limit >= outages.size)
+      if start + limit < outages.size { from = page.text_at("next") }
+    }
+  }
+}
+
+fn began_at(counted: [Counted]) -> Text {
+  json.encode(counted[counted.size - 1].began.map(began => stamp(began)))
+}
+
+fn Model.compare(self, now: Int) {
+  (views, begun) = (@views(now), months.filter(month => month.start <= now))
+  shop = @seconds(views, @descriptions)
+  status = operator().get("/products/shop/status")
+  expect status.text_at("status") == shop[shop.size - 1].word.name
+  expect status.json_at("outage_began_at") == began_at(shop)
+  for month in begun {
+    @compare_figures(shop, month, now)
+    compare_incidents("/products/shop", shop, month, now)
+  }
+
+  for Spec { name, .. } in specs {
+    alone = @seconds(views, [Described { at: 0, components: [name], needed: 1, target: 0 }])
+    shown = operator().get("/components/{name}")
+    expect shown.text_at("health") == views[views.size - 1][name].name
+    expect shown.json_at("outage_began_at") == began_at(alone)
+    for month in begun { compare_incidents("/components/{name}", alone, month, now) }
   }
 }
 
@@ -143,8 +211,43 @@ fn Model.describe(edit self, edit rng: random.Rng, now: Int) {
     `{"at_least":2}`
   }
 
-  expect describe_product("shop", components, needs).status() is 200 | 201
-  @descriptions.push(Described { at: now, components, needed })
+  target = [1, 500_000, 990_000, 999_500, 1_000_000][rng.below(5)]
+  expect describe_product("shop", components, needs, percent(target)).status() is 200 | 201
+  @descriptions.push(Described { at: now, components, needed, target })
+}
+
+data Sent is Json { component: Text, at: Text, passed: Bool }
+data Refused { index: Int, reason: Text }
+data Receipt is Json { accepted: Int, refused: List<Refused> }
+
+// How many seconds after it's sent a check is dated.
+fn some_lead(edit rng: random.Rng) -> Int {
+  match rng.below(8) {
+    0 | 1 => -10 * rng.below(100)
+    2 => [-901, -900, 1, 10, 11][rng.below(5)]
+    else => 0
+  }
+}
+
+fn Model.send_checks(edit self, edit rng: random.Rng, client: TestClient, place: Str, now: Int) {
+  var sent = List<Sent>(), refused = List<Refused>()
+  for index in 0..[1, 1, 2, 6][rng.below(4)] {
+    component = if rng.below(20) == 0 { "typo" } else { specs[rng.below(3)].name[..] }
+    (at, passed) = (max(first_check, now + some_lead(edit rng)), rng.below(4) > 0)
+    sent.push(Sent { component, at: stamp(at), passed })
+    if component == "typo" {
+      refused.push(Refused { index, reason: "no_such_component" })
+    } else if now - at > 15 * 60 {
+      refused.push(Refused { index, reason: "too_late" })
+    } else if at - now > 10 {
+      refused.push(Refused { index, reason: "in_the_future" })
+    } else {
+      @checks.push(Seen { component, place, at: min(at, now), passed })
+    }
+  }
+
+  expect client.post("/checks", json.object().put("checks", sent).finish()).body
+    == json.encode(Receipt { accepted: sent.size - refused.size, refused })
 }
 
 // Times are multiples of ten seconds, so that ties are common.
@@ -176,25 +279,18 @@ test "the server agrees with a model that counts each second" (seed: u32) with s
           window.ends = now
         }
         else => {
-          (place, component) = (rng.below(3), specs[rng.below(3)].name)
-          at = max(opened - 60, now - if rng.below(4) == 0 { 10 * rng.below(100) } else { 0 })
-          passed = rng.below(4) > 0
-          is_in_time = now - at <= 15 * 60
-          expect (report(probes[place], component, passed, at).int_at("accepted") == 1)
-            == is_in_time
-          if is_in_time {
-            model.checks.push(Seen { component, place: places[place], at, passed })
-          }
+          place = rng.below(3)
+          model.send_checks(edit rng, probes[place], places[place], now)
         }
       }
 
       if step == 60 {
-        compare(model, now)
+        model.compare(now)
         kill()
         start([])
       }
     }
 
-    compare(model, now)
+    model.compare(now)
   })
 }
