@@ -12,6 +12,9 @@ The spec leaves these open. Each has the answer that the program gives today.
   began, so the overrun is downtime.
 - **What if maintenance only takes away a product's spare?** The product isn't in maintenance, and
   if the rest fails it's down. Otherwise a standby kept in maintenance would excuse every outage.
+- **What if the server's clock is behind the newest check?** The past is protected, even if that
+  stops new checks from counting until the clock has caught up (see below). So if the server's clock
+  and a probe's both jump far ahead and come back, that time is unknown.
 - **Whose month?** The calendar month in UTC.
 
 ## Rules that must always hold
@@ -41,8 +44,9 @@ The spec leaves these open. Each has the answer that the program gives today.
 - A month is final 16 minutes after it ends. Until then, late checks can change it.
 - Availability is null if no second outside maintenance has passed.
 - Maintenance can't start in the past. It needs no notice, and has no longest length.
-- If the server's clock is set back, announcing maintenance gets 409 until it has caught up with the
-  newest check, and so does revising a product until it has caught up with the last revision.
+- If the server's clock is set back, announcing or canceling maintenance and describing a product get
+  409 until it has caught up with the newest check. A revision also waits for the last revision.
+  A check is too late if it's over 15 minutes older than the newest one.
 - An outage is listed as an incident even if maintenance excuses all of it. Silence alone isn't one.
 - An incident that spans months is listed in each, with its true times and that month's seconds.
 - A customer's key names up to 100 products. Any other product gets 404, and a window shows them

@@ -1,5 +1,5 @@
 // Once a month has been called final, tries to change its figures by every route that writes.
-import server/scenarios { TestClient, kill, start, wait }
+import server/scenarios { TestClient, kill, move_clock, start, wait }
 import ./scene {
   add_component, describe_product, go_to, now, operator, plan_maintenance, probe, report,
   with_server,
@@ -94,5 +94,32 @@ test "a final month stays the same, whatever requests follow" (attempts: Attempt
       make(attempt, paris)
       expect march() == final
     }
+  })
+}
+
+test "a final month stays the same if the clock is set back" (attempts: Attempts) {
+  set_time_limit(2m)
+  with_server(() => {
+    paris = play_march()
+    _ = report(paris, "api", false)
+    final = march()
+    for attempt in attempts {
+      move_clock(-18m)
+      make(attempt, paris)
+      move_clock(18m)
+      expect march() == final
+    }
+  })
+}
+
+test "with the clock set back, no cancellation, revision or check reaches a final month" {
+  with_server(() => {
+    paris = play_march()
+    _ = report(paris, "api", false)
+    final = march()
+    move_clock(-18m)
+    make(each(Attempt.cancel_windows, :revise(:db), :check(:api, true, :current)), paris)
+    move_clock(18m)
+    expect march() == final
   })
 }

@@ -52,8 +52,8 @@ pub fn record(
 
 fn refusal(state: State, check: ReportedCheck, now: Second) -> Refusal? {
   if not state.components.has(check.component) { return :no_such_component }
-  if second_of(check.at) < now - max_delay { return :too_late }
   if second_of(check.at) > now + max_clock_lead { return :in_the_future }
+  if min(second_of(check.at), now) < state.present(now) - max_delay { return :too_late }
   none
 }
 

@@ -24,6 +24,15 @@ test "a check may be 15 minutes late or 10 seconds early, and no more" {
   expect condition_at(state, "api", 1000).outage_began == 1000
 }
 
+test "with the clock set back, a check can be 15 minutes older than the newest, and no more" {
+  var state = with_api(quorum: 1)
+  _ = report(edit state, "paris", 1000, false, now: 1000)
+  expect report(edit state, "paris", 99, true, now: 500) == :too_late
+  expect report(edit state, "paris", 100, true, now: 99) == :too_late  // It would count from 99.
+  expect report(edit state, "paris", 100, true, now: 100) is none
+  expect condition_at(state, "api", 1000).outage_began == 1000
+}
+
 test "a late check moves an outage's beginning, even past a silence" {
   var state = with_api(quorum: 1)
   _ = report(edit state, "paris", 500, false, now: 500)

@@ -53,11 +53,7 @@ fn announce(operator: Staff<Text>, request: Request, new: Announcement) -> Respo
   database.write(request, operator, (state, tx) => {
     components.check_exist(state, new.components)
     now = tx.now.seconds()
-
-    // If the clock has been set back, this could be dated before an outage that's already known.
-    if now < state.newest_check {
-      fail error.conflict("The server's clock is behind the newest check.", code: "clock_behind")
-    }
+    state.check_clock(now)
 
     starts = new.starts_at.map(stamp => second_of(stamp)) else now
     ends = second_of(new.ends_at)
@@ -108,6 +104,7 @@ fn cancel(operator: Staff<Text>, request: Request, id: Str) -> Response {
   database.write(request, operator, (state, tx) => {
     var window = error.found(state.windows.get(id))
     now = tx.now.seconds()
+    state.check_clock(now)
     if window.canceled is not none or window.ends <= now {
       fail error.conflict("That maintenance is already over.", code: "already_over")
     }

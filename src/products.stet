@@ -45,6 +45,7 @@ fn describe(operator: Staff<Text>, request: Request, name: Name, new: Descriptio
 
   database.write(request, operator, (state, tx) => {
     components.check_exist(state, new.components)
+    state.check_clock(tx.now.seconds())
     definition = Definition { components: new.components, needs: new.needs }
     revision = Revision { since: tx.now.seconds(), definition, target: new.target_percent }
     existing = state.products.get(name)

@@ -139,6 +139,16 @@ pub type State {
 
 pub State is store.Tables
 
+// The time is at least this, even if the clock says `now` because it has been set back.
+pub fn State.present(self, now: Second) -> Second { max(now, @newest_check) }
+
+// Refuses a change that would be dated `now`, and so reach into a past that's already known.
+pub fn State.check_clock(self, now: Second) {
+  if now < @newest_check {
+    fail error.conflict("The server's clock is behind the newest check.", code: "clock_behind")
+  }
+}
+
 pub const database = saved_state.Database<State>.new()
 
 pub State is saved_state.Stored {
@@ -153,6 +163,9 @@ pub State is saved_state.Stored {
     // A new table won't compile until it's listed here. Give it a rule, or write `name: _`.
     State { keys: _, components, products, windows, checks: _, history, newest_check } = after
     now = tx.now.seconds()
+    present = after.present(now)
+
+    tx.guard_rule("the newest check never gets older", newest_check >= before.newest_check)
 
     // A late check is judged by the component's settings, so new ones would reach into the past.
     are_components_fixed = components.all_old_rows(before.components, _ => false)
@@ -161,22 +174,24 @@ pub State is saved_state.Stored {
 
     is_past_kept = products.all_changes(before.products, (_, old_product, new_product) => {
       product = new_product else return false
-      product.revisions_before(now) == (old_product?.revisions_before(now) else [])
+      product.revisions_before(present) == (old_product?.revisions_before(present) else [])
     })
 
     tx.guard_rule("a product is never removed, and its past is never revised", is_past_kept)
 
     are_windows_honest = windows.all_changes(before.windows, (_, old_window, new_window) => {
       window = new_window else return false
-      was = old_window else return window.announced == now and now >= newest_check
-      was.canceled is none and window == Window { ..was, canceled: now }
+      if now < present { return false }
+      was = old_window else return window.announced == now
+      was.canceled is none and now < was.ends and window == Window { ..was, canceled: now }
     })
 
     kept_windows =
       tx.keeps_rule("maintenance is only announced or canceled as of now", are_windows_honest)
     proved require kept_windows
 
-    is_history_final = history.all_changes(before.history, ((_, at), _, _) => at >= now - max_delay)
+    is_history_final =
+      history.all_changes(before.history, ((_, at), _, _) => at >= present - max_delay)
     tx.guard_rule("history is final once it's too late for checks", is_history_final)
   }
 }

@@ -64,3 +64,24 @@ test "maintenance is never dated before a check that's been saved" {
     state.windows.put("new", announced_at(now))
   })
 }
+
+test "canceling never makes a window longer" {
+  var before = sample(), tx = saved_state.fake_tx("olga", Moment.from_seconds(now))
+  before.windows.put("w", Window { ..announced_at(0), ends: now - 1 })
+  var after = copy before
+  _ = after.windows.update("w", it => it.canceled = now)
+  saved_state.run_rules(before, after, edit tx)
+  expect tx.broken_rule is not none
+}
+
+test "a clock that's behind the newest check doesn't reopen the past" {
+  expect not is_allowed(state => state.newest_check = -1)
+  expect not is_allowed(state => {
+    state.newest_check = now + 1
+    match each(0..3) {
+      0 => _ = state.windows.update("w", it => it.canceled = now)
+      1 => state.products.put("shop", revised_at([0, now]))
+      else => state.history.put(("api", now - 900), Condition { health: :up })
+    }
+  })
+}
