@@ -111,10 +111,61 @@ pub fn Condition.followed_by(self, health: Health, second: Second) -> Condition 
 
 pub data Change { at: Second, condition: Condition }
 
-spec fn recorded_at(history: [Change], before: Condition, second: Int) -> Health {
-  last = history.last() else return before.health
-  if last.at <= second { return last.condition.health }
+spec fn recorded_at(history: [Change], before: Condition, second: Int) -> Condition {
+  last = history.last() else return before
+  if last.at <= second { return last.condition }
   recorded_at(history[..history.size - 1], before, second)
+}
+
+// The first second of the outage that's open at `second`, given the one that was open just before.
+pub spec fn outage_at(open_before: Int?, health: Health, second: Int) -> Int? {
+  if health is :up { return none }
+  if open_before is none and health is :down { second } else { open_before }
+}
+
+spec fn dates_outages(history: [Change], before: Condition, from: Int, to: Int) -> Bool {
+  recorded_at(history, before, from - 1) == before and every second in from..to {
+    recorded_at(history, before, second).outage_began == outage_at(
+      recorded_at(history, before, second - 1).outage_began,
+      recorded_at(history, before, second).health,
+      second,
+    )
+  }
+}
+
+// Whether the history has no second that's up from `first` through `last`.
+spec fn is_never_up(history: [Change], before: Condition, first: Int, last: Int) -> Bool {
+  every second in first..=last { recorded_at(history, before, second).health is not :up }
+}
+
+// What `dates_outages` means for one second, without going back a second at a time.
+spec fn has_true_beginning(history: [Change], before: Condition, from: Int, second: Int) -> Bool {
+  spec began = recorded_at(history, before, second).outage_began
+  if before.outage_began is not none and is_never_up(history, before, from, second) {
+    return began == before.outage_began
+  }
+
+  // It began at a second that was down, and it hasn't been up since.
+  (if began is some(first) {
+    from <= first <= second
+      and recorded_at(history, before, first).health is :down
+      and is_never_up(history, before, first, second)
+  })
+    // It began no later than any such second, which would leave room to announce maintenance.
+    and every down in from..=second {
+      if recorded_at(history, before, down).health is :down
+          and is_never_up(history, before, down, second) {
+        began is some(first) and first <= down
+      }
+    }
+}
+
+proof fn beginnings_are_true(history: [Change], before: Condition, from: Int, second: Int) {
+  require dates_outages(history, before, from, end_of_time), from - 1 <= second < end_of_time
+  decreases second - from + 1
+  claim has_true_beginning(history, before, from, second)
+
+  if second >= from { beginnings_are_true(history, before, from, second - 1) }
 }
 
 // Returns each change in a component's condition from the second `from` on, given its condition
@@ -127,12 +178,12 @@ pub fn changes(
   from: Second,
 ) -> List<Change> {
   claim every second in from..end_of_time {
-    recorded_at(result, before, second) == health_at(locations, policy, second)
+    recorded_at(result, before, second).health == health_at(locations, policy, second)
   }
 
   // Silence never counts as up.
   claim every second in from..end_of_time {
-    if recorded_at(result, before, second) is :up {
+    if recorded_at(result, before, second).health is :up {
       any checks in locations {
         any check in checks {
           check.passed and 0 <= second - check.at < policy.fresh_seconds
@@ -141,20 +192,28 @@ pub fn changes(
     }
   }
 
+  // Each outage has the right first second.
+  claim dates_outages(result, before, from, end_of_time)
+  claim every second in from..end_of_time { has_true_beginning(result, before, from, second) } by {
+    beginnings_are_true(result, before, from, second)
+  }
+
   var found = List<Change>(), condition = before, second = from
   while second < end_of_time {
     // What's been recorded is right so far, and says that the last condition lasts for good.
     invariant every earlier in from..second {
-      recorded_at(found, before, earlier) == health_at(locations, policy, earlier)
+      recorded_at(found, before, earlier).health == health_at(locations, policy, earlier)
     }
 
-    invariant every later in second..end_of_time {
-      recorded_at(found, before, later) == condition.health
+    invariant dates_outages(found, before, from, min(second, end_of_time))
+    invariant every later in second - 1..end_of_time {
+      recorded_at(found, before, later) == condition
     }
 
     verdict = judge(locations, policy, second)
-    if verdict.health != condition.health {
-      condition = condition.followed_by(verdict.health, second)
+    next = condition.followed_by(verdict.health, second)
+    if next != condition {
+      condition = next
       found.push(Change { at: second, condition })
     }
 
