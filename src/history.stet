@@ -3,6 +3,7 @@
 // Only changes of condition are kept for good. Checks are kept for as long as a late one could make
 // it necessary to judge their seconds again.
 import time
+import server/store
 import ./health { Check, Checks, Condition, Policy }
 import ./seconds { end_of_time, second_of, Second }
 import ./state { max_delay, Name, State }
@@ -99,9 +100,37 @@ fn checks_from(state: State, component: Str, location: Str, from: Second) -> Che
   rows.to_list().map((((_, _, at), passed)) => Check { at, passed })
 }
 
+pub type History = store.Table<(Text, Second), Condition>
+
+// A component's condition is that of its last change, and is unknown before the first.
+pub spec fn saved_at(history: History, component: Str, second: Int) -> Condition {
+  decreases second - Int.min_value() + 1
+
+  if not (Int.min_value() <= second <= Int.max_value()) { return Condition {} }
+  history.row((component, second)) else saved_at(history, component, second - 1)
+}
+
+proof fn lasts_until_a_change(history: History, component: Str, first: Int, last: Int) {
+  require Int.min_value() - 1 <= first <= last <= Int.max_value()
+  require every second in first + 1..=last { history.row((component, second)) is none }
+  decreases last - first
+  claim saved_at(history, component, last) == saved_at(history, component, first)
+
+  if first < last { lasts_until_a_change(history, component, first, last - 1) }
+}
+
 pub fn condition_at(state: State, component: Str, second: Second) -> Condition {
+  claim result == saved_at(state.history, component, second)
+
   so_far = state.history.all().under(component).through((component, second))
-  [condition] = so_far.reversed().limit(1).values() else return Condition {}
+  [((_, at), condition)] = so_far.reversed().limit(1).to_list() else {
+    proof lasts_until_a_change(state.history, component, Int.min_value() - 1, second)
+    return Condition {}
+  }
+
+  prove at <= second
+  prove state.history.row((component, at)) == condition
+  proof lasts_until_a_change(state.history, component, at, second)
   condition
 }
 
@@ -109,6 +138,11 @@ pub fn condition_at(state: State, component: Str, second: Second) -> Condition {
 pub fn next_change(state: State, component: Str, second: Second) -> Second {
   require second < end_of_time
   claim second < result
+  claim every later in second..result {
+    saved_at(state.history, component, later) == saved_at(state.history, component, second)
+  } by {
+    lasts_until_a_change(state.history, component, second, later)
+  }
 
   rest = state.history.all().under(component).after((component, second))
   [(_, at)] = rest.limit(1).keys() else return end_of_time
