@@ -111,7 +111,7 @@ pub fn Condition.followed_by(self, health: Health, second: Second) -> Condition 
 
 pub data Change { at: Second, condition: Condition }
 
-spec fn recorded_at(history: [Change], before: Condition, second: Int) -> Condition {
+pub spec fn recorded_at(history: [Change], before: Condition, second: Int) -> Condition {
   last = history.last() else return before
   if last.at <= second { return last.condition }
   recorded_at(history[..history.size - 1], before, second)
@@ -123,7 +123,7 @@ pub spec fn outage_at(open_before: Int?, health: Health, second: Int) -> Int? {
   if open_before is none and health is :down { second } else { open_before }
 }
 
-spec fn dates_outages(history: [Change], before: Condition, from: Int, to: Int) -> Bool {
+pub spec fn dates_outages(history: [Change], before: Condition, from: Int, to: Int) -> Bool {
   recorded_at(history, before, from - 1) == before and every second in from..to {
     recorded_at(history, before, second).outage_began == outage_at(
       recorded_at(history, before, second - 1).outage_began,
@@ -198,6 +198,9 @@ pub fn changes(
     beginnings_are_true(result, before, from, second)
   }
 
+  claim every change in result { from <= change.at }
+  claim every i in 1..result.size { result[i - 1].at < result[i].at }
+
   var found = List<Change>(), condition = before, second = from
   while second < end_of_time {
     // What's been recorded is right so far, and says that the last condition lasts for good.
@@ -205,6 +208,7 @@ pub fn changes(
       recorded_at(found, before, earlier).health == health_at(locations, policy, earlier)
     }
 
+    invariant every change in found { from <= change.at < second }
     invariant dates_outages(found, before, from, min(second, end_of_time))
     invariant every later in second - 1..end_of_time {
       recorded_at(found, before, later) == condition

@@ -2,9 +2,11 @@
 //
 // Only changes of condition are kept for good. Checks are kept for as long as a late one could make
 // it necessary to judge their seconds again.
+part proofs/history
+
 import time
 import server/store
-import ./health { Check, Checks, Condition, Policy }
+import ./health { Change, Check, Checks, Condition, Policy }
 import ./seconds { end_of_time, second_of, Second }
 import ./state { max_delay, Name, State }
 
@@ -24,6 +26,8 @@ pub fn record(
   checks: [ReportedCheck],
   now: Second,
 ) -> List<RefusedCheck> {
+  claim if has_true_dates(old state.history) { has_true_dates(state.history) }
+
   var refused = List<RefusedCheck>(), earliest = Map<Text, Second>()
   for index, check in checks {
     if refusal(state, check, now) is some(reason) {
@@ -43,6 +47,8 @@ pub fn record(
   }
 
   for name, from in earliest {
+    invariant if has_true_dates(old state.history) { has_true_dates(state.history) }
+
     component = state.components.get(name) else panic("checks of unknown components are refused")
     judge_again(edit state, name, component.policy, from)
     forget_checks(edit state, name, location, now - max_delay - component.policy.fresh_seconds)
@@ -58,16 +64,110 @@ fn refusal(state: State, check: ReportedCheck, now: Second) -> Refusal? {
   none
 }
 
+// Whether every outage in every component's history has the right first second.
+pub spec fn has_true_dates(history: History) -> Bool {
+  every component: Text { is_dated(history, component) }
+}
+
+spec fn is_dated(history: History, component: Str) -> Bool {
+  every second in Int.min_value()..end_of_time {
+    saved_at(history, component, second).outage_began == health.outage_at(
+      saved_at(history, component, second - 1).outage_began,
+      saved_at(history, component, second).health,
+      second,
+    )
+  }
+}
+
 // Replaces a component's history from the second `from` on.
 fn judge_again(edit state: State, component: Str, policy: Policy, from: Second) {
+  claim if has_true_dates(old state.history) { has_true_dates(state.history) }
+
   checks = locations(state, component).map(place => checks_from(state, component, place, from))
   before = condition_at(state, component, from - 1)
-  for key in state.history.all().under(component).from((component, from)).keys() {
-    state.history.remove(key)
+  changes = health.changes(checks, policy, before, from)
+  spec was = state.history
+  remove_from(edit state.history, component, from)
+  spec cut = state.history
+  add_changes(edit state.history, component, changes, from)
+  proof same_rows_same_past(was, cut, component, from - 1)
+  proof keeps_true_dates(was, state.history, component, changes, from)
+}
+
+fn remove_from(edit history: History, component: Str, from: Second) {
+  claim every name: Text {
+    every at: Second {
+      history.row((name, at))
+        == if name == component and at >= from { none } else { (old history).row((name, at)) }
+    }
   }
 
-  for change in health.changes(checks, policy, before, from) {
-    state.history.put((component, change.at), change.condition)
+  keys = history.all().under(component).from((component, from)).keys()
+  for done, key in keys {
+    invariant every name: Text {
+      every at: Second {
+        history.row((name, at))
+          == if keys[..done].has((name, at)) { none } else { (old history).row((name, at)) }
+      }
+    }
+
+    history.remove(key)
+  }
+}
+
+fn add_changes(edit history: History, component: Str, changes: [Change], from: Second) {
+  proved require every at: Second {
+    if at >= from { history.row((component, at)) is none }
+  }
+
+  proved require every change in changes { from <= change.at }
+  proved require every i in 1..changes.size { changes[i - 1].at < changes[i].at }
+  spec before = saved_at(old history, component, from - 1)
+  claim every name: Text {
+    every at: Second {
+      if name != component or at < from { history.row((name, at)) == (old history).row((name, at)) }
+    }
+  }
+
+  claim every second in from..end_of_time {
+    saved_at(history, component, second) == health.recorded_at(changes, before, second)
+  }
+
+  prove every second in from..end_of_time { saved_at(history, component, second) == before } by {
+    lasts_until_a_change(history, component, from - 1, second)
+  }
+
+  for done, change in changes {
+    invariant every name: Text {
+      every at: Second {
+        if name != component or at < from {
+          history.row((name, at)) == (old history).row((name, at))
+        }
+      }
+    }
+
+    invariant every at: Second {
+      if at >= (if done == 0 { from } else { changes[done - 1].at + 1 }) {
+        history.row((component, at)) is none
+      }
+    }
+
+    invariant every second in from..end_of_time {
+      saved_at(history, component, second) == health.recorded_at(changes[..done], before, second)
+    }
+
+    spec was = history
+    history.put((component, change.at), change.condition)
+    prove every second in from..end_of_time {
+      saved_at(history, component, second)
+        == if second < change.at { saved_at(was, component, second) } else { change.condition }
+    } by {
+      if second < change.at {
+        same_rows_same_past(was, history, component, second)
+      } else {
+        lasts_until_a_change(history, component, change.at, second)
+      }
+    }
   }
 }
 
@@ -108,15 +208,6 @@ pub spec fn saved_at(history: History, component: Str, second: Int) -> Condition
 
   if not (Int.min_value() <= second <= Int.max_value()) { return Condition {} }
   history.row((component, second)) else saved_at(history, component, second - 1)
-}
-
-proof fn lasts_until_a_change(history: History, component: Str, first: Int, last: Int) {
-  require Int.min_value() - 1 <= first <= last <= Int.max_value()
-  require every second in first + 1..=last { history.row((component, second)) is none }
-  decreases last - first
-  claim saved_at(history, component, last) == saved_at(history, component, first)
-
-  if first < last { lasts_until_a_change(history, component, first, last - 1) }
 }
 
 pub fn condition_at(state: State, component: Str, second: Second) -> Condition {

@@ -4,6 +4,7 @@ import json { Json }
 import server/saved_state { Tx }
 import server/store
 import ./health { Condition, Policy }
+import ./history { has_true_dates }
 import ./seconds { end_of_time, Second }
 
 // Names appear in paths, and have one spelling each.
@@ -193,5 +194,11 @@ pub State is saved_state.Stored {
     is_history_final =
       history.all_changes(before.history, ((_, at), _, _) => at >= present - max_delay)
     tx.guard_rule("history is final once it's too late for checks", is_history_final)
+
+    if not tx.skips_proof {
+      proved require if has_true_dates(before.history) { has_true_dates(history) }
+    }
   }
 }
+
+pub proof fn new_history_has_true_dates() { claim has_true_dates(State {}.history) }
