@@ -26,6 +26,8 @@ pub fn find(
 
   // An outage that outlasts the period is followed to its end.
   while past.second <= now and (past.second < end or open is not none) {
+    invariant past.is_true_to(state, product)
+
     is_counted = past.second < counted_until
     stretch = past.next(state, product, limit: if is_counted { counted_until } else { now + 1 })
     if stretch.outage_began is some(began) {

@@ -3,8 +3,9 @@
 import ./health { Condition }
 import ./history
 import ./seconds { end_of_time, Second }
-import ./state { Definition, Product, State }
+import ./state { Definition, Product, State, Window }
 import ./status { Part, Plan, Status }
+import ./timeline { began_at, definition_at, health_at, part_at, parts_at, seconds_with, status_at }
 
 // Seconds that all count alike, from `from` up to but not including `to`.
 pub data Stretch { from: Second, to: Second, status: Status, outage_began: Second? }
@@ -21,22 +22,72 @@ pub type Replay {
   parts: List<Part> = [],  // one for each source
 }
 
+// Whether what it remembers is right for the seconds that it has yet to replay.
+pub spec fn Replay.is_true_to(self, state: State, product: Product) -> Bool {
+  if @second < product.created() { return false }
+
+  // It may start at a second that's up without knowing what came before.
+  knows_outage = @condition.outage_began == began_at(state, product, @second - 1)
+  if not knows_outage and health_at(state, product, @second) is not :up { return false }
+  if @second >= @revision_ends { return true }
+
+  definition = definition_at(product, @second)
+  @is_following(state, definition)
+    and every later in @second..@revision_ends { definition_at(product, later) == definition }
+}
+
+spec fn Replay.is_following(self, state: State, definition: Definition) -> Bool {
+  @needed == definition.needed() and are_sources(state, definition, @sources, @parts, @second)
+}
+
+spec fn are_sources(
+  state: State,
+  definition: Definition,
+  sources: [Source],
+  parts: [Part],
+  from: Int,
+) -> Bool {
+  sources.size == definition.components.size
+    and parts.size == sources.size
+    and every i in 0..sources.size {
+      sources[i].component == definition.components[i]
+        and is_source(state, sources[i], parts[i], from)
+    }
+}
+
+spec fn is_source(state: State, source: Source, part: Part, from: Int) -> Bool {
+  opaque
+  are_plans(state, source.component, from, source.plans)
+    and every later in from..source.until { part == part_at(state, source.component, later) }
+}
+
+proof fn stays_a_source(state: State, source: Source, part: Part, from: Int, later: Int) {
+  require is_source(state, source, part, from), from <= later
+  claim is_source(state, source, part, later)
+}
+
 // Returns a replay whose next stretch begins at `from`. An outage that's under way then keeps its
 // true beginning, however long ago that was.
 pub fn starting_at(state: State, product: Product, from: Second) -> Replay {
   require product.created() <= from < end_of_time
-  claim result.second == from
+  claim result.second == from and result.is_true_to(state, product)
 
   start = before_any_outage(state, product, from)
   var replay = Replay { second: start, revision_ends: start }
-  while replay.second < from { _ = replay.next(state, product, limit: from) }
+  while replay.second < from {
+    invariant replay.is_true_to(state, product)
+
+    _ = replay.next(state, product, limit: from)
+  }
+
   replay
 }
 
 // Finds a second, no later than `from`, at which no earlier outage can still be open.
 fn before_any_outage(state: State, product: Product, from: Second) -> Second {
   require product.created() <= from
-  claim result <= from
+  claim product.created() <= result <= from
+  claim result == product.created() or health_at(state, product, result) is :up
 
   var distance = 0
   while from - distance > product.created() {
@@ -48,17 +99,30 @@ fn before_any_outage(state: State, product: Product, from: Second) -> Second {
 }
 
 fn was_up(state: State, product: Product, second: Second) -> Bool {
+  claim result == (health_at(state, product, second) is :up)
+
   definition = product.revision_at(second).definition
   parts = definition.components.map(name => {
     Part { condition: history.condition_at(state, name, second), announced: none }
   })
 
+  spec all = parts_at(state, product, second)
+  prove all.size == parts.size
+    and every i in 0..parts.size { all[i].condition == parts[i].condition }
+  prove all.count(part => part.condition.health is :up)
+    == parts.count(part => part.condition.health is :up)
   status.product_health(parts, definition.needed()) is :up
 }
 
 // Returns the next stretch, which ends at `limit` or before. The one after it may be just the same.
 pub fn Replay.next(edit self, state: State, product: Product, limit: Second) -> Stretch {
   require @second < limit <= end_of_time
+  proved require @is_true_to(state, product)
+  claim @is_true_to(state, product)
+  claim every second in result.from..result.to {
+    result.status == status_at(state, product, second)
+      and result.outage_began == began_at(state, product, second)
+  }
 
   // The stretches leave no gap, and never overlap.
   claim result.from == old @second and result.to == @second
@@ -70,13 +134,24 @@ pub fn Replay.next(edit self, state: State, product: Product, limit: Second) -> 
     @revision_ends = product.next_revision(from)
   }
 
-  var to = min(limit, @revision_ends)
-  for index, edit source in @sources {
-    if source.until <= from { @parts[index] = source.look_up(state, from) }
-    to = min(to, source.until)
+  to = min(min(limit, @revision_ends), @refresh(state, proof_only(definition_at(product, from))))
+  prove every second in from..to { parts_at(state, product, second) == @parts } by {
+    prove definition_at(product, second) == definition_at(product, from)
+    prove every i in 0..@parts.size { parts_at(state, product, second)[i] == @parts[i] }
   }
 
   @condition = @condition.followed_by(status.product_health(@parts, @needed), from)
+  prove every second in from..to { health_at(state, product, second) == @condition.health }
+  prove every second in from..to {
+    began_at(state, product, second) == @condition.outage_began
+  } by {
+    timeline.outage_lasts(state, product, from, second)
+  }
+
+  prove every i in 0..@sources.size { is_source(state, @sources[i], @parts[i], to) } by {
+    stays_a_source(state, @sources[i], @parts[i], from, to)
+  }
+
   @second = to
   Stretch {
     from,
@@ -86,29 +161,111 @@ pub fn Replay.next(edit self, state: State, product: Product, limit: Second) -> 
   }
 }
 
+// Looks up the parts that are out of date, and returns when the next one will be.
+fn Replay.refresh(edit self, state: State, definition: ProofOnly<Definition>) -> Second {
+  require @second < end_of_time
+  proved require @is_following(state, definition)
+  claim @is_following(state, definition)
+  claim @second < result and every source in @sources { result <= source.until }
+  claim @second == old @second
+    and @condition == old @condition
+    and @revision_ends == old @revision_ends
+
+  var until = end_of_time
+  for index, edit source in @sources {
+    invariant are_sources(state, definition, @sources, @parts, @second)
+    invariant @second < until and every i in 0..index { until <= @sources[i].until }
+
+    if source.until <= @second { @parts[index] = source.look_up(state, @second) }
+    until = min(until, source.until)
+  }
+
+  until
+}
+
 // Switches to another definition. An open outage stays open, so revising a product is no way to
 // start afresh.
 fn Replay.follow(edit self, state: State, definition: Definition) {
+  claim @is_following(state, definition)
+  claim @second == old @second and @condition == old @condition
+
   @needed = definition.needed()
   @parts =
     List.filled(definition.components.size, Part { condition: Condition {}, announced: none })
+  windows = windows_from(state, @second)
   @sources = definition.components.map(component => {
-    Source { component, plans: plans_from(state, component, @second), until: @second }
+    Source { component, plans: plans_for(windows, component), until: @second }
   })
 }
 
-fn plans_from(state: State, component: Str, from: Second) -> List<Plan> {
-  state.windows.all_by(it => it.ending).under(component).after((component, from)).map(row => {
-    window = row.value()
+// The windows that aren't over by the second `from`.
+fn windows_from(state: State, from: Second) -> List<Window> {
+  claim are_windows_from(state, from, result)
+
+  state.windows.all_by(it => it.ending).after(from).values()
+}
+
+spec fn are_windows_from(state: State, from: Int, windows: [Window]) -> Bool {
+  (every window in windows {
+    any id: Text { state.windows.row(id) == window }
+  })
+    and every id: Text {
+      if state.windows.row(id) is some(window) and window.until() > from { windows.has(window) }
+    }
+}
+
+fn plans_for(windows: [Window], component: Str) -> List<Plan> {
+  claim every plan in result {
+    any window in windows { is_plan_of(plan, window, component) }
+  }
+
+  claim every window in windows {
+    if window.components.any(name => name == component) {
+      any plan in result { is_plan_of(plan, window, component) }
+    }
+  }
+
+  windows.filter_map(window => {
+    if not window.components.any(name => name == component) { return none }
     Plan { announced: window.announced, starts: window.starts, ends: window.until() }
   })
 }
 
+spec fn is_plan_of(plan: Plan, window: Window, component: Str) -> Bool {
+  window.components.any(name => name == component)
+    and plan.announced == window.announced
+    and plan.starts == window.starts
+    and plan.ends == (window.canceled else window.ends)
+}
+
+// Whether these are all of a component's windows that matter from the second `from` on.
+spec fn are_plans(state: State, component: Str, from: Int, plans: [Plan]) -> Bool {
+  (every plan in plans {
+    any id: Text {
+      state.windows.row(id) is some(window) and is_plan_of(plan, window, component)
+    }
+  })
+    and every id: Text {
+      if state.windows.row(id) is some(window)
+          and window.components.any(name => name == component)
+          and window.until() > from {
+        any plan in plans { is_plan_of(plan, window, component) }
+      }
+    }
+}
+
 fn Source.look_up(edit self, state: State, second: Second) -> Part {
   require second < end_of_time
+  proved require are_plans(state, @component, second, @plans)
   claim second < @until
+  claim @component == old @component and @plans == old @plans
+  claim every later in second..@until { result == part_at(state, @component, later) }
 
   cover = status.cover(@plans, second)
+  prove every later in second..cover.until {
+    timeline.is_first_announced(state, @component, later, cover.announced)
+  }
+
   @until = min(cover.until, history.next_change(state, @component, second))
   Part { condition: history.condition_at(state, @component, second), announced: cover.announced }
 }
@@ -116,6 +273,14 @@ fn Source.look_up(edit self, state: State, second: Second) -> Part {
 // How many seconds had each status.
 pub data Tally { up: Int = 0, down: Int = 0, maintenance: Int = 0, unknown: Int = 0 }
   where up >= 0, down >= 0, maintenance >= 0, unknown >= 0
+
+// Whether each second from `from` up to but not including `to` is counted as what it was.
+pub spec fn Tally.counts(self, state: State, product: Product, from: Int, to: Int) -> Bool {
+  @up == seconds_with(state, product, :up, from, to)
+    and @down == seconds_with(state, product, :down, from, to)
+    and @maintenance == seconds_with(state, product, :maintenance, from, to)
+    and @unknown == seconds_with(state, product, :unknown, from, to)
+}
 
 pub fn Tally.add(edit self, stretch: Stretch) {
   require stretch.from < stretch.to
@@ -132,14 +297,29 @@ pub fn Tally.add(edit self, stretch: Stretch) {
 pub fn tally(state: State, product: Product, from: Second, to: Second) -> Tally {
   require product.created() <= from <= to < end_of_time
 
+  claim result.counts(state, product, from, to)
+
   // Every second is counted once, however many components fail in it.
   claim result.up + result.down + result.maintenance + result.unknown == to - from
 
   var replay = starting_at(state, product, from), total = Tally {}
   while replay.second < to {
+    invariant replay.is_true_to(state, product)
+    invariant total.counts(state, product, from, replay.second)
     invariant total.up + total.down + total.maintenance + total.unknown == replay.second - from
 
-    total.add(replay.next(state, product, limit: to))
+    stretch = replay.next(state, product, limit: to)
+    prove every status: Status {
+      seconds_with(state, product, status, from, stretch.to)
+        == seconds_with(state, product, status, from, stretch.from)
+          + if status == stretch.status { stretch.to - stretch.from } else { 0 }
+    } by {
+      timeline.counts_stretch(
+        state, product, status, stretch.status, from, stretch.from, stretch.to,
+      )
+    }
+
+    total.add(stretch)
   }
 
   total

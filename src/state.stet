@@ -57,14 +57,23 @@ pub fn Product.revisions_before(self, second: Second) -> List<Revision> {
   @revisions.filter(revision => revision.since < second)
 }
 
+pub spec fn revision_in_force(product: Product, second: Int) -> Revision {
+  product.revisions.last_where(revision => revision.since <= second) else product.revisions[0]
+}
+
 pub fn Product.revision_at(self, second: Second) -> Revision {
   require @created() <= second
+  claim result == revision_in_force(self, second)
 
   @revisions[@revisions.partition_point(revision => revision.since <= second) - 1]
 }
 
 // When the first revision after `second` takes over.
 pub fn Product.next_revision(self, second: Second) -> Second {
+  claim every later in second..result {
+    revision_in_force(self, later) == revision_in_force(self, second)
+  }
+
   @revisions.first_where(revision => revision.since > second)?.since else end_of_time
 }
 
@@ -98,12 +107,12 @@ pub fn Window.concerns(self, product: Product, component: Name) -> Bool {
   })
 }
 
-pub data WindowIndexes { ending: store.Index<(Text, Second)> }  // by component and end
+// A proof can't follow a range of an index that has several keys for a row, so this isn't by
+// component too.
+pub data WindowIndexes { ending: store.Index<Second> }
 
 WindowIndexes is store.Indexes<Text, Window> {
-  fn add_keys(edit self, _id: Text, window: Window) {
-    for component in window.components { @ending.add((component, window.until())) }
-  }
+  fn add_keys(edit self, _id: Text, window: Window) { @ending.add(window.until()) }
 }
 
 // Whom a key was issued to.

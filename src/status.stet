@@ -71,10 +71,10 @@ fn is_before(second: Second, outage_began: Second?) -> Bool {
   second < began
 }
 
-spec fn came_in_time(part: Part, product: Condition) -> Bool {
+pub spec fn came_in_time(part: Part, product_outage_began: Int?) -> Bool {
   part.announced is some(announced)
     and not (part.condition.outage_began is some(began) and began <= announced)
-    and not (product.outage_began is some(began) and began <= announced)
+    and not (product_outage_began is some(began) and began <= announced)
 }
 
 // `product` is the product's own condition. The second is maintenance if the announced work alone
@@ -82,9 +82,10 @@ spec fn came_in_time(part: Part, product: Condition) -> Bool {
 pub fn status(parts: [Part], needed: Int, product: Condition) -> Status {
   require 1 <= needed <= parts.size
   claim (result is :maintenance)
-    == (parts.count(part => came_in_time(part, product)) > parts.size - needed
-      and parts.count(part => part.condition.health is :down and not came_in_time(part, product))
-        <= parts.size - needed)
+    == (parts.count(part => came_in_time(part, product.outage_began)) > parts.size - needed
+      and parts.count(
+        part => part.condition.health is :down and not came_in_time(part, product.outage_began)
+      ) <= parts.size - needed)
   claim match result {
     :up => product.health is :up
     :down => product.health is :down

@@ -1,0 +1,154 @@
+// What each second of a product counts as, read straight from the saved data. This is the meaning
+// that the reports are proved to have. Only claims use it, so it's slow and plain.
+import ./health { outage_at, Health }
+import ./status { came_in_time, Part, Status }
+import ./seconds { Second }
+import ./history { saved_at }
+import ./state { revision_in_force, Definition, Product, State, Window }
+
+pub spec fn covers(window: Window, component: Str, second: Int) -> Bool {
+  window.components.any(name => name == component)
+    and window.starts <= second < (window.canceled else window.ends)
+}
+
+// When the first of the windows that cover a component at `second` was announced.
+pub spec fn first_announced(state: State, component: Str, second: Int) -> Int? {
+  opaque
+
+  claim is_first_announced(state, component, second, result)
+
+  spec rows = state.windows.entries()
+  prove every id: Text {
+    if state.windows.row(id) is some(window) { rows.has((id, window)) }
+  }
+
+  first_among(rows, component, second)
+}
+
+spec fn first_among(rows: [(Text, Window)], component: Str, second: Int) -> Second? {
+  claim result is none or any (_, window) in rows {
+    covers(window, component, second) and result == window.announced
+  }
+
+  claim every (_, window) in rows {
+    if covers(window, component, second) { result is some(first) and first <= window.announced }
+  }
+
+  (_, window) = rows.last() else return none
+  earlier = first_among(rows[..rows.size - 1], component, second)
+  if not covers(window, component, second) { return earlier }
+  min(window.announced, earlier else window.announced)
+}
+
+pub spec fn is_first_announced(state: State, component: Str, second: Int, announced: Int?) -> Bool {
+  (announced is none or any id: Text {
+    state.windows.row(id) is some(window)
+      and covers(window, component, second)
+      and announced == window.announced
+  })
+    and every id: Text {
+      if state.windows.row(id) is some(window) and covers(window, component, second) {
+        announced is some(first) and first <= window.announced
+      }
+    }
+}
+
+pub spec fn part_at(state: State, component: Str, second: Int) -> Part {
+  opaque
+  Part {
+    condition: saved_at(state.history, component, second),
+    announced: first_announced(state, component, second),
+  }
+}
+
+pub spec fn definition_at(product: Product, second: Int) -> Definition {
+  opaque
+  revision_in_force(product, second).definition
+}
+
+pub spec fn parts_at(state: State, product: Product, second: Int) -> List<Part> {
+  opaque
+  definition_at(product, second).components.map(component => part_at(state, component, second))
+}
+
+pub spec fn needed_at(product: Product, second: Int) -> Int {
+  definition = definition_at(product, second)
+  match definition.needs {
+    :all => definition.components.size
+    :any => 1
+    :at_least(count) => count
+  }
+}
+
+pub spec fn health_at(state: State, product: Product, second: Int) -> Health {
+  opaque
+  (parts, needed) = (parts_at(state, product, second), needed_at(product, second))
+  if parts.count(part => part.condition.health is :up) >= needed { return :up }
+  if parts.count(part => part.condition.health is not :down) < needed { :down } else { :unknown }
+}
+
+// The first second of the product's outage, if one is open.
+pub spec fn began_at(state: State, product: Product, second: Int) -> Int? {
+  decreases second - product.revisions[0].since + 1
+
+  if second < product.revisions[0].since { return none }
+  outage_at(began_at(state, product, second - 1), health_at(state, product, second), second)
+}
+
+pub spec fn status_at(state: State, product: Product, second: Int) -> Status {
+  opaque
+  (parts, began) = (parts_at(state, product, second), began_at(state, product, second))
+  spare = parts.size - needed_at(product, second)
+  planned = parts.count(part => came_in_time(part, began))
+  unplanned = parts.count(part => part.condition.health is :down and not came_in_time(part, began))
+  if planned > spare and unplanned <= spare { return :maintenance }
+  match health_at(state, product, second) {
+    :up => :up
+    :down => :down
+    :unknown => :unknown
+  }
+}
+
+// How many of the seconds from `from` up to but not including `to` have this status.
+pub spec fn seconds_with(
+  state: State,
+  product: Product,
+  status: Status,
+  from: Int,
+  to: Int,
+) -> Int {
+  range_list(from, to).count(second => status_at(state, product, second) == status)
+}
+
+pub proof fn counts_stretch(
+  state: State,
+  product: Product,
+  wanted: Status,
+  status: Status,
+  from: Int,
+  middle: Int,
+  to: Int,
+) {
+  require from <= middle <= to
+  require every second in middle..to { status_at(state, product, second) == status }
+  decreases to - middle
+  claim seconds_with(state, product, wanted, from, to)
+    == seconds_with(state, product, wanted, from, middle)
+      + if wanted == status { to - middle } else { 0 }
+
+  if middle < to {
+    counts_stretch(state, product, wanted, status, from, middle, to - 1)
+  }
+}
+
+pub proof fn outage_lasts(state: State, product: Product, first: Int, last: Int) {
+  require product.revisions[0].since <= first <= last
+  require every second in first..=last {
+    health_at(state, product, second) == health_at(state, product, first)
+  }
+
+  decreases last - first
+  claim began_at(state, product, last) == began_at(state, product, first)
+
+  if first < last { outage_lasts(state, product, first, last - 1) }
+}
