@@ -2,6 +2,8 @@
 import ./replay { Tally }
 import ./seconds { Second }
 import ./state { Product, State }
+import ./status { Status }
+import ./timeline { began_at, health_at, seconds_with }
 
 // `ended` is the first second that was up again. `seconds` only counts those in the period that was
 // asked for, so a month's incidents add up to its downtime.
@@ -9,6 +11,41 @@ pub data Incident { began: Second, ended: Second? = none, seconds: Tally = Tally
 
 // If there are more than were asked for, `next` is the `from` that finds the rest.
 pub data Found { incidents: List<Incident>, next: Second? = none }
+
+// Whether the incident's outage was open from `from`, or from when it began, until the second `to`,
+// and its seconds before `counted_until` are counted as what they were.
+spec fn Incident.lasts(
+  self,
+  state: State,
+  product: Product,
+  from: Int,
+  to: Int,
+  counted_until: Int,
+) -> Bool {
+  opaque
+  first = max(@began, from)
+  first < to
+    and (every second in first..to { began_at(state, product, second) == @began })
+    and @seconds.counts(state, product, first, min(to, counted_until))
+}
+
+spec fn Incident.is_true(
+  self,
+  state: State,
+  product: Product,
+  from: Int,
+  end: Int,
+  now: Int,
+) -> Bool {
+  opaque
+  @lasts(state, product, from, @ended else now + 1, min(end, now))
+    and max(@began, from) < end
+    and (@ended is not some(ended) or ended <= now and health_at(state, product, ended) is :up)
+}
+
+pub spec fn downtime(incidents: [Incident]) -> Int {
+  incidents.sum(incident => incident.seconds.down)
+}
 
 // Finds the first `limit` outages that were open at some time from `from` up to but not including
 // `end`. The second `now` can begin or end one, but isn't counted until it has passed.
@@ -20,20 +57,81 @@ pub fn find(
   now: Second,
   limit: Int,
 ) -> Found {
+  require from <= min(end, now), limit >= 1
+
+  // The incidents add up to the downtime, as far as the second at which the next page begins.
+  claim downtime(result.incidents)
+    == seconds_with(state, product, :down, from, result.next else min(end, now))
+  claim if result.next is some(next) { from < next <= min(end, now) }
+
+  // Each has its true times and seconds, and no outage is left out, even if it's all excused.
+  claim every incident in result.incidents { incident.is_true(state, product, from, end, now) }
+  claim every second in from..(result.next else min(end, now + 1)) {
+    if began_at(state, product, second) is some(began) {
+      any incident in result.incidents { incident.began == began }
+    }
+  }
+
   counted_until = min(end, now)
   var past = replay.starting_at(state, product, from)
   var incidents = List<Incident>(), open: Incident? = none
 
   // An outage that outlasts the period is followed to its end.
   while past.second <= now and (past.second < end or open is not none) {
-    invariant past.is_true_to(state, product)
+    invariant past.is_true_to(state, product) and from <= past.second <= now + 1
+    invariant downtime(incidents) + (open?.seconds.down else 0)
+      == seconds_with(state, product, :down, from, min(past.second, counted_until))
+    invariant if past.second == from {
+      incidents.is_empty() and open is none
+    } else {
+      open?.began == began_at(state, product, past.second - 1)
+    }
+
+    invariant if open is some(incident) {
+      incidents.size < limit
+        and incident.ended is none
+        and max(incident.began, from) < end
+        and incident.lasts(state, product, from, past.second, counted_until)
+    }
+
+    invariant every incident in incidents { incident.is_true(state, product, from, end, now) }
+    invariant every second in from..past.second {
+      if began_at(state, product, second) is some(began) {
+        open?.began == began or any incident in incidents { incident.began == began }
+      }
+    }
 
     is_counted = past.second < counted_until
     stretch = past.next(state, product, limit: if is_counted { counted_until } else { now + 1 })
+    prove stretch.outage_began == began_at(state, product, stretch.from)
+      and stretch.status == timeline.status_at(state, product, stretch.from)
+    proof timeline.outage_facts(state, product, stretch.from)
+    proof timeline.counts_stretch(
+      state, product, :down, stretch.status, from, stretch.from, stretch.to,
+    )
     if stretch.outage_began is some(began) {
       if incidents.size == limit { return Found { incidents, next: began } }
       var incident = open else Incident { began }
+      prove incident.began == began
+      prove open is not none or max(began, from) == stretch.from
+      prove every status: Status {
+        seconds_with(state, product, status, max(began, from), stretch.to)
+          == seconds_with(state, product, status, max(began, from), stretch.from)
+            + if status == stretch.status { stretch.to - stretch.from } else { 0 }
+      } by {
+        timeline.counts_stretch(
+          state,
+          product,
+          status,
+          stretch.status,
+          max(began, from),
+          stretch.from,
+          stretch.to,
+        )
+      }
+
       if is_counted { incident.seconds.add(stretch) }
+      prove incident.lasts(state, product, from, past.second, counted_until)
       open = incident
     } else if open.take() is some(incident) {
       incidents.push(Incident { ..incident, ended: stretch.from })

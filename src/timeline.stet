@@ -152,3 +152,14 @@ pub proof fn outage_lasts(state: State, product: Product, first: Int, last: Int)
 
   if first < last { outage_lasts(state, product, first, last - 1) }
 }
+
+pub proof fn outage_facts(state: State, product: Product, second: Int) {
+  require product.revisions[0].since <= second
+  decreases second - product.revisions[0].since
+  claim if began_at(state, product, second) is some(began) { began <= second }
+  claim if status_at(state, product, second) is :down {
+    began_at(state, product, second) is not none
+  }
+
+  if product.revisions[0].since < second { outage_facts(state, product, second - 1) }
+}
