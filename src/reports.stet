@@ -9,8 +9,9 @@ import ./incidents
 import ./paging { Page, PageSize }
 import ./replay { Tally }
 import ./seconds { month_bounds, second_of, timestamp, Second }
-import ./state { Name, database, max_delay, Percent, Product, State, Target }
+import ./state { Name, database, max_delay, Percent, Product, revision_in_force, State, Target }
 import ./status { Status }
+import ./timeline
 import ./uptime { Budget }
 
 pub fn add_routes(edit router: http.Router<Text>) {
@@ -74,23 +75,51 @@ fn show_availability(
 ) -> Availability {
   now = Clock.now().seconds()
   database.read(request, state => {
-    product = access.product(state, caller, name)
-    period = period_of(product, wanted.month, now)
-    tally = replay.tally(state, product, period.from, period.to)
-
-    // A month keeps the target that it began with, so a bad one can't be rescued by lowering it.
-    target = product.revision_at(period.from).target
-    Availability {
-      month: period.month,
-      from: timestamp(period.from),
-      to: timestamp(period.to),
-      is_final: period.end <= now - max_delay - time_to_save,
-      seconds: tally,
-      availability_percent: uptime.availability(tally),
-      target_percent: target,
-      budget: uptime.budget(target, tally, to_come: period.end - period.to),
-    }
+    month_figures(state, access.product(state, caller, name), wanted.month, now)
   })
+}
+
+fn month_figures(
+  state: State,
+  product: Product,
+  month: time.YearMonth?,
+  now: Second,
+) -> Availability {
+  claim succeeds == (period_of(product, month, now) returns _)
+  claim if succeeds {
+    if period_of(product, month, now) returns period {
+      result.seconds.counts(state, product, period.from, period.to)
+        and result.availability_percent == uptime.availability(result.seconds)
+        and result.target_percent == revision_in_force(product, period.from).target
+        and result.budget
+          == uptime.budget(result.target_percent, result.seconds, period.end - period.to)
+    }
+  }
+
+  // Silence never counts as up.
+  claim if succeeds {
+    if period_of(product, month, now) returns period {
+      result.seconds.up <= range_list(period.from, period.to)
+        .count(second => timeline.was_seen_up(state, product, second))
+    }
+  }
+
+  period = period_of(product, month, now)
+  tally = replay.tally(state, product, period.from, period.to)
+  proof timeline.silence_is_never_up(state, product, period.from, period.to)
+
+  // A month keeps the target that it began with, so a bad one can't be rescued by lowering it.
+  target = product.revision_at(period.from).target
+  Availability {
+    month: period.month,
+    from: timestamp(period.from),
+    to: timestamp(period.to),
+    is_final: period.end <= now - max_delay - time_to_save,
+    seconds: tally,
+    availability_percent: uptime.availability(tally),
+    target_percent: target,
+    budget: uptime.budget(target, tally, to_come: period.end - period.to),
+  }
 }
 
 data WantedIncidents is http.Query {
@@ -133,6 +162,13 @@ fn incident_page(
   wanted: WantedIncidents,
   now: Second,
 ) -> Page<IncidentView> {
+  // If a month's incidents fit on one page, they add up to the downtime in its figures.
+  claim if succeeds and wanted.from is none and result.next is none {
+    if month_figures(state, product, wanted.month, now) returns shown {
+      result.items.sum(item => item.seconds.down) == shown.seconds.down
+    }
+  }
+
   period = period_of(product, wanted.month, now)
   from = wanted.from.map(stamp => second_of(stamp)) else period.from
   if not (period.from <= from <= period.to) {

@@ -163,3 +163,52 @@ pub proof fn outage_facts(state: State, product: Product, second: Int) {
 
   if product.revisions[0].since < second { outage_facts(state, product, second - 1) }
 }
+
+// Whether the probes showed as many of the product's components to be up as it needs.
+pub spec fn was_seen_up(state: State, product: Product, second: Int) -> Bool {
+  components = definition_at(product, second).components
+  components.count(name => saved_at(state.history, name, second).health is :up)
+    >= needed_at(product, second)
+}
+
+pub proof fn silence_is_never_up(state: State, product: Product, from: Int, to: Int) {
+  decreases to - from
+  claim seconds_with(state, product, :up, from, to)
+    <= range_list(from, to).count(second => was_seen_up(state, product, second))
+
+  if from >= to { return }
+  silence_is_never_up(state, product, from, to - 1)
+  up_was_seen(state, product, to - 1)
+}
+
+proof fn up_was_seen(state: State, product: Product, second: Int) {
+  claim if status_at(state, product, second) is :up { was_seen_up(state, product, second) }
+
+  (components, parts) =
+    (definition_at(product, second).components, parts_at(state, product, second))
+  prove parts.size == components.size and every i in 0..parts.size {
+    parts[i].condition == saved_at(state.history, components[i], second)
+  }
+
+  prove parts.count(part => part.condition.health is :up)
+    == components.count(name => saved_at(state.history, name, second).health is :up)
+}
+
+// A second that's down stays down if no window that covers it was announced before the outage.
+pub proof fn late_maintenance_excuses_nothing(
+  state: State,
+  product: Product,
+  second: Int,
+  began: Int,
+) {
+  require health_at(state, product, second) is :down and began_at(state, product, second) == began
+  require every id: Text {
+    if state.windows.row(id) is some(window) and window.announced < began {
+      every name in definition_at(product, second).components { not covers(window, name, second) }
+    }
+  }
+
+  claim status_at(state, product, second) is :down
+
+  prove every part in parts_at(state, product, second) { not came_in_time(part, began) }
+}
