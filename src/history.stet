@@ -7,6 +7,7 @@ part proofs/history
 import time
 import server/store
 import ./health { Change, Check, Checks, Condition, Policy }
+import ./past { keeps_history }
 import ./seconds { end_of_time, second_of, Second }
 import ./state { max_delay, Name, State }
 
@@ -26,10 +27,15 @@ pub fn record(
   checks: [ReportedCheck],
   now: Second,
 ) -> List<RefusedCheck> {
+  spec cutoff = (old state).present(now) - max_delay
+  claim keeps_history(old state.history, state.history, cutoff)
   claim if has_true_dates(old state.history) { has_true_dates(state.history) }
 
   var refused = List<RefusedCheck>(), earliest = Map<Text, Second>()
   for index, check in checks {
+    invariant state.newest_check >= old state.newest_check
+    invariant every _, from in earliest { from >= cutoff }
+
     if refusal(state, check, now) is some(reason) {
       refused.push(RefusedCheck { index, reason })
       continue
@@ -47,6 +53,7 @@ pub fn record(
   }
 
   for name, from in earliest {
+    invariant keeps_history(old state.history, state.history, cutoff)
     invariant if has_true_dates(old state.history) { has_true_dates(state.history) }
 
     component = state.components.get(name) else panic("checks of unknown components are refused")
@@ -81,6 +88,7 @@ spec fn is_dated(history: History, component: Str) -> Bool {
 
 // Replaces a component's history from the second `from` on.
 fn judge_again(edit state: State, component: Str, policy: Policy, from: Second) {
+  claim keeps_history(old state.history, state.history, from)
   claim if has_true_dates(old state.history) { has_true_dates(state.history) }
 
   checks = locations(state, component).map(place => checks_from(state, component, place, from))

@@ -6,9 +6,12 @@ import server/http { Request, Response, SignedIn, Staff }
 import server/verbs { Verbs }
 import ./access
 import ./components
+import ./past
 import ./paging { Page, WantedPage }
 import ./seconds { timestamp, Second }
-import ./state { database, Definition, Name, Names, Needs, Product, Revision, Target }
+import ./state {
+  database, Definition, Name, Names, Needs, Product, Revision, revision_in_force, Target,
+}
 
 pub fn add_routes(edit router: http.Router<Text>) {
   router.write("PUT /products/:name", describe)
@@ -61,6 +64,10 @@ fn describe(operator: Staff<Text>, request: Request, name: Name, new: Descriptio
 }
 
 fn revised(product: Product, revision: Revision) -> Product {
+  claim if succeeds and product.created() < revision.since {
+    past.keeps_product(product, result, revision.since)
+  }
+
   latest = product.latest()
   if latest.definition == revision.definition and latest.target == revision.target {
     return product
@@ -71,7 +78,14 @@ fn revised(product: Product, revision: Revision) -> Product {
   }
 
   // One from earlier in this second hasn't counted yet, and is replaced.
-  Product { revisions: product.revisions_before(revision.since) + [revision] }
+  changed = Product { revisions: product.revisions_before(revision.since) + [revision] }
+  prove every second in product.created()..revision.since {
+    revision_in_force(changed, second) == revision_in_force(product, second)
+  } by {
+    past.same_revision(product, changed, changed.revisions.size - 1, second)
+  }
+
+  changed
 }
 
 fn list(caller: SignedIn<Text>, request: Request, wanted: WantedPage) -> Page<ProductView> {

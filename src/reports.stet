@@ -6,6 +6,7 @@ import server/http { Request, SignedIn, Staff }
 import server/verbs { Verbs }
 import ./access
 import ./incidents
+import ./past
 import ./paging { Page, PageSize }
 import ./replay { Tally }
 import ./seconds { month_bounds, second_of, timestamp, Second }
@@ -119,6 +120,44 @@ fn month_figures(
     availability_percent: uptime.availability(tally),
     target_percent: target,
     budget: uptime.budget(target, tally, to_come: period.end - period.to),
+  }
+}
+
+// Figures that are final are the same at any later time. `State.rules` proves that each change
+// keeps all but the last `max_delay` seconds, so this covers those made from `time_to_save` before
+// `now`.
+pub proof fn final_figures_stay(
+  before: State,
+  after: State,
+  name: Text,
+  month: time.YearMonth,
+  now: Second,
+  later: Second,
+) {
+  require now <= later, past.is_kept(before, after, now - time_to_save - max_delay)
+  claim if before.products.row(name) is some(was) {
+    if month_figures(before, was, month, now) returns shown {
+      if shown.is_final {
+        after.products.row(name) is some(product)
+          and if month_figures(after, product, month, later) returns again { again == shown }
+      }
+    }
+  }
+
+  was = before.products.row(name) else return
+  product = after.products.row(name) else return
+  if period_of(was, month, now) returns period {
+    if period.end <= now - time_to_save - max_delay {
+      past.same_counts(
+        before,
+        after,
+        was,
+        product,
+        now - time_to_save - max_delay,
+        period.from,
+        period.to,
+      )
+    }
   }
 }
 

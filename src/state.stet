@@ -5,6 +5,7 @@ import server/saved_state { Tx }
 import server/store
 import ./health { Condition, Policy }
 import ./history { has_true_dates }
+import ./past
 import ./seconds { end_of_time, Second }
 
 // Names appear in paths, and have one spelling each.
@@ -54,7 +55,10 @@ pub fn Product.created(self) -> Second { @revisions[0].since }
 pub fn Product.latest(self) -> Revision { @revisions[@revisions.size - 1] }
 
 pub fn Product.revisions_before(self, second: Second) -> List<Revision> {
-  @revisions.filter(revision => revision.since < second)
+  claim result.size <= @revisions.size and result == @revisions[..result.size]
+  claim every i in 0..@revisions.size { (i < result.size) == (@revisions[i].since < second) }
+
+  @revisions[..@revisions.partition_point(revision => revision.since < second)]
 }
 
 pub spec fn revision_in_force(product: Product, second: Int) -> Revision {
@@ -206,6 +210,7 @@ pub State is saved_state.Stored {
 
     if not tx.skips_proof {
       proved require if has_true_dates(before.history) { has_true_dates(history) }
+      proved require past.is_kept(before, after, max(now, before.newest_check) - max_delay)
     }
   }
 }

@@ -1,0 +1,129 @@
+// What it means for a change to leave the past alone, and why no second of it then counts
+// differently. Only claims use this.
+import ./history { History }
+import ./seconds { Second }
+import ./state { revision_in_force, Product, State, Window }
+import ./timeline {
+  began_at, covers, first_announced, health_at, part_at, parts_at, seconds_with, status_at,
+}
+import ./status { Status }
+
+// Whether all that bears on the seconds before `cutoff` is the same in both states.
+pub spec fn is_kept(before: State, after: State, cutoff: Int) -> Bool {
+  keeps_history(before.history, after.history, cutoff)
+    and (every id: Text {
+      keeps_window(before.windows.row(id), after.windows.row(id), cutoff)
+    })
+    and every name: Text {
+      if before.products.row(name) is some(was) and was.created() < cutoff {
+        after.products.row(name) is some(product) and keeps_product(was, product, cutoff)
+      }
+    }
+}
+
+pub spec fn keeps_history(before: History, after: History, cutoff: Int) -> Bool {
+  every name: Text {
+    every at: Second {
+      if at < cutoff { after.row((name, at)) == before.row((name, at)) }
+    }
+  }
+}
+
+spec fn keeps_window(before: Window?, after: Window?, cutoff: Int) -> Bool {
+  match (before, after) {
+    (none, none) => true
+    (none, some(window)) => window.starts >= cutoff
+    (some(_), none) => false
+    (some(was), some(window)) => window.components == was.components
+      and window.announced == was.announced
+      and window.starts == was.starts
+      and min(window.until(), cutoff) == min(was.until(), cutoff)
+  }
+}
+
+pub spec fn keeps_product(before: Product, after: Product, cutoff: Int) -> Bool {
+  after.created() == before.created() and every second in before.created()..cutoff {
+    revision_in_force(after, second) == revision_in_force(before, second)
+  }
+}
+
+// What each change keeps, any number of them keep.
+pub proof fn is_kept_by_both(first: State, second: State, third: State, cutoff: Int, later: Int) {
+  require is_kept(first, second, cutoff), is_kept(second, third, later), cutoff <= later
+  claim is_kept(first, third, cutoff)
+}
+
+proof fn same_part(before: State, after: State, cutoff: Int, component: Str, second: Int) {
+  require is_kept(before, after, cutoff), second < cutoff
+  claim part_at(after, component, second) == part_at(before, component, second)
+
+  history.same_rows_same_past(before.history, after.history, component, second)
+  prove every id: Text {
+    (before.windows.row(id) is some(was) and covers(was, component, second))
+      == (after.windows.row(id) is some(window) and covers(window, component, second))
+  }
+
+  prove timeline.is_first_announced(
+    after,
+    component,
+    second,
+    first_announced(before, component, second),
+  )
+  prove first_announced(after, component, second) == first_announced(before, component, second)
+}
+
+proof fn same_status(
+  before: State,
+  after: State,
+  was: Product,
+  product: Product,
+  cutoff: Int,
+  second: Int,
+) {
+  require is_kept(before, after, cutoff), keeps_product(was, product, cutoff)
+  require was.created() <= second < cutoff
+  decreases second - was.created()
+  claim began_at(after, product, second) == began_at(before, was, second)
+  claim status_at(after, product, second) == status_at(before, was, second)
+
+  if was.created() < second { same_status(before, after, was, product, cutoff, second - 1) }
+  definition = timeline.definition_at(was, second)
+  prove timeline.definition_at(product, second) == definition
+  prove every name in definition.components {
+    part_at(after, name, second) == part_at(before, name, second)
+  } by {
+    same_part(before, after, cutoff, name, second)
+  }
+
+  prove parts_at(after, product, second) == parts_at(before, was, second)
+  prove health_at(after, product, second) == health_at(before, was, second)
+}
+
+pub proof fn same_counts(
+  before: State,
+  after: State,
+  was: Product,
+  product: Product,
+  cutoff: Int,
+  from: Int,
+  to: Int,
+) {
+  require is_kept(before, after, cutoff), keeps_product(was, product, cutoff)
+  require was.created() <= from <= to <= cutoff
+  decreases to - from
+  claim every status: Status {
+    seconds_with(after, product, status, from, to) == seconds_with(before, was, status, from, to)
+  }
+
+  if from == to { return }
+  same_counts(before, after, was, product, cutoff, from, to - 1)
+  same_status(before, after, was, product, cutoff, to - 1)
+}
+
+pub proof fn same_revision(one: Product, other: Product, shared: Int, second: Int) {
+  require 1 <= shared <= min(one.revisions.size, other.revisions.size), one.created() <= second
+  require every i in 0..shared { one.revisions[i] == other.revisions[i] }
+  require every i in shared..one.revisions.size { second < one.revisions[i].since }
+  require every i in shared..other.revisions.size { second < other.revisions[i].since }
+  claim revision_in_force(one, second) == revision_in_force(other, second)
+}
