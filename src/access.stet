@@ -45,8 +45,45 @@ pub fn Viewer.may_see(self, product_name: Str) -> Bool {
   }
 }
 
+spec fn is_granted(state: State, caller: http.SignedIn<Text>, product_name: Str) -> Bool {
+  caller.role == operator_role
+    or (state.keys.row(caller.id)?.holder is some(:customer(customer))
+      and any name in customer.products { name == product_name })
+}
+
 // Another customer's product gets 404, as if it didn't exist.
 pub fn product(state: State, caller: http.SignedIn<Text>, name: Str) -> Product {
+  claim succeeds == (is_granted(state, caller, name) and state.products.row(name) is not none)
+  claim if succeeds { state.products.row(name) == result }
+
   if not viewer(state, caller).may_see(name) { fail error.not_found() }
   error.found(state.products.get(name))
+}
+
+type Outcome = found(Product) | refused(error.Error)
+
+fn outcome_of(state: State, caller: http.SignedIn<Text>, name: Str) -> Outcome {
+  :found(product(state, caller, name) catch refusal { return :refused(refusal) })
+}
+
+// Adding, changing or removing a product that isn't the caller's makes no difference to what they
+// get for any name, not even to a refusal. Nothing calls this: it's here to be proved.
+pub fn hidden_product_changes_nothing(
+  edit state: State,
+  caller: http.SignedIn<Text>,
+  asked: Str,
+  hidden: Str,
+  other: Product?,
+) -> ProofOnly<Bool> fails nothing {
+  claim if not is_granted(old state, caller, hidden) { result }
+
+  before = outcome_of(state, caller, asked)
+  if other is some(changed) {
+    state.products.put(hidden, changed)
+  } else {
+    state.products.remove(hidden)
+  }
+
+  after = outcome_of(state, caller, asked)
+  proof_only(identical(before, after))
 }

@@ -25,6 +25,7 @@ fn set_up_customer(name: Str) -> Customer {
     people: [holder_of(own)],
     staff: [operator(), paris],
     staff_only: ["/checks", "/components/*", "/keys/*", "/maintenance/*", "PUT /products/:name"],
+    refused: [(paris, "/* except /checks /healthz /products"), (operator(), "/checks")],
     leavers: [
       (holder_of(spare), operator().new_request("DELETE", "/keys/{spare.text_at("id")}", "")),
     ],
