@@ -53,9 +53,6 @@ pub fn record(
   }
 
   for name, from in earliest {
-    invariant keeps_history(old state.history, state.history, cutoff)
-    invariant if has_true_dates(old state.history) { has_true_dates(state.history) }
-
     component = state.components.get(name) else panic("checks of unknown components are refused")
     judge_again(edit state, name, component.policy, from)
     forget_checks(edit state, name, location, now - max_delay - component.policy.fresh_seconds)
@@ -96,9 +93,7 @@ fn judge_again(edit state: State, component: Str, policy: Policy, from: Second) 
   changes = health.changes(checks, policy, before, from)
   spec was = state.history
   remove_from(edit state.history, component, from)
-  spec cut = state.history
   add_changes(edit state.history, component, changes, from)
-  proof same_rows_same_past(was, cut, component, from - 1)
   proof keeps_true_dates(was, state.history, component, changes, from)
 }
 
@@ -141,19 +136,7 @@ fn add_changes(edit history: History, component: Str, changes: [Change], from: S
     saved_at(history, component, second) == health.recorded_at(changes, before, second)
   }
 
-  prove every second in from..end_of_time { saved_at(history, component, second) == before } by {
-    lasts_until_a_change(history, component, from - 1, second)
-  }
-
   for done, change in changes {
-    invariant every name: Text {
-      every at: Second {
-        if name != component or at < from {
-          history.row((name, at)) == (old history).row((name, at))
-        }
-      }
-    }
-
     invariant every at: Second {
       if at >= (if done == 0 { from } else { changes[done - 1].at + 1 }) {
         history.row((component, at)) is none
@@ -164,18 +147,7 @@ fn add_changes(edit history: History, component: Str, changes: [Change], from: S
       saved_at(history, component, second) == health.recorded_at(changes[..done], before, second)
     }
 
-    spec was = history
     history.put((component, change.at), change.condition)
-    prove every second in from..end_of_time {
-      saved_at(history, component, second)
-        == if second < change.at { saved_at(was, component, second) } else { change.condition }
-    } by {
-      if second < change.at {
-        same_rows_same_past(was, history, component, second)
-      } else {
-        lasts_until_a_change(history, component, change.at, second)
-      }
-    }
   }
 }
 

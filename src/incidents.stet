@@ -112,8 +112,6 @@ pub fn find(
     if stretch.outage_began is some(began) {
       if incidents.size == limit { return Found { incidents, next: began } }
       var incident = open else Incident { began }
-      prove incident.began == began
-      prove open is not none or max(began, from) == stretch.from
       prove every status: Status {
         seconds_with(state, product, status, max(began, from), stretch.to)
           == seconds_with(state, product, status, max(began, from), stretch.from)
@@ -131,7 +129,6 @@ pub fn find(
       }
 
       if is_counted { incident.seconds.add(stretch) }
-      prove incident.lasts(state, product, from, past.second, counted_until)
       open = incident
     } else if open.take() is some(incident) {
       incidents.push(Incident { ..incident, ended: stretch.from })

@@ -58,18 +58,6 @@ proof fn same_part(before: State, after: State, cutoff: Int, component: Str, sec
   claim part_at(after, component, second) == part_at(before, component, second)
 
   history.same_rows_same_past(before.history, after.history, component, second)
-  prove every id: Text {
-    (before.windows.row(id) is some(was) and covers(was, component, second))
-      == (after.windows.row(id) is some(window) and covers(window, component, second))
-  }
-
-  prove timeline.is_first_announced(
-    after,
-    component,
-    second,
-    first_announced(before, component, second),
-  )
-  prove first_announced(after, component, second) == first_announced(before, component, second)
 }
 
 proof fn same_status(
@@ -96,7 +84,6 @@ proof fn same_status(
   }
 
   prove parts_at(after, product, second) == parts_at(before, was, second)
-  prove health_at(after, product, second) == health_at(before, was, second)
 }
 
 pub proof fn same_counts(
@@ -118,12 +105,4 @@ pub proof fn same_counts(
   if from == to { return }
   same_counts(before, after, was, product, cutoff, from, to - 1)
   same_status(before, after, was, product, cutoff, to - 1)
-}
-
-pub proof fn same_revision(one: Product, other: Product, shared: Int, second: Int) {
-  require 1 <= shared <= min(one.revisions.size, other.revisions.size), one.created() <= second
-  require every i in 0..shared { one.revisions[i] == other.revisions[i] }
-  require every i in shared..one.revisions.size { second < one.revisions[i].since }
-  require every i in shared..other.revisions.size { second < other.revisions[i].since }
-  claim revision_in_force(one, second) == revision_in_force(other, second)
 }

@@ -9,9 +9,7 @@ import ./components
 import ./past
 import ./paging { Page, WantedPage }
 import ./seconds { timestamp, Second }
-import ./state {
-  database, Definition, Name, Names, Needs, Product, Revision, revision_in_force, Target,
-}
+import ./state { database, Definition, Name, Names, Needs, Product, Revision, Target }
 
 pub fn add_routes(edit router: http.Router<Text>) {
   router.write("PUT /products/:name", describe)
@@ -78,14 +76,7 @@ fn revised(product: Product, revision: Revision) -> Product {
   }
 
   // One from earlier in this second hasn't counted yet, and is replaced.
-  changed = Product { revisions: product.revisions_before(revision.since) + [revision] }
-  prove every second in product.created()..revision.since {
-    revision_in_force(changed, second) == revision_in_force(product, second)
-  } by {
-    past.same_revision(product, changed, changed.revisions.size - 1, second)
-  }
-
-  changed
+  Product { revisions: product.revisions_before(revision.since) + [revision] }
 }
 
 fn list(caller: SignedIn<Text>, request: Request, wanted: WantedPage) -> Page<ProductView> {

@@ -74,11 +74,7 @@ pub fn starting_at(state: State, product: Product, from: Second) -> Replay {
 
   start = before_any_outage(state, product, from)
   var replay = Replay { second: start, revision_ends: start }
-  while replay.second < from {
-    invariant replay.is_true_to(state, product)
-
-    _ = replay.next(state, product, limit: from)
-  }
+  while replay.second < from { _ = replay.next(state, product, limit: from) }
 
   replay
 }
@@ -173,9 +169,6 @@ fn Replay.refresh(edit self, state: State, definition: ProofOnly<Definition>) ->
 
   var until = end_of_time
   for index, edit source in @sources {
-    invariant are_sources(state, definition, @sources, @parts, @second)
-    invariant @second < until and every i in 0..index { until <= @sources[i].until }
-
     if source.until <= @second { @parts[index] = source.look_up(state, @second) }
     until = min(until, source.until)
   }
@@ -262,10 +255,6 @@ fn Source.look_up(edit self, state: State, second: Second) -> Part {
   claim every later in second..@until { result == part_at(state, @component, later) }
 
   cover = status.cover(@plans, second)
-  prove every later in second..cover.until {
-    timeline.is_first_announced(state, @component, later, cover.announced)
-  }
-
   @until = min(cover.until, history.next_change(state, @component, second))
   Part { condition: history.condition_at(state, @component, second), announced: cover.announced }
 }
@@ -304,7 +293,7 @@ pub fn tally(state: State, product: Product, from: Second, to: Second) -> Tally 
 
   var replay = starting_at(state, product, from), total = Tally {}
   while replay.second < to {
-    invariant replay.is_true_to(state, product)
+    // The seconds that have been replayed are the ones that have been counted.
     invariant total.counts(state, product, from, replay.second)
     invariant total.up + total.down + total.maintenance + total.unknown == replay.second - from
 

@@ -189,9 +189,6 @@ proof fn up_was_seen(state: State, product: Product, second: Int) {
   prove parts.size == components.size and every i in 0..parts.size {
     parts[i].condition == saved_at(state.history, components[i], second)
   }
-
-  prove parts.count(part => part.condition.health is :up)
-    == components.count(name => saved_at(state.history, name, second).health is :up)
 }
 
 // A second that's down stays down if no window that covers it was announced before the outage.

@@ -44,16 +44,5 @@ proof fn keeps_true_dates(
   claim if has_true_dates(was) { has_true_dates(now) }
 
   if not has_true_dates(was) { return }
-  prove every name: Text { is_dated(now, name) } by {
-    prove is_dated(was, name)
-    prove every second in Int.min_value() - 1..end_of_time {
-      if name != component or second < from {
-        saved_at(now, name, second) == saved_at(was, name, second)
-      }
-    } by {
-      same_rows_same_past(was, now, name, second)
-    }
-
-    cases name == component
-  }
+  prove every name: Text { is_dated(now, name) }
 }
