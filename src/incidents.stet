@@ -2,7 +2,6 @@
 import ./replay { Tally }
 import ./seconds { Second }
 import ./state { Product, State }
-import ./status { Status }
 import ./timeline { began_at, health_at, seconds_with }
 
 // `ended` is the first second that was up again. `seconds` only counts those in the period that was
@@ -29,6 +28,7 @@ spec fn Incident.lasts(
     and @seconds.counts(state, product, first, min(to, counted_until))
 }
 
+// Whether it was open in the period, and lasted until the first second that was up, or until now.
 spec fn Incident.is_true(
   self,
   state: State,
@@ -105,29 +105,13 @@ pub fn find(
     stretch = past.next(state, product, limit: if is_counted { counted_until } else { now + 1 })
     prove stretch.outage_began == began_at(state, product, stretch.from)
       and stretch.status == timeline.status_at(state, product, stretch.from)
-    proof timeline.outage_facts(state, product, stretch.from)
-    proof timeline.counts_stretch(
-      state, product, :down, stretch.status, from, stretch.from, stretch.to,
-    )
+    proof timeline.down_is_in_an_outage(state, product, stretch.from)
+    proof timeline.counts_stretch(state, product, stretch.status, from, stretch.from, stretch.to)
     if stretch.outage_began is some(began) {
       if incidents.size == limit { return Found { incidents, next: began } }
       var incident = open else Incident { began }
-      prove every status: Status {
-        seconds_with(state, product, status, max(began, from), stretch.to)
-          == seconds_with(state, product, status, max(began, from), stretch.from)
-            + if status == stretch.status { stretch.to - stretch.from } else { 0 }
-      } by {
-        timeline.counts_stretch(
-          state,
-          product,
-          status,
-          stretch.status,
-          max(began, from),
-          stretch.from,
-          stretch.to,
-        )
-      }
-
+      spec first = max(began, from)
+      proof timeline.counts_stretch(state, product, stretch.status, first, stretch.from, stretch.to)
       if is_counted { incident.seconds.add(stretch) }
       open = incident
     } else if open.take() is some(incident) {

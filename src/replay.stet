@@ -1,5 +1,7 @@
 // Goes through a product's past, one stretch of seconds at a time. Nothing about products is worked
 // out in advance, so every figure comes straight from the components' histories.
+part proofs/replay
+
 import ./health { Condition }
 import ./history
 import ./seconds { end_of_time, Second }
@@ -22,50 +24,6 @@ pub type Replay {
   parts: List<Part> = [],  // one for each source
 }
 
-// Whether what it remembers is right for the seconds that it has yet to replay.
-pub spec fn Replay.is_true_to(self, state: State, product: Product) -> Bool {
-  if @second < product.created() { return false }
-
-  // It may start at a second that's up without knowing what came before.
-  knows_outage = @condition.outage_began == began_at(state, product, @second - 1)
-  if not knows_outage and health_at(state, product, @second) is not :up { return false }
-  if @second >= @revision_ends { return true }
-
-  definition = definition_at(product, @second)
-  @is_following(state, definition)
-    and every later in @second..@revision_ends { definition_at(product, later) == definition }
-}
-
-spec fn Replay.is_following(self, state: State, definition: Definition) -> Bool {
-  @needed == definition.needed() and are_sources(state, definition, @sources, @parts, @second)
-}
-
-spec fn are_sources(
-  state: State,
-  definition: Definition,
-  sources: [Source],
-  parts: [Part],
-  from: Int,
-) -> Bool {
-  sources.size == definition.components.size
-    and parts.size == sources.size
-    and every i in 0..sources.size {
-      sources[i].component == definition.components[i]
-        and is_source(state, sources[i], parts[i], from)
-    }
-}
-
-spec fn is_source(state: State, source: Source, part: Part, from: Int) -> Bool {
-  opaque
-  are_plans(state, source.component, from, source.plans)
-    and every later in from..source.until { part == part_at(state, source.component, later) }
-}
-
-proof fn stays_a_source(state: State, source: Source, part: Part, from: Int, later: Int) {
-  require is_source(state, source, part, from), from <= later
-  claim is_source(state, source, part, later)
-}
-
 // Returns a replay whose next stretch begins at `from`. An outage that's under way then keeps its
 // true beginning, however long ago that was.
 pub fn starting_at(state: State, product: Product, from: Second) -> Replay {
@@ -75,7 +33,6 @@ pub fn starting_at(state: State, product: Product, from: Second) -> Replay {
   start = before_any_outage(state, product, from)
   var replay = Replay { second: start, revision_ends: start }
   while replay.second < from { _ = replay.next(state, product, limit: from) }
-
   replay
 }
 
@@ -130,7 +87,8 @@ pub fn Replay.next(edit self, state: State, product: Product, limit: Second) -> 
     @revision_ends = product.next_revision(from)
   }
 
-  to = min(min(limit, @revision_ends), @refresh(state, proof_only(definition_at(product, from))))
+  next_change = @refresh(state, proof_only(definition_at(product, from)))
+  to = min(limit, min(@revision_ends, next_change))
   prove every second in from..to { parts_at(state, product, second) == @parts } by {
     prove definition_at(product, second) == definition_at(product, from)
     prove every i in 0..@parts.size { parts_at(state, product, second)[i] == @parts[i] }
@@ -198,15 +156,6 @@ fn windows_from(state: State, from: Second) -> List<Window> {
   state.windows.all_by(it => it.ending).after(from).values()
 }
 
-spec fn are_windows_from(state: State, from: Int, windows: [Window]) -> Bool {
-  (every window in windows {
-    any id: Text { state.windows.row(id) == window }
-  })
-    and every id: Text {
-      if state.windows.row(id) is some(window) and window.until() > from { windows.has(window) }
-    }
-}
-
 fn plans_for(windows: [Window], component: Str) -> List<Plan> {
   claim every plan in result {
     any window in windows { is_plan_of(plan, window, component) }
@@ -222,29 +171,6 @@ fn plans_for(windows: [Window], component: Str) -> List<Plan> {
     if not window.components.any(name => name == component) { return none }
     Plan { announced: window.announced, starts: window.starts, ends: window.until() }
   })
-}
-
-spec fn is_plan_of(plan: Plan, window: Window, component: Str) -> Bool {
-  window.components.any(name => name == component)
-    and plan.announced == window.announced
-    and plan.starts == window.starts
-    and plan.ends == (window.canceled else window.ends)
-}
-
-// Whether these are all of a component's windows that matter from the second `from` on.
-spec fn are_plans(state: State, component: Str, from: Int, plans: [Plan]) -> Bool {
-  (every plan in plans {
-    any id: Text {
-      state.windows.row(id) is some(window) and is_plan_of(plan, window, component)
-    }
-  })
-    and every id: Text {
-      if state.windows.row(id) is some(window)
-          and window.components.any(name => name == component)
-          and window.until() > from {
-        any plan in plans { is_plan_of(plan, window, component) }
-      }
-    }
 }
 
 fn Source.look_up(edit self, state: State, second: Second) -> Part {
@@ -298,16 +224,7 @@ pub fn tally(state: State, product: Product, from: Second, to: Second) -> Tally 
     invariant total.up + total.down + total.maintenance + total.unknown == replay.second - from
 
     stretch = replay.next(state, product, limit: to)
-    prove every status: Status {
-      seconds_with(state, product, status, from, stretch.to)
-        == seconds_with(state, product, status, from, stretch.from)
-          + if status == stretch.status { stretch.to - stretch.from } else { 0 }
-    } by {
-      timeline.counts_stretch(
-        state, product, status, stretch.status, from, stretch.from, stretch.to,
-      )
-    }
-
+    proof timeline.counts_stretch(state, product, stretch.status, from, stretch.from, stretch.to)
     total.add(stretch)
   }
 

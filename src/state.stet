@@ -208,6 +208,7 @@ pub State is saved_state.Stored {
       history.all_changes(before.history, ((_, at), _, _) => at >= present - max_delay)
     tx.guard_rule("history is final once it's too late for checks", is_history_final)
 
+    // These are proved of every route, and never run.
     if not tx.skips_proof {
       proved require if has_true_dates(before.history) { has_true_dates(history) }
       proved require past.is_kept(before, after, max(now, before.newest_check) - max_delay)

@@ -120,10 +120,10 @@ pub spec fn seconds_with(
   range_list(from, to).count(second => status_at(state, product, second) == status)
 }
 
+// Seconds that all have one status add to its count, and to no other.
 pub proof fn counts_stretch(
   state: State,
   product: Product,
-  wanted: Status,
   status: Status,
   from: Int,
   middle: Int,
@@ -132,13 +132,13 @@ pub proof fn counts_stretch(
   require from <= middle <= to
   require every second in middle..to { status_at(state, product, second) == status }
   decreases to - middle
-  claim seconds_with(state, product, wanted, from, to)
-    == seconds_with(state, product, wanted, from, middle)
-      + if wanted == status { to - middle } else { 0 }
-
-  if middle < to {
-    counts_stretch(state, product, wanted, status, from, middle, to - 1)
+  claim every wanted: Status {
+    seconds_with(state, product, wanted, from, to)
+      == seconds_with(state, product, wanted, from, middle)
+        + if wanted == status { to - middle } else { 0 }
   }
+
+  if middle < to { counts_stretch(state, product, status, from, middle, to - 1) }
 }
 
 pub proof fn outage_lasts(state: State, product: Product, first: Int, last: Int) {
@@ -153,7 +153,7 @@ pub proof fn outage_lasts(state: State, product: Product, first: Int, last: Int)
   if first < last { outage_lasts(state, product, first, last - 1) }
 }
 
-pub proof fn outage_facts(state: State, product: Product, second: Int) {
+pub proof fn down_is_in_an_outage(state: State, product: Product, second: Int) {
   require product.revisions[0].since <= second
   decreases second - product.revisions[0].since
   claim if began_at(state, product, second) is some(began) { began <= second }
@@ -161,7 +161,7 @@ pub proof fn outage_facts(state: State, product: Product, second: Int) {
     began_at(state, product, second) is not none
   }
 
-  if product.revisions[0].since < second { outage_facts(state, product, second - 1) }
+  if product.revisions[0].since < second { down_is_in_an_outage(state, product, second - 1) }
 }
 
 // Whether the probes showed as many of the product's components to be up as it needs.

@@ -1,0 +1,78 @@
+// What a replay keeps true of the data that it has looked up.
+part of replay
+
+// Whether what it remembers is right for the seconds that it has yet to replay.
+pub spec fn Replay.is_true_to(self, state: State, product: Product) -> Bool {
+  if @second < product.created() { return false }
+
+  // It may start at a second that's up without knowing what came before.
+  knows_outage = @condition.outage_began == began_at(state, product, @second - 1)
+  if not knows_outage and health_at(state, product, @second) is not :up { return false }
+  if @second >= @revision_ends { return true }
+
+  definition = definition_at(product, @second)
+  @is_following(state, definition)
+    and every later in @second..@revision_ends { definition_at(product, later) == definition }
+}
+
+spec fn Replay.is_following(self, state: State, definition: Definition) -> Bool {
+  @needed == definition.needed() and are_sources(state, definition, @sources, @parts, @second)
+}
+
+spec fn are_sources(
+  state: State,
+  definition: Definition,
+  sources: [Source],
+  parts: [Part],
+  from: Int,
+) -> Bool {
+  sources.size == definition.components.size
+    and parts.size == sources.size
+    and every i in 0..sources.size {
+      sources[i].component == definition.components[i]
+        and is_source(state, sources[i], parts[i], from)
+    }
+}
+
+spec fn is_source(state: State, source: Source, part: Part, from: Int) -> Bool {
+  opaque
+  are_plans(state, source.component, from, source.plans)
+    and every later in from..source.until { part == part_at(state, source.component, later) }
+}
+
+proof fn stays_a_source(state: State, source: Source, part: Part, from: Int, later: Int) {
+  require is_source(state, source, part, from), from <= later
+  claim is_source(state, source, part, later)
+}
+
+spec fn are_windows_from(state: State, from: Int, windows: [Window]) -> Bool {
+  (every window in windows {
+    any id: Text { state.windows.row(id) == window }
+  })
+    and every id: Text {
+      if state.windows.row(id) is some(window) and window.until() > from { windows.has(window) }
+    }
+}
+
+spec fn is_plan_of(plan: Plan, window: Window, component: Str) -> Bool {
+  window.components.any(name => name == component)
+    and plan.announced == window.announced
+    and plan.starts == window.starts
+    and plan.ends == (window.canceled else window.ends)
+}
+
+// Whether these are all of a component's windows that matter from the second `from` on.
+spec fn are_plans(state: State, component: Str, from: Int, plans: [Plan]) -> Bool {
+  (every plan in plans {
+    any id: Text {
+      state.windows.row(id) is some(window) and is_plan_of(plan, window, component)
+    }
+  })
+    and every id: Text {
+      if state.windows.row(id) is some(window)
+          and window.components.any(name => name == component)
+          and window.until() > from {
+        any plan in plans { is_plan_of(plan, window, component) }
+      }
+    }
+}
