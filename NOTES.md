@@ -44,8 +44,8 @@ The spec leaves these open. Each has the answer that the program gives today.
 - A month is final 16 minutes after it ends. Until then, late checks can change it.
 - Availability is null if no second outside maintenance has passed.
 - Maintenance can't start in the past. It needs no notice, and has no longest length.
-- If the server's clock is set back, announcing or canceling maintenance and describing a product get
-  409 until it has caught up with the newest check. A revision also waits for the last revision.
+- If the server's clock is set back, announcing or canceling maintenance and describing a product
+  get 409 until it has caught up with the newest check. A revision also waits for the last revision.
   A check is too late if it's over 15 minutes older than the newest one.
 - An outage is listed as an incident even if maintenance excuses all of it. Silence alone isn't one.
 - An incident that spans months is listed in each, with its true times and that month's seconds.

@@ -80,30 +80,58 @@ NOTES.md has the finer points.
 
 ## What's proved and what's tested
 
+The proofs are about calls that return. src/timeline.stet says what each second of a product is,
+straight from the saved data, and the reports are proved against that.
+
 Proved:
 - Given a component's checks, the history worked out from them is down, up or unknown by the quorum
-  rule at every second, and never up without a fresh passing check (src/health.stet).
-- From one second to the next, an outage keeps its beginning until a second is up.
-- Given its components' states, a product's second follows the rules above. A second that's down
-  stays down if all the maintenance in it was announced once its outage had begun (src/status.stet).
-- A period's four counts add up to its length, so no second is counted twice (src/replay.stet).
-- Given those counts, availability is rounded down, and is never 100% if a second was lost. The
+  rule at every second, and never up without a fresh passing check (src/health.stet). Storing
+  checks, and finding the ones to judge, are only tested.
+- In the saved history, an outage begins at its first second that's down and lasts until one is up.
+  That's true of a new store, and every route keeps it true (src/history.stet).
+- Given the saved history, windows and revisions, a month's four counts are exactly how many of its
+  seconds were up, down, maintenance and unknown by the rules above. So no second is counted twice,
+  and none is up unless the history has enough components up in it (src/replay.stet,
+  src/reports.stet). Which seconds are in the month is only tested.
+- A second that's down stays down if all the maintenance in it was announced once the product's
+  outage had begun (src/timeline.stet).
+- Availability comes from those counts, is rounded down, and is never 100% if a second was lost. The
   remaining budget is exactly how many more can be lost with the target still met (src/uptime.stet).
-- No route can backdate, edit or remove maintenance, apart from canceling it as of now, or change a
-  component (src/state.stet).
+- Each incident that's found has its true times and seconds, and no outage is left out. A page of
+  them adds up to the downtime as far as where the next begins, so if a month's fit on one page,
+  they add up to the `down` in its figures (src/incidents.stet, src/reports.stet). Turning times
+  into the reply's dates and its `next` is only tested.
+- No route changes anything that a second's status depends on, once that second is over 15 minutes
+  older than the clock or the newest check (src/past.stet). Final figures depend on nothing newer,
+  so whenever they're shown again they're the same (src/reports.stet). That covers `availability`,
+  and not `incidents`, where an open outage gets its end later.
+- No route can backdate, edit or remove maintenance, apart from canceling what's left of it as of
+  now, or change a component (src/state.stet).
+- Looking a product up by name succeeds just for operators and for customers whose key names it. Its
+  answer, even a refusal, doesn't depend on any other customer's product (src/access.stet). That the
+  routes use it, and that the rest of each reply gives nothing away, are only tested.
 
-Checked on every write: a component's history that's over 15 minutes old doesn't change, and nor
-does a product's past.
+Checked on every write: a component's history that's over 15 minutes old doesn't change, nor does a
+product's past, and the time of the newest check never goes back.
 
-Only tested: that the right checks, states, windows and revisions reach those functions, and each
-second goes to the right count and incident. src/main.tests compares that with a model which works
-out every second from scratch. Who may call what, and surviving crashes, are also only tested.
+Only tested:
+- The whole path from checks to replies. src/main.tests compares the server's figures, statuses and
+  pages of incidents with a model that works out every second from scratch, given batches of early,
+  late and refused checks.
+- That a final month's replies stay the same through other requests, restarts and a clock that's set
+  back (src/final.tests).
+- Who may call what, and that a customer's replies are the same whatever happens to other customers'
+  products (src/access.tests). How long a reply takes isn't compared, and a window's note is shown
+  to every customer whose components it covers.
+- Surviving crashes.
 
-Trusted: the server's clock, the store library, and that probes tell the truth. Operators issue the
-probes' keys.
+Trusted: the store library, and that probes tell the truth. Operators issue the probes' keys. A
+final month could still change if a write took over a minute to be saved, or if the server's clock
+were set back when no check had been made since the month became final.
 
 ## Size
 
 The data is held in memory as well as on disk. Checks are dropped once they can't matter, and each
 change in a component's health is kept for good. A month's report on 100 components took 0.2 s with
 100,000 changes, and 2 s with a million, when the server used about 50 MB.
+A report also reads every window that ends after its start, which took 1.5 ms for 3,000.
