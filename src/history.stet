@@ -143,6 +143,7 @@ fn add_changes(edit history: History, component: Str, changes: [Change], from: S
       }
     }
 
+    // The table reads back as the changes that have been put in it so far.
     invariant every second in from..end_of_time {
       saved_at(history, component, second) == health.recorded_at(changes[..done], before, second)
     }

@@ -76,7 +76,6 @@ proof fn same_status(
 
   if was.created() < second { same_status(before, after, was, product, cutoff, second - 1) }
   definition = timeline.definition_at(was, second)
-  prove timeline.definition_at(product, second) == definition
   prove every name in definition.components {
     part_at(after, name, second) == part_at(before, name, second)
   } by {

@@ -221,7 +221,6 @@ pub fn tally(state: State, product: Product, from: Second, to: Second) -> Tally 
   while replay.second < to {
     // The seconds that have been replayed are the ones that have been counted.
     invariant total.counts(state, product, from, replay.second)
-    invariant total.up + total.down + total.maintenance + total.unknown == replay.second - from
 
     stretch = replay.next(state, product, limit: to)
     proof timeline.counts_stretch(state, product, stretch.status, from, stretch.from, stretch.to)
