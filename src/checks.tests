@@ -7,6 +7,8 @@ import ./scene {
 
 with scenarios
 
+data Sent is Json { component: Text, at: Text, passed: Bool = false }
+
 test "two locations declare an outage, and silence leaves it open" {
   with_server(() => {
     _ = add_component("api", quorum: 2)
@@ -48,6 +50,19 @@ test "a bad check doesn't stop the rest of its batch" {
     expect receipt.json_at("refused.1") == `{"index":2,"reason":"in_the_future"}`
     expect receipt.json_at("refused.2") == `{"index":3,"reason":"too_late"}`
     expect operator().get("/components/api").text_at("health") == "up"
+  })
+}
+
+test "a check of API, when the component is api, doesn't hide the failure beside it" {
+  with_server(() => {
+    _ = add_component("api")
+    checks = [
+      Sent { component: "API", at: stamp(now()) },
+      Sent { component: "api", at: stamp(now()) },
+    ]
+    receipt = probe("paris").post("/checks", json.object().put("checks", checks).finish())
+    expect receipt.body == `{"accepted":1,"refused":[{"index":0,"reason":"no_such_component"}]}`
+    expect operator().get("/components/api").text_at("health") == "down"
   })
 }
 
