@@ -66,6 +66,19 @@ test "a check of API, when the component is api, doesn't hide the failure beside
   })
 }
 
+test "whatever a check calls its component, the rest of its batch counts" (name: Text) {
+  with_server(() => {
+    _ = add_component("api")
+
+    // The longer one is more than a table's key can hold.
+    odd = each(name, name + "-".repeat(10_000))
+    checks = [odd[..], "api"].map(component => Sent { component, at: stamp(now()) })
+    receipt = probe("paris").post("/checks", json.object().put("checks", checks).finish())
+    expect receipt.int_at("accepted") == checks.count(check => check.component == "api")
+    expect operator().get("/components/api").text_at("health") == "down"
+  })
+}
+
 test "an operator can't report checks, and nor can a revoked key" {
   with_server(() => {
     _ = add_component("api")
