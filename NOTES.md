@@ -33,6 +33,8 @@ The spec leaves these open. Each has the answer that the program gives today.
 - Times are whole seconds, and a fraction is dropped. The current second shows in a status and can
   begin or end an incident, but isn't counted until it has passed.
 - A check dated up to 10 seconds ahead counts from when it arrived. One further ahead is refused.
+- A check of an unknown component, however it's spelled, is refused by itself. But a batch gets 400
+  if a field is missing or of the wrong type, or a time isn't RFC 3339.
 - If a location reports both results for one second, the failure stands.
 - Any probe may check any component. Its past checks still count after its key is revoked.
 - A component can't be changed or removed. Add another, and revise the products that use it.

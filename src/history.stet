@@ -9,12 +9,13 @@ import server/store
 import ./health { Change, Check, Checks, Condition, Policy }
 import ./past { keeps_history }
 import ./seconds { end_of_time, second_of, Second }
-import ./state { max_delay, Name, State }
+import ./state { max_delay, State }
 
 // How many seconds fast a probe's clock may be.
 const max_clock_lead = 10
 
-pub data ReportedCheck { component: Name, at: time.Timestamp, passed: Bool }
+// `component` can be any text, so that a misspelled one is refused like any other that's unknown.
+pub data ReportedCheck { component: Text, at: time.Timestamp, passed: Bool }
 
 pub type Refusal = no_such_component | too_late | in_the_future
 pub data RefusedCheck { index: Int, reason: Refusal }
