@@ -49,6 +49,14 @@ test "old checks are forgotten, but not one that the latest check allowed could 
   expect condition_at(state, "api", 100).health is :down
 }
 
+test "a clock that was fast for a moment doesn't let a late check erase an outage" {
+  var state = with_api(quorum: 2)
+  for location in ["paris", "oslo"] { _ = report(edit state, location, 1000, false, now: 1000) }
+  _ = report(edit state, "paris", 1200, true, now: 2000)  // The server's clock is 800 s fast.
+  _ = report(edit state, "lima", 990, true, now: 1210)
+  expect condition_at(state, "api", 1000) == Condition { health: :down, outage_began: 1000 }
+}
+
 test "locations whose names begin alike are told apart" {
   var state = with_api(quorum: 1)
   for location in ["eu-1", "eu", "eu-10"] {
