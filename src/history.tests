@@ -83,3 +83,36 @@ test "neither the order of checks nor repeats change the history" (sent: List<Se
   in_order = history_after(sent.sorted_by(one => one.tick))
   expect history_after(sent) == in_order and history_after(sent.reversed() + sent) == in_order
 }
+
+// A check that's `age` ticks old arrives when the server's clock, which may jump either way, says
+// `clock`.
+type Age = Int where 0 <= it <= 4
+data Arrival { place: Place, clock: Tick, age: Age, passed: Bool }
+
+// A tick is so long that a check can be 3 late, and stays fresh into the next.
+const long_tick = 300
+
+test "the history is that of every accepted check, whatever the clock does" (
+  arrivals: List<Arrival>,
+) {
+  var state = State {}, accepted = List<Sent>()
+  policy = Policy { quorum: each(1, 2), fresh_seconds: 400 }
+  state.components.insert("api", Component { policy, created: 0 })
+  for Arrival { place, clock, age, passed } in arrivals {
+    tick = Tick.of(clock - age) else continue
+    if report(edit state, place.name, tick * long_tick, passed, now: clock * long_tick) is none {
+      accepted.push(Sent { place, tick, passed })
+    }
+  }
+
+  all_checks: List<Checks> = Place.all.map(place => {
+    own = accepted.filter(one => one.place == place).sorted_by(one => one.tick)
+    Set.of(own.map(one => one.tick)).map(tick => Check {
+      at: tick * long_tick,
+      passed: own.all(one => one.tick != tick or one.passed),
+    })
+  })
+
+  saved = state.history.all().to_list().map((((_, at), condition)) => Change { at, condition })
+  expect saved == health.changes(all_checks, policy, Condition {}, from: 0)
+}
