@@ -79,6 +79,21 @@ test "whatever a check calls its component, the rest of its batch counts" (name:
   })
 }
 
+test "a fast probe that sends a pass again doesn't end the outage that followed it" {
+  with_server(() => {
+    _ = add_component("api")
+    (paris, at) = (probe("paris"), now())
+    _ = report(paris, "api", true, at: at + 8)
+    go_to(at + 1)
+    _ = report(paris, "api", false, at: at + 9)
+    go_to(at + 2)
+    _ = report(paris, "api", true, at: at + 8)
+    go_to(at + 20)
+    shown = operator().get("/components/api")
+    expect shown.text_at("health") == "down" and shown.text_at("outage_began_at") == stamp(at + 1)
+  })
+}
+
 test "an operator can't report checks, and nor can a revoked key" {
   with_server(() => {
     _ = add_component("api")
