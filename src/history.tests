@@ -116,3 +116,30 @@ test "the history is that of every accepted check, whatever the clock does" (
   saved = state.history.all().to_list().map((((_, at), condition)) => Change { at, condition })
   expect saved == health.changes(all_checks, policy, Condition {}, from: 0)
 }
+
+// A check that's dated `tick`, and sent when the server's clock says `clock`. A tick is a second.
+data Timed { place: Place, tick: Tick, clock: Tick, passed: Bool }
+
+test "a fast probe's checks never flatter us, and are safe to repeat" (timed: List<Timed>) {
+  var state = with_api(quorum: each(1, 2)), accepted = List<Timed>()
+  var unhurried = copy state  // It gets each check once its date has passed.
+  for one in timed.sorted_by(one => one.clock) {
+    if report(edit state, one.place.name, one.tick, one.passed, now: one.clock) is none {
+      accepted.push(one)
+      _ = report(edit unhurried, one.place.name, one.tick, one.passed, now: 300)
+    }
+
+    so_far = state.history.all().to_list()
+    for again in accepted {
+      _ = report(edit state, again.place.name, again.tick, again.passed, now: one.clock)
+      expect state.history.all().to_list() == so_far
+    }
+  }
+
+  last_date = accepted.map(one => one.tick).max() else 0
+  for second in 0..80 {
+    health = condition_at(state, "api", second).health
+    by_dates = condition_at(unhurried, "api", second).health
+    if by_dates is :down or health is :up or second >= last_date { expect health == by_dates }
+  }
+}
