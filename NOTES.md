@@ -32,7 +32,9 @@ The spec leaves these open. Each has the answer that the program gives today.
   `-` or `_`.
 - Times are whole seconds, and a fraction is dropped. The current second shows in a status and can
   begin or end an incident, but isn't counted until it has passed.
-- A check dated up to 10 seconds ahead counts from when it arrived. One further ahead is refused.
+- A check may be dated up to 10 seconds ahead, and one further ahead is refused. An early pass counts
+  from its date. An early failure counts as one in each second from its arrival through its date. So
+  a probe whose clock is fast can lengthen an outage by that much.
 - A check of an unknown component, however it's spelled, is refused by itself. But a batch gets 400
   if a field is missing or of the wrong type, or a time isn't RFC 3339.
 - If a location reports both results for one second, the failure stands.

@@ -42,13 +42,10 @@ pub fn record(
       continue
     }
 
-    // A check was made no later than it arrived. Dating a failure any later would leave time to
-    // announce maintenance ahead of it.
-    at = min(second_of(check.at), now)
-
-    // Of two results in one second the failure stands, so that their order doesn't matter.
-    passed = check.passed and state.checks.get((check.component, location, at)) != false
-    state.checks.put((check.component, location, at), passed)
+    // A check was made no later than it arrived.
+    dated = second_of(check.at)
+    at = min(dated, now)
+    save_check(edit state.checks, check.component, location, check.passed, dated, at)
     state.newest_check = max(state.newest_check, at)
     earliest[check.component] = min(at, earliest.get(check.component) else at)
   }
@@ -62,6 +59,25 @@ pub fn record(
   }
 
   refused
+}
+
+// A check counts from its date, so its place among the others doesn't depend on when it arrives, or
+// how often. A failure that's `made` before its date counts for the seconds in between too, or
+// there would be time to announce maintenance ahead of it.
+fn save_check(
+  edit saved: store.Table<(Text, Text, Second), Bool>,
+  component: Str,
+  location: Str,
+  passed: Bool,
+  dated: Second,
+  made: Second,
+) {
+  // Of two results in one second the failure stands, so that their order doesn't matter.
+  if not passed {
+    for second in made..=dated { saved.put((component, location, second), false) }
+  } else if not saved.has((component, location, dated)) {
+    saved.put((component, location, dated), true)
+  }
 }
 
 fn refusal(state: State, check: ReportedCheck, now: Second) -> Refusal? {

@@ -242,7 +242,9 @@ fn Model.send_checks(edit self, edit rng: random.Rng, client: TestClient, place:
     } else if at - now > 10 {
       refused.push(Refused { index, reason: "in_the_future" })
     } else {
-      @checks.push(Seen { component, place, at: min(at, now), passed })
+      for second in (if passed { at } else { min(at, now) })..=at {
+        @checks.push(Seen { component, place, at: second, passed })
+      }
     }
   }
 
