@@ -1,5 +1,5 @@
 // Once a month has been called final, tries to change its figures by every route that writes.
-import server/scenarios { TestClient, kill, move_clock, start, wait }
+import server/scenarios { Reply, TestClient, kill, move_clock, start, wait }
 import ./scene {
   add_component, describe_product, go_to, now, operator, plan_maintenance, probe, report,
   with_server,
@@ -120,6 +120,28 @@ test "with the clock set back, no cancellation, revision or check reaches a fina
     move_clock(-18m)
     make(each(Attempt.cancel_windows, :revise(:db), :check(:api, true, :current)), paris)
     move_clock(18m)
+    expect march() == final
+  })
+}
+
+fn figures() -> Reply { operator().get("/products/shop/availability?month=2027-03") }
+
+test "a month isn't called final if setting the clock back could change it" {
+  with_server(() => {
+    paris = play_march()
+    shown = figures()
+    move_clock(-18m)
+    make(each(Attempt.revise(:db), :check(:api, true, :current)), paris)
+    move_clock(18m)
+    if shown.json_at("is_final") == "true" { expect figures().body == shown.body }
+  })
+}
+
+test "a final month is shown the same while the clock is set back" {
+  with_server(() => {
+    _ = report(play_march(), "api", false)
+    final = march()
+    move_clock(-18m)
     expect march() == final
   })
 }
