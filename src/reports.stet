@@ -123,9 +123,8 @@ fn month_figures(
   }
 }
 
-// Figures that are final are the same at any later time. `State.rules` proves that each change
-// keeps all but the last `max_delay` seconds, so this covers those made from `time_to_save` before
-// `now`.
+// Figures that are final are the same whenever they're shown again, whatever the clock says then.
+// `State.rules` holds every change to what this requires.
 pub proof fn final_figures_stay(
   before: State,
   after: State,
@@ -134,7 +133,10 @@ pub proof fn final_figures_stay(
   now: Second,
   later: Second,
 ) {
-  require now <= later, past.is_kept(before, after, now - time_to_save - max_delay)
+  spec settled = before.newest_check - max_delay
+
+  require before.newest_check <= after.newest_check, past.is_kept(before, after, settled)
+
   claim if before.products.row(name) is some(was) {
     if month_figures(before, was, month, now) returns shown {
       if shown.is_final {
@@ -147,16 +149,8 @@ pub proof fn final_figures_stay(
   was = before.products.row(name) else return
   product = after.products.row(name) else return
   if period_of(was, month, now) returns period {
-    if period.end <= now - time_to_save - max_delay {
-      past.same_counts(
-        before,
-        after,
-        was,
-        product,
-        now - time_to_save - max_delay,
-        period.from,
-        period.to,
-      )
+    if period.end <= settled {
+      past.same_counts(before, after, was, product, settled, period.from, period.to)
     }
   }
 }
