@@ -45,12 +45,14 @@ The spec leaves these open. Each has the answer that the program gives today.
 - A month keeps the target that it began with, so a new target applies from the next month.
 - A product's first month, and that month's budget, begin when the product was created. Earlier
   months and future ones get 404.
-- A month is final 16 minutes after it ends. Until then, late checks can change it.
+- A month is final once a check of any component, made 15 minutes or more after its end, has been
+  saved. Until then, late checks can change it. So while every probe is silent, it stays open.
 - Availability is null if no second outside maintenance has passed.
 - Maintenance can't start in the past. It needs no notice, and has no longest length.
 - If the server's clock is set back, announcing or canceling maintenance and describing a product
   get 409 until it has caught up with the newest check. A revision also waits for the last revision.
-  A check is too late if it's over 15 minutes older than the newest one.
+  A check is too late if it's over 15 minutes older than the newest one. Figures and incidents
+  still run as far as the newest check.
 - An outage is listed as an incident even if maintenance excuses all of it. Silence alone isn't one.
 - An incident that spans months is listed in each, with its true times and that month's seconds.
 - A customer's key names up to 100 products. Any other product gets 404, and a window shows them

@@ -103,8 +103,8 @@ Proved:
   into the reply's dates and its `next` is only tested.
 - No route changes anything that a second's status depends on, once that second is over 15 minutes
   older than the clock or the newest check (src/past.stet). Final figures depend on nothing newer,
-  so whenever they're shown again they're the same (src/reports.stet). That covers `availability`,
-  and not `incidents`, where an open outage gets its end later.
+  so whenever they're shown again they're the same, whatever the clock says (src/reports.stet). That
+  covers `availability`, and not `incidents`, where an open outage gets its end later.
 - No route can backdate, edit or remove maintenance, apart from canceling what's left of it as of
   now, or change a component (src/state.stet).
 - Looking a product up by name succeeds just for operators and for customers whose key names it. Its
@@ -125,9 +125,7 @@ Only tested:
   to every customer whose components it covers.
 - Surviving crashes.
 
-Trusted: the store library, and that probes tell the truth. Operators issue the probes' keys. A
-final month could still change if a write took over a minute to be saved, or if the server's clock
-were set back when no check had been made since the month became final.
+Trusted: the store library, and that probes tell the truth. Operators issue the probes' keys.
 
 ## Size
 

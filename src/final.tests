@@ -11,7 +11,7 @@ const april = 1_806_537_600  // 2027-04-01T00:00:00Z
 
 type Part = api | db
 
-// How long ago an attempt is dated. 900 is the limit for a check, and the month is final after 960.
+// How long ago an attempt is dated. 900 is the limit for a check, and March ended 960 ago.
 table Age          | seconds: Int {
   current          | 0
   just_in_time     | 900
@@ -34,7 +34,7 @@ type Attempt =
 type Attempts = List<Attempt> where it.size <= 12
 
 // March has seconds of every kind. It ends in an outage and a window, and both are still open when
-// it becomes final. Returns the probe.
+// the next check makes it final. Returns the probe.
 fn play_march() -> TestClient {
   go_to(april - 600)
   for part in Part.all { _ = add_component(part.name, fresh_seconds: 200) }
@@ -48,15 +48,17 @@ fn play_march() -> TestClient {
   paris
 }
 
+fn figures() -> Reply { operator().get("/products/shop/availability?month=2027-03") }
+
 fn march() -> (Text, Text) {
-  figures = operator().get("/products/shop/availability?month=2027-03")
-  expect figures.json_at("is_final") == "true"
-  expect figures.json_at("seconds") == `{"up":200,"down":100,"maintenance":200,"unknown":100}`
+  shown = figures()
+  expect shown.json_at("is_final") == "true"
+  expect shown.json_at("seconds") == `{"up":200,"down":100,"maintenance":200,"unknown":100}`
 
   // The incident is still open, so its end may change.
   incidents = operator().get("/products/shop/incidents?month=2027-03")
   expect incidents.int_at("items.size") == 1
-  (figures.body, incidents.json_at("items.0.began_at") + incidents.json_at("items.0.seconds"))
+  (shown.body, incidents.json_at("items.0.began_at") + incidents.json_at("items.0.seconds"))
 }
 
 fn ids_at(path: Str) -> List<Text> {
@@ -89,6 +91,7 @@ test "a final month stays the same, whatever requests follow" (attempts: Attempt
   set_time_limit(2m)
   with_server(() => {
     paris = play_march()
+    _ = report(paris, "api", false)
     final = march()
     for attempt in attempts {
       make(attempt, paris)
@@ -106,6 +109,7 @@ test "a final month stays the same if the clock is set back" (attempts: Attempts
     for attempt in attempts {
       move_clock(-18m)
       make(attempt, paris)
+      expect march() == final
       move_clock(18m)
       expect march() == final
     }
@@ -124,8 +128,6 @@ test "with the clock set back, no cancellation, revision or check reaches a fina
   })
 }
 
-fn figures() -> Reply { operator().get("/products/shop/availability?month=2027-03") }
-
 test "a month isn't called final if setting the clock back could change it" {
   with_server(() => {
     paris = play_march()
@@ -133,7 +135,7 @@ test "a month isn't called final if setting the clock back could change it" {
     move_clock(-18m)
     make(each(Attempt.revise(:db), :check(:api, true, :current)), paris)
     move_clock(18m)
-    if shown.json_at("is_final") == "true" { expect figures().body == shown.body }
+    expect shown.json_at("is_final") == "false" or figures().body == shown.body
   })
 }
 

@@ -50,12 +50,10 @@ pub fn record(
     earliest[check.component] = min(at, earliest.get(check.component) else at)
   }
 
-  // No check from before this will be accepted, even if the clock is set back.
-  settled = state.newest_check - max_delay
   for name, from in earliest {
     component = state.components.get(name) else panic("checks of unknown components are refused")
     judge_again(edit state, name, component.policy, from)
-    forget_checks(edit state, name, location, settled - component.policy.fresh_seconds)
+    forget_checks(edit state, name, location, state.settled() - component.policy.fresh_seconds)
   }
 
   refused

@@ -29,6 +29,7 @@ data Described { at: Int, components: List<Text>, needed: Int, target: Int }
 
 data Model {
   checks: List<Seen> = [],
+  newest_check: Int = 0,
   windows: List<Announced> = [],
   descriptions: List<Described> = [],
 }
@@ -127,7 +128,7 @@ fn Model.compare_figures(self, shop: [Counted], month: Month, now: Int) {
   total = sums(shop.filter(one => from <= one.second < to))
   shown = operator().get("/products/shop/availability?month={month.name}")
   expect shown.text_at("from") == stamp(from) and shown.text_at("to") == stamp(to)
-  expect shown.json_at("is_final") == "{now >= month.end + 16 * 60}"
+  expect shown.json_at("is_final") == "{@newest_check >= month.end + 15 * 60}"
   expect shown.json_at("seconds") == json.encode(total)
 
   lost = total.down + total.unknown
@@ -242,6 +243,7 @@ fn Model.send_checks(edit self, edit rng: random.Rng, client: TestClient, place:
     } else if at - now > 10 {
       refused.push(Refused { index, reason: "in_the_future" })
     } else {
+      @newest_check = max(@newest_check, min(at, now))
       for second in (if passed { at } else { min(at, now) })..=at {
         @checks.push(Seen { component, place, at: second, passed })
       }

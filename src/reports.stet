@@ -42,16 +42,13 @@ fn show_status(caller: SignedIn<Text>, request: Request, name: Str) -> StatusVie
 data Period { month: time.YearMonth, from: Second, to: Second, end: Second } where from <= to <= end
 
 // With no month, it's the current one.
-fn period_of(product: Product, wanted: time.YearMonth?, now: Second) -> Period {
+fn period_of(state: State, product: Product, wanted: time.YearMonth?, now: Second) -> Period {
   month = wanted else seconds.month_of(now)
   (start, end) = month_bounds(month)
-  from = max(start, product.created())
-  if from >= end or from > now { fail error.not_found("There are no figures for that month.") }
-  Period { month, from, to: min(end, now), end }
+  (from, present) = (max(start, product.created()), state.present(now))
+  if from >= end or from > present { fail error.not_found("There are no figures for that month.") }
+  Period { month, from, to: min(end, present), end }
 }
-
-// A check that arrived just in time may still be on its way to the disk, for this many seconds.
-const time_to_save = 60
 
 data WantedMonth is http.Query { month: time.YearMonth? }
 
@@ -86,9 +83,9 @@ fn month_figures(
   month: time.YearMonth?,
   now: Second,
 ) -> Availability {
-  claim succeeds == (period_of(product, month, now) returns _)
+  claim succeeds == (period_of(state, product, month, now) returns _)
   claim if succeeds {
-    if period_of(product, month, now) returns period {
+    if period_of(state, product, month, now) returns period {
       result.seconds.counts(state, product, period.from, period.to)
         and result.availability_percent == uptime.availability(result.seconds)
         and result.target_percent == revision_in_force(product, period.from).target
@@ -99,13 +96,13 @@ fn month_figures(
 
   // Silence never counts as up.
   claim if succeeds {
-    if period_of(product, month, now) returns period {
+    if period_of(state, product, month, now) returns period {
       result.seconds.up <= range_list(period.from, period.to)
         .count(second => timeline.was_seen_up(state, product, second))
     }
   }
 
-  period = period_of(product, month, now)
+  period = period_of(state, product, month, now)
   tally = replay.tally(state, product, period.from, period.to)
   proof timeline.silence_is_never_up(state, product, period.from, period.to)
 
@@ -115,7 +112,7 @@ fn month_figures(
     month: period.month,
     from: timestamp(period.from),
     to: timestamp(period.to),
-    is_final: period.end <= now - max_delay - time_to_save,
+    is_final: period.end <= state.settled(),
     seconds: tally,
     availability_percent: uptime.availability(tally),
     target_percent: target,
@@ -148,7 +145,7 @@ pub proof fn final_figures_stay(
 
   was = before.products.row(name) else return
   product = after.products.row(name) else return
-  if period_of(was, month, now) returns period {
+  if period_of(before, was, month, now) returns period {
     if period.end <= settled {
       past.same_counts(before, after, was, product, settled, period.from, period.to)
     }
@@ -202,13 +199,13 @@ fn incident_page(
     }
   }
 
-  period = period_of(product, wanted.month, now)
+  period = period_of(state, product, wanted.month, now)
   from = wanted.from.map(stamp => second_of(stamp)) else period.from
   if not (period.from <= from <= period.to) {
     fail error.with_field(error.bad_request("is outside the month's figures"), "from")
   }
 
-  found = incidents.find(state, product, from, period.end, now, wanted.limit)
+  found = incidents.find(state, product, from, period.end, state.present(now), wanted.limit)
   items = found.incidents.map(incident => IncidentView {
     began_at: timestamp(incident.began),
     ended_at: incident.ended.map(ended => timestamp(ended)),

@@ -53,7 +53,11 @@ test "a late check can change a month until it's final" {
     go_to(april + 900)
     expect report(paris, "api", false, at: april - 1).int_at("accepted") == 0
 
+    // The clock alone doesn't make it final. It takes a check from 15 minutes after its end.
     go_to(april + 960)
+    _ = report(paris, "api", true, at: april + 899)
+    expect figures("2027-03").json_at("is_final") == "false"
+    _ = report(paris, "api", true, at: april + 900)
     expect figures("2027-03").json_at("is_final") == "true"
     expect figures("2027-03").json_at("seconds") == `{"up":99,"down":1,"maintenance":0,"unknown":0}`
     expect figures("2027-03").int_at("budget.remaining_seconds") == 0

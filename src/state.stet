@@ -156,6 +156,9 @@ pub State is store.Tables
 // The time is at least this, even if the clock says `now` because it has been set back.
 pub fn State.present(self, now: Second) -> Second { max(now, @newest_check) }
 
+// The seconds before this one are final. It goes by saved checks, since the clock can be set back.
+pub fn State.settled(self) -> Second { @newest_check - max_delay }
+
 // Refuses a change that would be dated `now`, and so reach into a past that's already known.
 pub fn State.check_clock(self, now: Second) {
   if now < @newest_check {
