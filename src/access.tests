@@ -79,6 +79,19 @@ test "a customer sees maintenance on what their product is made of at the time" 
   })
 }
 
+test "a new customer doesn't see maintenance that was called off before their product existed" {
+  with_server(() => {
+    _ = add_component("db")
+    id = plan_maintenance(["db"], now(), now() + 86_400).text_at("id")
+    wait(1m)
+    _ = operator().post("/maintenance/{id}/cancel", "")
+    wait(1m)
+    _ = describe_product("shop", ["db"], `"all"`)
+    ann = holder_of(issue_customer_key("ann", ["shop"]))
+    expect ann.get("/products/shop/maintenance").json_at("items") == "[]"
+  })
+}
+
 // What might happen to Ann's products, none of which is Bo's business.
 type Secret = new_product | revision | outage | new_window | canceled_window | new_key
 
