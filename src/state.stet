@@ -104,6 +104,13 @@ pub fn Window.until(self) -> Second { @canceled else @ends }
 
 // Whether it was announced for a time when this component was one of the product's.
 pub fn Window.concerns(self, product: Product, component: Name) -> Bool {
+  // Nobody reads about work that was over, or called off, before the component was theirs.
+  claim if result {
+    any revision in product.revisions {
+      revision.definition.components.has(component) and revision.since <= (@canceled else @ends)
+    }
+  }
+
   product.revisions.any(revision => {
     revision.definition.components.has(component)
       and revision.since < @ends
