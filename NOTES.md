@@ -56,4 +56,4 @@ The spec leaves these open. Each has the answer that the program gives today.
 - An outage is listed as an incident even if maintenance excuses all of it. Silence alone isn't one.
 - An incident that spans months is listed in each, with its true times and that month's seconds.
 - A customer's key names up to 100 products. Any other product gets 404, and a window shows them
-  only their product's components.
+  only the components that were their product's during it, or when it was canceled.

@@ -92,6 +92,20 @@ test "a new customer doesn't see maintenance that was called off before their pr
   })
 }
 
+test "a customer still sees their own maintenance once it's been called off" {
+  with_server(() => {
+    _ = add_component("db")
+    _ = describe_product("shop", ["db"], `"all"`)
+    id = plan_maintenance(["db"], now() + each(0, 600), now() + 900).text_at("id")
+    wait(1m)
+    _ = operator().post("/maintenance/{id}/cancel", "")
+    wait(1m)
+    _ = describe_product("shop", ["db"], `"all"`, target: "50")
+    ann = holder_of(issue_customer_key("ann", ["shop"]))
+    expect ann.get("/products/shop/maintenance").text_at("items.0.id") == id
+  })
+}
+
 // What might happen to Ann's products, none of which is Bo's business.
 type Secret = new_product | revision | outage | new_window | canceled_window | new_key
 

@@ -102,7 +102,7 @@ pub data Window {
 // When it really ends. That's before `starts` if it was canceled ahead of time.
 pub fn Window.until(self) -> Second { @canceled else @ends }
 
-// Whether it was announced for a time when this component was one of the product's.
+// Whether this component was one of the product's during the window, or when it was canceled.
 pub fn Window.concerns(self, product: Product, component: Name) -> Bool {
   // Nobody reads about work that was over, or called off, before the component was theirs.
   claim if result {
@@ -111,11 +111,26 @@ pub fn Window.concerns(self, product: Product, component: Name) -> Bool {
     }
   }
 
-  product.revisions.any(revision => {
-    revision.definition.components.has(component)
-      and revision.since < @ends
-      and @starts < product.next_revision(revision.since)
-  })
+  // It's never hidden from a product whose seconds it could excuse.
+  claim every second in max(@starts, product.created())..(@canceled else @ends) {
+    if revision_in_force(product, second).definition.components.has(component) { result }
+  }
+
+  last = @canceled else (@ends - 1)
+  first = min(@starts, last)
+  from = max(product.revisions.partition_point(revision => revision.since <= first) - 1, 0)
+  to = product.revisions.partition_point(revision => revision.since <= last)
+  in_force = product.revisions[from..to]
+  prove every second in max(first, product.created())..=last {
+    any revision in in_force { revision == revision_in_force(product, second) }
+  } by {
+    index = product.revisions.partition_point(revision => revision.since <= second) - 1
+    prove product.revisions[index] == revision_in_force(product, second)
+    prove from <= index < to
+    prove in_force[index - from] == product.revisions[index]
+  }
+
+  in_force.any(revision => revision.definition.components.has(component))
 }
 
 // A proof can't follow a range of an index that has several keys for a row, so this isn't by
