@@ -5,6 +5,9 @@ The spec leaves these open. Each has the answer that the program gives today.
 - **Does unknown time count against a product?** Yes. It lowers availability and spends the budget,
   or turning the probes off would improve the figure. So does time when this service is off, unless
   the probes send their checks again within 15 minutes.
+- **When does an outage begin?** When the quorum is reached. So maintenance that's announced after
+  one location has seen a failure, or while the probes are silent, but before enough of them agree,
+  excuses it. The alternative is to go by the first of the failing checks that made the quorum.
 - **When does an outage end?** When the component or product is next seen up. Silence in between is
   counted as unknown, but doesn't end the outage, or maintenance announced during it could excuse
   the rest.
@@ -12,9 +15,16 @@ The spec leaves these open. Each has the answer that the program gives today.
   began, so the overrun is downtime.
 - **What if maintenance only takes away a product's spare?** The product isn't in maintenance, and
   if the rest fails it's down. Otherwise a standby kept in maintenance would excuse every outage.
+- **What if a failed component goes silent during another's maintenance?** If the product needs
+  both, those seconds are maintenance, though they'd be down if the failure were still reported. So
+  silence improves the figure there. The alternative is to count them as unknown.
+- **Can a product be revised during an outage?** Yes. Dropping the failed component ends the outage,
+  and customers see only the latest description. The alternative is to refuse that, or to show them
+  every revision.
 - **What if the server's clock is behind the newest check?** The past is protected, even if that
   stops new checks from counting until the clock has caught up (see below). So if the server's clock
-  and a probe's both jump far ahead and come back, that time is unknown.
+  and a probe's both jump far ahead and come back, that time is unknown, its months are final, and
+  only a backup can undo it. The alternative is a way for operators to reopen final months.
 - **Whose month?** The calendar month in UTC.
 
 ## Rules that must always hold
@@ -54,6 +64,7 @@ The spec leaves these open. Each has the answer that the program gives today.
   A check is too late if it's over 15 minutes older than the newest one. Figures and incidents
   still run as far as the newest check.
 - An outage is listed as an incident even if maintenance excuses all of it. Silence alone isn't one.
+- An outage that's under way when its product or component is created is listed from that second.
 - An incident that spans months is listed in each, with its true times and that month's seconds.
 - A customer's key names up to 100 products. Any other product gets 404, and a window shows them
   only the components that were their product's during it, or when it was canceled.

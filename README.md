@@ -96,7 +96,8 @@ Proved:
 - A second that's down stays down if all the maintenance in it was announced once the product's
   outage had begun (src/timeline.stet).
 - Availability comes from those counts, is rounded down, and is never 100% if a second was lost. The
-  remaining budget is exactly how many more can be lost with the target still met (src/uptime.stet).
+  remaining budget is exactly how many more can be lost with the target still met, if the month has
+  no more maintenance. A window that's still to come will shrink it (src/uptime.stet).
 - Each incident that's found has its true times and seconds, and no outage is left out. A page of
   them adds up to the downtime as far as where the next begins, so if a month's fit on one page,
   they add up to the `down` in its figures (src/incidents.stet, src/reports.stet). Turning times
@@ -107,6 +108,9 @@ Proved:
   covers `availability`, and not `incidents`, where an open outage gets its end later.
 - No route can backdate, edit or remove maintenance, apart from canceling what's left of it as of
   now, or change a component (src/state.stet).
+- A window concerns a product if it covers one of its components at some second, and never if it was
+  over or canceled before that component joined (src/state.stet). That a customer's list has just
+  those windows is only tested.
 - Looking a product up by name succeeds just for operators and for customers whose key names it. Its
   answer, even a refusal, doesn't depend on any other customer's product (src/access.stet). That the
   routes use it, and that the rest of each reply gives nothing away, are only tested.
@@ -118,8 +122,10 @@ Only tested:
 - The whole path from checks to replies. src/main.tests compares the server's figures, statuses and
   pages of incidents with a model that works out every second from scratch, given batches of early,
   late and refused checks.
-- That a final month's replies stay the same through other requests, restarts and a clock that's set
-  back (src/final.tests).
+- That no check is forgotten while it can still matter, whatever the clock does, and that checks are
+  safe to repeat, even early ones (src/history.tests).
+- That a month does become final, and that its replies stay the same through other requests,
+  restarts and a clock that's set back (src/reports.tests, src/final.tests).
 - Who may call what, and that a customer's replies are the same whatever happens to other customers'
   products (src/access.tests). How long a reply takes isn't compared, and a window's note is shown
   to every customer whose components it covers.
@@ -129,7 +135,14 @@ Trusted: the store library, and that probes tell the truth. Operators issue the 
 
 ## Size
 
-The data is held in memory as well as on disk. Checks are dropped once they can't matter, and each
-change in a component's health is kept for good. A month's report on 100 components took 0.2 s with
-100,000 changes, and 2 s with a million, when the server used about 50 MB.
-A report also reads every window that ends after its start, which took 1.5 ms for 3,000.
+The data is held in memory as well as on disk. A location's old checks of a component are dropped
+when it sends another, so one that stops leaves its last 75 minutes at most. Each change in a
+component's health is kept for good. A month's report on 100 components took 0.2 s with 100,000
+changes, and 2 s with a million, when the server used about 50 MB. A report or a status also goes
+back to when the product was last up, which is its whole life if it never was.
+
+For each revision that it passes, it reads every window that ends later. That took 1.5 ms for 3,000
+small windows, but 365 revisions with 1,000 windows of 100 components each took 6 to 9 s in all.
+
+A batch of checks on 1,000 components from one of 10 locations took 0.06 s, and 0.4 s if it was 14
+minutes late. Other writes wait for it.
