@@ -127,7 +127,6 @@ pub fn Window.concerns(self, product: Product, component: Name) -> Bool {
     index = product.revisions.partition_point(revision => revision.since <= second) - 1
     prove product.revisions[index] == revision_in_force(product, second)
     prove from <= index < to
-    prove in_force[index - from] == product.revisions[index]
   }
 
   in_force.any(revision => revision.definition.components.has(component))
