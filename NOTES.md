@@ -1,31 +1,7 @@
 # Notes
 
 ## Open questions
-The spec leaves these open. Each has the answer that the program gives today.
-- **Does unknown time count against a product?** Yes. It lowers availability and spends the budget,
-  or turning the probes off would improve the figure. So does time when this service is off, unless
-  the probes send their checks again within 15 minutes.
-- **When does an outage begin?** When the quorum is reached. So maintenance that's announced after
-  one location has seen a failure, or while the probes are silent, but before enough of them agree,
-  excuses it. The alternative is to go by the first of the failing checks that made the quorum.
-- **When does an outage end?** When the component or product is next seen up. Silence in between is
-  counted as unknown, but doesn't end the outage, or maintenance announced during it could excuse
-  the rest.
-- **Can maintenance that overruns be extended?** No. The extension is announced after the outage
-  began, so the overrun is downtime.
-- **What if maintenance only takes away a product's spare?** The product isn't in maintenance, and
-  if the rest fails it's down. Otherwise a standby kept in maintenance would excuse every outage.
-- **What if a failed component goes silent during another's maintenance?** If the product needs
-  both, those seconds are maintenance, though they'd be down if the failure were still reported. So
-  silence improves the figure there. The alternative is to count them as unknown.
-- **Can a product be revised during an outage?** Yes. Dropping the failed component ends the outage,
-  and customers see only the latest description. The alternative is to refuse that, or to show them
-  every revision.
-- **What if the server's clock is behind the newest check?** The past is protected, even if that
-  stops new checks from counting until the clock has caught up (see below). So if the server's clock
-  and a probe's both jump far ahead and come back, that time is unknown, its months are final, and
-  only a backup can undo it. The alternative is a way for operators to reopen final months.
-- **Whose month?** The calendar month in UTC.
+None.
 
 ## Rules that must always hold
 1. Every second is counted once, as exactly one of up, down, maintenance or unknown.
@@ -36,6 +12,9 @@ The spec leaves these open. Each has the answer that the program gives today.
 6. The figure never flatters us, and nobody can change it afterward.
 7. Only probes report checks, only operators change anything else, and customers read only their
    own products.
+8. A customer can read every description that any second of their product was counted by, and none
+   of anyone else's product.
+9. No check is forgotten while it can still change an answer.
 
 ## Other rules
 - Names of components, products, locations and customers are 1 to 64 lowercase letters, digits,
@@ -52,17 +31,30 @@ The spec leaves these open. Each has the answer that the program gives today.
 - A component can't be changed or removed. Add another, and revise the products that use it.
 - A product can't be removed. A revision counts from the second in which it's made, and an outage
   that's open stays open until the revised product is up.
+- A product can be revised during an outage, even by dropping the component that failed.
+- A description that's replaced within its own second never counted, and isn't listed among the
+  revisions. Sending the current description again adds nothing.
+- Months are calendar months in UTC.
 - A month keeps the target that it began with, so a new target applies from the next month.
 - A product's first month, and that month's budget, begin when the product was created. Earlier
   months and future ones get 404.
 - A month is final once a check of any component, made 15 minutes or more after its end, has been
   saved. Until then, late checks can change it. So while every probe is silent, it stays open.
+  Operators can't reopen a final month.
+- While this service is off, checks go stale as usual. That time is unknown, unless the probes send
+  their checks again within 15 minutes.
 - Availability is null if no second outside maintenance has passed.
 - Maintenance can't start in the past. It needs no notice, and has no longest length.
+- An outage begins when the quorum is reached. So maintenance that's announced after one location
+  has seen a failure, but before enough agree, is in time.
+- Maintenance that overruns can't be extended, since the extension comes after the outage began.
+- Maintenance on a spare excuses nothing. If the rest of the product fails, it's down.
+- A window has one note, which every customer whom it concerns can read.
 - If the server's clock is set back, announcing or canceling maintenance and describing a product
   get 409 until it has caught up with the newest check. A revision also waits for the last revision.
   A check is too late if it's over 15 minutes older than the newest one. Figures and incidents
-  still run as far as the newest check.
+  still run as far as the newest check. So if the server's clock and a probe's both jump far ahead
+  and come back, the time in between is unknown, and its months are final.
 - An outage is listed as an incident even if maintenance excuses all of it. Silence alone isn't one.
 - An outage that's under way when its product or component is created is listed from that second.
 - An incident that spans months is listed in each, with its true times and that month's seconds.
