@@ -87,7 +87,9 @@ fn Model.seconds(self, views: [Map<Text, Word>], descriptions: [Described]) -> L
     }))
 
     unbroken = shop.components.size - in_service.count(name => words[name] is :down)
-    word: Word = if in_service.size < shop.needed <= unbroken { :maintenance } else { seen }
+    var word: Word = if in_service.size < shop.needed <= unbroken { :maintenance } else { seen }
+    failing = in_service.count(name => began.has(name))
+    if word is :maintenance and shop.components.size - failing < shop.needed { word = :unknown }
     counted.push(Counted { second, word, began: began.get("shop") })
   }
 

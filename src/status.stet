@@ -77,19 +77,27 @@ pub spec fn came_in_time(part: Part, product_outage_began: Int?) -> Bool {
     and not (product_outage_began is some(began) and began <= announced)
 }
 
+// Whether its own outage is open, even if its probes are silent, and no maintenance counts for it.
+pub spec fn is_failing(part: Part, product_outage_began: Int?) -> Bool {
+  part.condition.outage_began is not none and not came_in_time(part, product_outage_began)
+}
+
 // `product` is the product's own condition. The second is maintenance if the announced work alone
 // leaves too few components, unless the failures outside it would have done that anyway.
 pub fn status(parts: [Part], needed: Int, product: Condition) -> Status {
   require 1 <= needed <= parts.size
-  claim (result is :maintenance)
-    == (parts.count(part => came_in_time(part, product.outage_began)) > parts.size - needed
+  spec is_planned =
+    parts.count(part => came_in_time(part, product.outage_began)) > parts.size - needed
       and parts.count(
         part => part.condition.health is :down and not came_in_time(part, product.outage_began)
-      ) <= parts.size - needed)
+      ) <= parts.size - needed
+  claim (result is :maintenance)
+    == (is_planned
+      and parts.count(part => is_failing(part, product.outage_began)) <= parts.size - needed)
   claim match result {
-    :up => product.health is :up
-    :down => product.health is :down
-    :unknown => product.health is :unknown
+    :up => product.health is :up and not is_planned
+    :down => product.health is :down and not is_planned
+    :unknown => product.health is :unknown or is_planned
     :maintenance => true
   }
 
@@ -109,5 +117,25 @@ pub fn status(parts: [Part], needed: Int, product: Condition) -> Status {
     :up => :up
     :down => :down
     :unknown => :unknown
+  }
+}
+
+// A second that spends the budget still does if any of the components go silent, with their outages
+// and the product's left as they were.
+pub proof fn silence_rescues_nothing(heard: [Part], silenced: [Part], needed: Int, began: Second?) {
+  require 1 <= needed <= heard.size, silenced.size == heard.size
+  require every part in heard {
+    if part.condition.health is :down { part.condition.outage_began is not none }
+  }
+
+  require every i, part in heard {
+    silenced[i] == part
+      or silenced[i] == Part { ..part, condition: Condition { ..part.condition, health: :unknown } }
+  }
+
+  spec before = Condition { health: product_health(heard, needed), outage_began: began }
+  spec after = Condition { health: product_health(silenced, needed), outage_began: began }
+  claim if status(heard, needed, before) is :down | :unknown {
+    status(silenced, needed, after) is :down | :unknown
   }
 }

@@ -1,7 +1,7 @@
 // What each second of a product counts as, read straight from the saved data. This is the meaning
 // that the reports are proved to have. Only claims use it, so it's slow and plain.
 import ./health { outage_at, Health }
-import ./status { came_in_time, Part, Status }
+import ./status { came_in_time, is_failing, Part, Status }
 import ./seconds { Second }
 import ./history { saved_at }
 import ./state { revision_in_force, Definition, Product, State, Window }
@@ -101,7 +101,11 @@ pub spec fn status_at(state: State, product: Product, second: Int) -> Status {
   spare = parts.size - needed_at(product, second)
   planned = parts.count(part => came_in_time(part, began))
   unplanned = parts.count(part => part.condition.health is :down and not came_in_time(part, began))
-  if planned > spare and unplanned <= spare { return :maintenance }
+  if planned > spare and unplanned <= spare {
+    failing = parts.count(part => is_failing(part, began))
+    return if failing > spare { :unknown } else { :maintenance }
+  }
+
   match health_at(state, product, second) {
     :up => :up
     :down => :down
