@@ -15,6 +15,9 @@ None.
 8. A customer can read every description that any second of their product was counted by, and none
    of anyone else's product.
 9. No check is forgotten while it can still change an answer.
+10. No second is maintenance while the failing components alone would leave the product too few,
+    even if their probes are silent. That goes for every saved month, even one that an earlier
+    version called final, and is the only exception to rule 6's "nobody can change it".
 
 ## Other rules
 - Names of components, products, locations and customers are 1 to 64 lowercase letters, digits,

@@ -46,7 +46,9 @@ as $acme /products/shop/availability
 - **Maintenance** counts for a component during its window, unless it was announced in or after the
   first second of an outage that's still open, whether the component's or the product's. A product's
   second is maintenance, whatever the probes say, if that work alone leaves it too few components.
-  But it's down if the failures outside that work would have been enough.
+  But it's down if the components that are down outside that work would have been enough. If not,
+  it's unknown if the *failing* ones would have been. Those are the ones whose own outage is open,
+  even if their probes have gone silent, and for which no maintenance counts.
 - **Availability** is up ÷ (up + down + unknown), rounded down to four places of a percent.
 - **The budget** is what the target allows of the whole month, leaving out the maintenance so far.
   Down and unknown seconds spend it, and what remains can be negative.
@@ -95,6 +97,9 @@ Proved:
   src/reports.stet). Which seconds are in the month is only tested.
 - A second that's down stays down if all the maintenance in it was announced once the product's
   outage had begun (src/timeline.stet).
+- No second is maintenance while the failing components alone would leave too few. One that spends
+  the budget still does if any components go silent in it, given the same outages (src/status.stet).
+  That doesn't cover silence that keeps an outage from being declared at all.
 - Availability comes from those counts, is rounded down, and is never 100% if a second was lost. The
   remaining budget is exactly how many more can be lost with the target still met, if the month has
   no more maintenance. A window that's still to come will shrink it (src/uptime.stet).

@@ -83,14 +83,15 @@ pub spec fn is_failing(part: Part, product_outage_began: Int?) -> Bool {
 }
 
 // `product` is the product's own condition. The second is maintenance if the announced work alone
-// leaves too few components, unless the failures outside it would have done that anyway.
+// leaves too few components, unless the failures outside it would have done that anyway. If that
+// takes a failure whose probes have gone silent, the second is unknown.
 pub fn status(parts: [Part], needed: Int, product: Condition) -> Status {
   require 1 <= needed <= parts.size
-  spec is_planned =
-    parts.count(part => came_in_time(part, product.outage_began)) > parts.size - needed
-      and parts.count(
-        part => part.condition.health is :down and not came_in_time(part, product.outage_began)
-      ) <= parts.size - needed
+  spec is_planned = parts.count(part => came_in_time(part, product.outage_began))
+      > parts.size - needed
+    and parts.count(
+      part => part.condition.health is :down and not came_in_time(part, product.outage_began)
+    ) <= parts.size - needed
   claim (result is :maintenance)
     == (is_planned
       and parts.count(part => is_failing(part, product.outage_began)) <= parts.size - needed)
@@ -112,7 +113,14 @@ pub fn status(parts: [Part], needed: Int, product: Condition) -> Status {
     part.condition.health is :down and not part.is_excused(product.outage_began)
   })
 
-  if planned > spare and unplanned <= spare { return :maintenance }
+  if planned > spare and unplanned <= spare {
+    failing = parts.count(part => {
+      part.condition.outage_began is not none and not part.is_excused(product.outage_began)
+    })
+
+    return if failing > spare { :unknown } else { :maintenance }
+  }
+
   match product.health {
     :up => :up
     :down => :down
@@ -138,4 +146,13 @@ pub proof fn silence_rescues_nothing(heard: [Part], silenced: [Part], needed: In
   claim if status(heard, needed, before) is :down | :unknown {
     status(silenced, needed, after) is :down | :unknown
   }
+
+  prove silenced.count(part => came_in_time(part, began))
+    == heard.count(part => came_in_time(part, began))
+  prove silenced.count(part => is_failing(part, began))
+    == heard.count(part => is_failing(part, began))
+  prove heard.count(part => part.condition.health is :down and not came_in_time(part, began))
+    <= heard.count(part => is_failing(part, began))
+  prove silenced.count(part => part.condition.health is :up)
+    <= heard.count(part => part.condition.health is :up)
 }

@@ -5,6 +5,9 @@ fn down(since: Second = 100) -> Part {
   Part { condition: Condition { health: :down, outage_began: since }, announced: none }
 }
 
+// It failed at second 100, and its probes have since gone silent.
+const lost = Part { condition: Condition { health: :unknown, outage_began: 100 }, announced: none }
+
 fn Part.planned(self, announced: Second = 0) -> Part { Part { ..self, announced } }
 
 // The status at second 500, where any outage of the product began at `began`.
@@ -35,6 +38,18 @@ test "an announcement has to come before the outage's first second" {
 
 test "one component's maintenance doesn't excuse another's failure" {
   expect needing(2, [up.planned(), down()]) is :down
+}
+
+test "a silent failure is excused only by its own maintenance, announced in time" {
+  other = each(up, silent, down()).planned()
+  expect needing(2, [other, lost]) is :unknown
+  expect needing(2, [other, lost.planned(99)]) is :maintenance
+  expect needing(2, [other, lost.planned(100)]) is :unknown
+  expect needing(2, [down(50).planned(), lost.planned(99)], began: 50) is :unknown
+}
+
+test "a silent failure that the product can spare doesn't stop maintenance from counting" {
+  expect needing(2, [up.planned(), up.planned(), lost]) is :maintenance
 }
 
 test "maintenance on a spare excuses nothing" {
