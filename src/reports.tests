@@ -65,6 +65,22 @@ test "a late check can change a month until it's final" {
   })
 }
 
+test "a late failure agrees with one that's half an hour older, and still fresh" {
+  with_server(() => {
+    go_to(april)
+    _ = add_component("api", quorum: 2, fresh_seconds: 3600)
+    _ = describe_product("shop", ["api"], `"all"`)
+    paris = probe("paris")
+    _ = report(paris, "api", false)
+
+    go_to(april + 2400)
+    _ = report(paris, "api", true)
+    _ = report(probe("oslo"), "api", false, at: april + 1800)
+    expect figures("2027-04").json_at("seconds")
+      == `{"up":0,"down":600,"maintenance":0,"unknown":1800}`
+  })
+}
+
 test "a month isn't called final while its last check is still being saved" {
   with_server(() => {
     open_shop(at: april - 100)
