@@ -32,10 +32,21 @@ pub fn record(
   claim keeps_history(old state.history, state.history, cutoff)
   claim if has_true_dates(old state.history) { has_true_dates(state.history) }
 
+  // No check is forgotten while it can still matter, whether it was saved before or has just come.
+  claim keeps_checks(old state, state)
+  claim every check in checks {
+    if is_acceptable(old state, check, now) { is_saved(state.checks, location, check) }
+  }
+
   var refused = List<RefusedCheck>(), earliest = Map<Text, Second>()
   for index, check in checks {
     invariant state.newest_check >= old state.newest_check
     invariant every _, from in earliest { from >= cutoff }
+    invariant state.present(now) == (old state).present(now)
+    invariant keeps_checks(old state, state)
+    invariant every earlier in checks[..index] {
+      if is_acceptable(old state, earlier, now) { is_saved(state.checks, location, earlier) }
+    }
 
     if refusal(state, check, now) is some(reason) {
       refused.push(RefusedCheck { index, reason })
@@ -51,6 +62,11 @@ pub fn record(
   }
 
   for name, from in earliest {
+    invariant keeps_checks(old state, state)
+    invariant every check in checks {
+      if is_acceptable(old state, check, now) { is_saved(state.checks, location, check) }
+    }
+
     component = state.components.get(name) else panic("checks of unknown components are refused")
     judge_again(edit state, name, component.policy, from)
     forget_checks(edit state, name, location, state.settled() - component.policy.fresh_seconds)
@@ -59,17 +75,27 @@ pub fn record(
   refused
 }
 
+type SavedChecks = store.Table<(Text, Text, Second), Bool>
+
 // A check counts from its date, so its place among the others doesn't depend on when it arrives, or
 // how often. A failure that's `made` before its date counts for the seconds in between too, or
 // there would be time to announce maintenance ahead of it.
 fn save_check(
-  edit saved: store.Table<(Text, Text, Second), Bool>,
+  edit saved: SavedChecks,
   component: Str,
   location: Str,
   passed: Bool,
   dated: Second,
   made: Second,
 ) {
+  require made <= dated
+  claim saved.row((component, location, dated)) is some(stands) and (passed or not stands)
+  claim every key: (Text, Text, Second) {
+    if (old saved).row(key) is some(had_passed) {
+      saved.row(key) is some(stands) and (had_passed or not stands)
+    }
+  }
+
   // Of two results in one second the failure stands, so that their order doesn't matter.
   if not passed {
     for second in made..=dated { saved.put((component, location, second), false) }
@@ -83,6 +109,33 @@ fn refusal(state: State, check: ReportedCheck, now: Second) -> Refusal? {
   if second_of(check.at) > now + max_clock_lead { return :in_the_future }
   if min(second_of(check.at), now) < state.present(now) - max_delay { return :too_late }
   none
+}
+
+spec fn is_acceptable(state: State, check: ReportedCheck, now: Second) -> Bool {
+  state.components.row(check.component) is not none
+    and second_of(check.at) <= now + max_clock_lead
+    and min(second_of(check.at), now) >= max(now, state.newest_check) - max_delay
+}
+
+// Whether the check is saved under its date, unless a failure stands there in its place.
+spec fn is_saved(saved: SavedChecks, location: Str, check: ReportedCheck) -> Bool {
+  saved.row((check.component, location, second_of(check.at))) is some(passed)
+    and (check.passed or not passed)
+}
+
+// Whether a check made at `at` is fresh in some second that a late check could still reopen.
+spec fn can_matter(state: State, component: Str, at: Int) -> Bool {
+  state.components.row(component) is some(found)
+    and at + found.policy.fresh_seconds > state.newest_check - max_delay
+}
+
+// Whether every check that can still matter is still saved, and no failure has become a pass.
+pub spec fn keeps_checks(before: State, after: State) -> Bool {
+  every key: (Text, Text, Second) {
+    if before.checks.row(key) is some(had_passed) and can_matter(after, key.0, key.2) {
+      after.checks.row(key) is some(passed) and (had_passed or not passed)
+    }
+  }
 }
 
 // Whether every outage in every component's history has the right first second.
@@ -170,8 +223,17 @@ fn add_changes(edit history: History, component: Str, changes: [Change], from: S
 }
 
 fn forget_checks(edit state: State, component: Str, location: Str, before: Second) {
-  stale = state.checks.all().under((component, location)).before((component, location, before))
-  for key in stale.keys() { state.checks.remove(key) }
+  claim every key: (Text, Text, Second) {
+    if key.0 != component or key.2 >= before {
+      state.checks.row(key) == (old state.checks).row(key)
+    }
+  }
+
+  loop {
+    [oldest] = state.checks.all().under((component, location)).limit(1).keys() else return
+    if oldest.2 >= before { return }
+    state.checks.remove(oldest)
+  }
 }
 
 // Lists the locations that have checked a component, skipping from one to the next.

@@ -1,9 +1,9 @@
 import ./seconds { timestamp }
 import ./state { Component }
 
-fn with_api(quorum: health.Quorum) -> State {
+fn with_api(quorum: health.Quorum, fresh_seconds: health.Freshness = 60) -> State {
   var state = State {}
-  policy = Policy { quorum, fresh_seconds: 60 }
+  policy = Policy { quorum, fresh_seconds }
   state.components.insert("api", Component { policy, created: 0 })
   state
 }
@@ -49,6 +49,18 @@ test "old checks are forgotten, but not one that the latest check allowed could 
   expect condition_at(state, "api", 100).health is :down
 }
 
+test "at every freshness, the latest check allowed can agree with one in its last fresh second" {
+  passed = each(true, false)
+  for fresh_seconds in 1..=3600 {
+    var state = with_api(quorum: 2, fresh_seconds)
+    (last_fresh, now) = (fresh_seconds - 1, fresh_seconds - 1 + 15 * 60)
+    _ = report(edit state, "paris", 0, passed, now: 0)
+    _ = report(edit state, "paris", now, not passed, now)
+    _ = report(edit state, "oslo", last_fresh, passed, now)
+    expect condition_at(state, "api", last_fresh).health == if passed { :up } else { :down }
+  }
+}
+
 test "a clock that was fast for a moment doesn't let a late check erase an outage" {
   var state = with_api(quorum: 2)
   for location in ["paris", "oslo"] { _ = report(edit state, location, 1000, false, now: 1000) }
@@ -87,30 +99,30 @@ test "neither the order of checks nor repeats change the history" (sent: List<Se
 // A check that's `age` ticks old arrives when the server's clock, which may jump either way, says
 // `clock`.
 type Age = Int where 0 <= it <= 4
-data Arrival { place: Place, clock: Tick, age: Age, passed: Bool }
+type LongTick = Int where 0 <= it <= 18
+data Arrival { place: Place, clock: LongTick, age: Age, passed: Bool }
 
-// A tick is so long that a check can be 3 late, and stays fresh into the next.
+// A tick is so long that a check can be 3 late, and 18 outlast one that's fresh for an hour.
 const long_tick = 300
+
+fn Arrival.at(self) -> Second { (@clock - @age) * long_tick }
 
 test "the history is that of every accepted check, whatever the clock does" (
   arrivals: List<Arrival>,
+  fresh_seconds: health.Freshness,
 ) {
-  var state = State {}, accepted = List<Sent>()
-  policy = Policy { quorum: each(1, 2), fresh_seconds: 400 }
-  state.components.insert("api", Component { policy, created: 0 })
-  for Arrival { place, clock, age, passed } in arrivals {
-    tick = Tick.of(clock - age) else continue
-    if report(edit state, place.name, tick * long_tick, passed, now: clock * long_tick) is none {
-      accepted.push(Sent { place, tick, passed })
-    }
+  policy = Policy { quorum: each(1, 2), fresh_seconds: each(400, 3600, fresh_seconds) }
+  var state = with_api(policy.quorum, policy.fresh_seconds), accepted = List<Arrival>()
+  for one in arrivals {
+    if one.at() < 0 { continue }
+    refused = report(edit state, one.place.name, one.at(), one.passed, now: one.clock * long_tick)
+    if refused is none { accepted.push(one) }
   }
 
   all_checks: List<Checks> = Place.all.map(place => {
-    own = accepted.filter(one => one.place == place).sorted_by(one => one.tick)
-    Set.of(own.map(one => one.tick)).map(tick => Check {
-      at: tick * long_tick,
-      passed: own.all(one => one.tick != tick or one.passed),
-    })
+    own = accepted.filter(one => one.place == place).sorted_by(one => one.at())
+    Set.of(own.map(one => one.at()))
+      .map(at => Check { at, passed: own.all(one => one.at() != at or one.passed) })
   })
 
   saved = state.history.all().to_list().map((((_, at), condition)) => Change { at, condition })

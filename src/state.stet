@@ -4,7 +4,7 @@ import json { Json }
 import server/saved_state { Tx }
 import server/store
 import ./health { Condition, Policy }
-import ./history { has_true_dates }
+import ./history { has_true_dates, keeps_checks }
 import ./past
 import ./seconds { end_of_time, Second }
 
@@ -235,6 +235,7 @@ pub State is saved_state.Stored {
     // These are proved of every route, and never run.
     if not tx.skips_proof {
       proved require if has_true_dates(before.history) { has_true_dates(history) }
+      proved require keeps_checks(before, after)
       proved require past.is_kept(before, after, max(now, before.newest_check) - max_delay)
     }
   }
