@@ -94,6 +94,18 @@ test "a fast probe that sends a pass again doesn't end the outage that followed 
   })
 }
 
+test "a location's latest check is still shown while its early pass waits to count" {
+  with_server(() => {
+    _ = add_component("api")
+    (paris, at) = (probe("paris"), now())
+    _ = report(paris, "api", false)
+    go_to(at + 3600)
+    shown = operator().get("/components/api").json_at("latest_checks")
+    _ = report(paris, "api", true, at: at + 3608)
+    expect operator().get("/components/api").json_at("latest_checks") == shown
+  })
+}
+
 test "an operator can't report checks, and nor can a revoked key" {
   with_server(() => {
     _ = add_component("api")
