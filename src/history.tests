@@ -155,3 +155,25 @@ test "a fast probe's checks never flatter us, and are safe to repeat" (timed: Li
     if by_dates is :down or health is :up or second >= last_date { expect health == by_dates }
   }
 }
+
+// A check that's dated `lead` seconds ahead, and sent after a silence of `pause` long ticks.
+type Lead = Int where -10 <= it <= 10
+data Resumed { place: Place, pause: LongTick, lead: Lead, passed: Bool }
+
+test "each location's latest check is remembered, however old it is" (
+  resumed: List<Resumed>,
+  fresh_seconds: health.Freshness,
+) {
+  var state = with_api(quorum: 1, fresh_seconds), now = 10, counted = List<(Place, Second)>()
+  for one in resumed {
+    now += one.pause * long_tick
+    expect report(edit state, one.place.name, now + one.lead, one.passed, now) is none
+    counted.push((one.place, now + one.lead))
+    if one.lead > 0 and not one.passed { counted.push((one.place, now)) }
+
+    for place in Place.all {
+      so_far = counted.filter(((by, at)) => by == place and at <= now).map(((_, at)) => at)
+      expect latest_check(state, "api", place.name, now)?.at == so_far.max()
+    }
+  }
+}
