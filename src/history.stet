@@ -69,7 +69,11 @@ pub fn record(
 
     component = state.components.get(name) else panic("checks of unknown components are refused")
     judge_again(edit state, name, component.policy, from)
-    forget_checks(edit state, name, location, state.settled() - component.policy.fresh_seconds)
+
+    // Operators see the latest check however old it is, and an early pass hasn't replaced it yet.
+    stale_before = state.settled() - component.policy.fresh_seconds
+    latest = latest_check(state, name, location, now)?.at else now
+    forget_checks(edit state, name, location, min(stale_before, latest))
   }
 
   refused
