@@ -70,6 +70,7 @@ and names the `field` if it's about one.
 | Operator | `POST /keys` | `{"kind": "probe", "location"}` or `{"kind": "customer", "name", "products"}`. The reply has the `token`, which isn't shown again |
 | Operator | `GET /keys`, `DELETE /keys/:id` | |
 | Customer | `GET /products`, `GET /products/:name` | Their descriptions |
+| Customer | `GET /products/:name/revisions` | Each description that it has had, in the same form, newest first and back to its creation |
 | Customer | `GET /products/:name/status` | Its `status` this second |
 | Customer | `GET /products/:name/availability?month=2027-01` | Its `seconds` by status, `availability_percent`, `budget`, and whether that `is_final` |
 | Customer | `GET /products/:name/incidents?month=2027-01` | Each outage's `began_at`, `ended_at` and `seconds` |

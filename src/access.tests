@@ -44,11 +44,12 @@ test "no sequence of requests breaks a rule" (seed: request_search.Seed) {
 test "only an operator and its own customers can read about a product" {
   with_server(() => {
     (ann, bo) = (set_up_customer("ann").people[0], set_up_customer("bo").people[0])
-    for page in ["", "/status", "/availability", "/incidents", "/maintenance"] {
+    for page in ["", "/status", "/availability", "/incidents", "/maintenance", "/revisions"] {
       path = "/products/ann-shop{page}"
       expect ann.get(path).status() == 200 and operator().get(path).status() == 200
       expect bo.get(path).status() == 404 and probe("oslo").get(path).status() == 404
       expect bo.get(path).body == bo.get("/products/nothing{page}").body
+      expect bo.get(path).body == bo.get("/products/ann-shop").body
       expect anonymous().get(path).status() == 401
     }
 

@@ -27,6 +27,11 @@ data Announced { id: Text, components: List<Text>, at: Int, starts: Int, ends: I
 // `target` is in millionths.
 data Described { at: Int, components: List<Text>, needed: Int, target: Int }
 
+fn Described.needs(self) -> Text {
+  if @needed == @components.size { return `"all"` }
+  if @needed == 1 { `"any"` } else { `{"at_least":2}` }
+}
+
 data Model {
   checks: List<Seen> = [],
   newest_check: Int = 0,
@@ -172,6 +177,26 @@ fn compare_incidents(path: Str, all: [Counted], month: Month, now: Int) {
   }
 }
 
+fn Model.compare_revisions(self) {
+  var changes = List<Described>()
+  for described in @descriptions {
+    is_repeat = changes.last() is some(last) and described == Described { ..last, at: described.at }
+    if not is_repeat { changes.push(described) }
+  }
+
+  var from = ""
+  for index, change in reverse changes {
+    if changes.get(index + 1)?.at == change.at { continue }
+    page = operator().get("/products/shop/revisions?limit=1&from={from}")
+    expect page.int_at("items.size") == 1 and page.text_at("items.0.revised_at") == stamp(change.at)
+    expect page.json_at("items.0.components") == json.encode(change.components)
+    expect page.json_at("items.0.needs") == change.needs()
+    expect page.json_at("items.0.target_percent") == percent(change.target)
+    expect (page.json_at("next") == "null") == (change.at == opened)
+    if change.at > opened { from = page.text_at("next") }
+  }
+}
+
 fn began_at(counted: [Counted]) -> Text {
   json.encode(counted[counted.size - 1].began.map(began => stamp(began)))
 }
@@ -182,6 +207,7 @@ fn Model.compare(self, now: Int) {
   status = operator().get("/products/shop/status")
   expect status.text_at("status") == shop[shop.size - 1].word.name
   expect status.json_at("outage_began_at") == began_at(shop)
+  @compare_revisions()
   for month in begun {
     @compare_figures(shop, month, now)
     compare_incidents("/products/shop", shop, month, now)
@@ -206,17 +232,11 @@ fn some_components(edit rng: random.Rng) -> List<Text> {
 fn Model.describe(edit self, edit rng: random.Rng, now: Int) {
   components = some_components(edit rng)
   needed = 1 + rng.below(components.size)
-  needs = if needed == components.size {
-    `"all"`
-  } else if needed == 1 {
-    `"any"`
-  } else {
-    `{"at_least":2}`
-  }
-
   target = [1, 500_000, 990_000, 999_500, 1_000_000][rng.below(5)]
-  expect describe_product("shop", components, needs, percent(target)).status() is 200 | 201
-  @descriptions.push(Described { at: now, components, needed, target })
+  described = Described { at: now, components, needed, target }
+  reply = describe_product("shop", components, described.needs(), percent(target))
+  expect reply.status() is 200 | 201
+  @descriptions.push(described)
 }
 
 data Sent is Json { component: Text, at: Text, passed: Bool }

@@ -7,14 +7,15 @@ import server/verbs { Verbs }
 import ./access
 import ./components
 import ./past
-import ./paging { Page, WantedPage }
-import ./seconds { timestamp, Second }
+import ./paging { Page, PageSize, WantedPage }
+import ./seconds { second_of, timestamp, Second }
 import ./state { database, Definition, Name, Names, Needs, Product, Revision, Target }
 
 pub fn add_routes(edit router: http.Router<Text>) {
   router.write("PUT /products/:name", describe)
   router.read("GET /products", list)
   router.read("GET /products/:name", show)
+  router.read("GET /products/:name/revisions", list_revisions)
 }
 
 data ProductView is Json {
@@ -25,14 +26,13 @@ data ProductView is Json {
   revised_at: time.Timestamp,
 }
 
-fn view(name: Str, product: Product) -> ProductView {
-  latest = product.latest()
+fn view(name: Str, revision: Revision) -> ProductView {
   ProductView {
     name,
-    components: latest.definition.components,
-    needs: latest.definition.needs,
-    target_percent: latest.target,
-    revised_at: timestamp(latest.since),
+    components: revision.definition.components,
+    needs: revision.definition.needs,
+    target_percent: revision.target,
+    revised_at: timestamp(revision.since),
   }
 }
 
@@ -57,7 +57,7 @@ fn describe(operator: Staff<Text>, request: Request, name: Name, new: Descriptio
     }
 
     state.products.put(name, product)
-    http.json_of(if existing is none { 201 } else { 200 }, view(name, product))
+    http.json_of(if existing is none { 201 } else { 200 }, view(name, product.latest()))
   })
 }
 
@@ -83,7 +83,7 @@ fn list(caller: SignedIn<Text>, request: Request, wanted: WantedPage) -> Page<Pr
   database.read(request, state => {
     viewer = access.viewer(state, caller)
     page = state.products.all().page(wanted.from, wanted.limit, (name, product) => {
-      if viewer.may_see(name) { some(view(name, product)) } else { none }
+      if viewer.may_see(name) { some(view(name, product.latest())) } else { none }
     })
 
     Page { items: page.items, next: page.next }
@@ -91,5 +91,54 @@ fn list(caller: SignedIn<Text>, request: Request, wanted: WantedPage) -> Page<Pr
 }
 
 fn show(caller: SignedIn<Text>, request: Request, name: Str) -> ProductView {
-  database.read(request, state => view(name, access.product(state, caller, name)))
+  database.read(request, state => view(name, access.product(state, caller, name).latest()))
+}
+
+data WantedRevisions is http.Query { from: time.Timestamp?, limit: PageSize = 100 }
+
+fn list_revisions(
+  caller: SignedIn<Text>,
+  request: Request,
+  name: Str,
+  wanted: WantedRevisions,
+) -> Page<ProductView> {
+  database.read(request, state => {
+    product = access.product(state, caller, name)
+    found = find_revisions(product, wanted.from.map(stamp => second_of(stamp)), wanted.limit)
+    Page {
+      items: found.revisions.map(revision => view(name, revision)),
+      next: found.next.map(next => "{timestamp(next)}"),
+    }
+  })
+}
+
+// If there are more than were asked for, `next` is the `from` that finds the rest. It's a time and
+// not a position, so that a new revision doesn't shift the pages.
+data Found { revisions: List<Revision>, next: Second? }
+
+// Finds up to `limit` revisions, going back from the second `from`, or else from the latest.
+fn find_revisions(product: Product, from: Second?, limit: PageSize) -> Found {
+  // They're the product's own, newest first.
+  claim every revision in result.revisions { product.revisions.has(revision) }
+  claim every i in 1..result.revisions.size {
+    result.revisions[i - 1].since > result.revisions[i].since
+  }
+
+  // Following `next` reaches each revision once, and comes to an end.
+  claim every revision in product.revisions {
+    result.revisions.has(revision)
+      == ((from is not some(first) or revision.since <= first)
+        and (result.next is not some(next) or revision.since > next))
+  }
+
+  claim result.revisions.size <= limit
+  claim if result.next is not none { result.revisions.size == limit }
+
+  newest = from else product.latest().since
+  end = product.revisions.partition_point(revision => revision.since <= newest)
+  start = max(end - limit, 0)
+  Found {
+    revisions: product.revisions[start..end].reversed(),
+    next: product.revisions.get(start - 1)?.since,
+  }
 }

@@ -1,5 +1,8 @@
 import server/scenarios { move_clock, wait }
-import ./scene { add_component, describe_product, now, operator, stamp, with_server }
+import ./scene {
+  add_component, describe_product, go_to, holder_of, issue_customer_key, now, operator, stamp,
+  with_server,
+}
 
 with scenarios
 
@@ -47,5 +50,65 @@ test "a revision can't go in ahead of an earlier one when the clock is set back"
     _ = describe_product("shop", ["a"], `"all"`)
     move_clock(-1h)
     expect describe_product("shop", ["a"], `"any"`).text_at("error") == "clock_behind"
+  })
+}
+
+test "a customer sees that a component was dropped and put back" {
+  with_server(() => {
+    at = now()
+    for name in ["api", "db"] { _ = add_component(name) }
+    for offset in [0, 100, 150, 200] {
+      go_to(at + offset)
+      _ = describe_product(
+        "shop",
+        if offset is 100 | 150 { ["db"] } else { ["api", "db"] },
+        `"all"`,
+      )
+    }
+
+    (ann, path) = (holder_of(issue_customer_key("ann", ["shop"])), "/products/shop/revisions")
+    listed = ann.get(path)
+    expect listed.int_at("items.size") == 3 and listed.json_at("next") == "null"
+    for index, offset in [200, 100, 0] {
+      expect listed.text_at("items.{index}.revised_at") == stamp(at + offset)
+    }
+
+    expect listed.json_at("items.0") == ann.get("/products/shop").body
+    expect listed.json_at("items.1.components") == `["db"]`
+
+    first = ann.get("{path}?limit=2")
+    expect first.json_at("items") == "[{listed.json_at("items.0")},{listed.json_at("items.1")}]"
+
+    // A revision between two pages doesn't move the second.
+    go_to(at + 300)
+    _ = describe_product("shop", ["api"], `"all"`)
+    second = ann.get("{path}?limit=2&from={first.text_at("next")}")
+    expect second.json_at("items") == "[{listed.json_at("items.2")}]"
+    expect second.json_at("next") == "null"
+
+    expect ann.get("{path}?from={stamp(at - 1)}").body == `{"items":[],"next":null}`
+    for query in ["from=junk", "limit=0", "limit=1001"] {
+      expect ann.get("{path}?{query}").status() == 400
+    }
+
+    _ = describe_product("blog", ["db"], `"all"`)
+    expect holder_of(issue_customer_key("bo", ["blog"])).get(path).status() == 404
+  })
+}
+
+test "a description that's replaced within its own second isn't listed" {
+  with_server(() => {
+    at = now()
+    _ = add_component("a")
+    for (offset, target) in [(0, "10"), (0, "20"), (1, "30"), (1, "40")] {
+      go_to(at + offset)
+      _ = describe_product("shop", ["a"], `"all"`, target)
+    }
+
+    move_clock(each(0s, -1h))  // Setting the clock back hides nothing.
+    listed = operator().get("/products/shop/revisions")
+    expect listed.int_at("items.size") == 2
+    expect listed.json_at("items.0.target_percent") == "40.0000"
+    expect listed.json_at("items.1.target_percent") == "20.0000"
   })
 }
