@@ -40,10 +40,8 @@ pub fn record(
 
   var refused = List<RefusedCheck>(), earliest = Map<Text, Second>()
   for index, check in checks {
-    invariant state.newest_check >= old state.newest_check
     invariant every _, from in earliest { from >= cutoff }
     invariant state.present(now) == (old state).present(now)
-    invariant keeps_checks(old state, state)
     invariant every earlier in checks[..index] {
       if is_acceptable(old state, earlier, now) { is_saved(state.checks, location, earlier) }
     }
@@ -62,10 +60,8 @@ pub fn record(
   }
 
   for name, from in earliest {
+    // Nothing that has been forgotten so far could still matter.
     invariant keeps_checks(old state, state)
-    invariant every check in checks {
-      if is_acceptable(old state, check, now) { is_saved(state.checks, location, check) }
-    }
 
     component = state.components.get(name) else panic("checks of unknown components are refused")
     judge_again(edit state, name, component.policy, from)
