@@ -229,11 +229,17 @@ fn forget_checks(edit state: State, component: Str, location: Str, before: Secon
     }
   }
 
-  loop {
-    [oldest] = state.checks.all().under((component, location)).limit(1).keys() else return
-    if oldest.2 >= before { return }
-    state.checks.remove(oldest)
+  // A proof can't follow `.before(…)` on keys that have three parts, so the loop stops itself.
+  var stale = List<Second>()
+  for row in state.checks.all().under((component, location)) {
+    invariant every earlier in stale { earlier < before }
+
+    (_, _, at) = row.key()
+    if at >= before { break }
+    stale.push(at)
   }
+
+  for at in stale { state.checks.remove((component, location, at)) }
 }
 
 // Lists the locations that have checked a component, skipping from one to the next.
