@@ -30,6 +30,8 @@ None.
 - A check of an unknown component, however it's spelled, is refused by itself. But a batch gets 400
   if a field is missing or of the wrong type, or a time isn't RFC 3339.
 - If a location reports both results for one second, the failure stands.
+- A component's latest checks are those as of the clock. If that's set back by over 15 minutes, a
+  location's check from then may be gone. No figure depends on it.
 - Any probe may check any component. Its past checks still count after its key is revoked.
 - A component can't be changed or removed. Add another, and revise the products that use it.
 - A product can't be removed. A revision counts from the second in which it's made, and an outage

@@ -88,8 +88,12 @@ straight from the saved data, and the reports are proved against that.
 
 Proved:
 - Given a component's checks, the history worked out from them is down, up or unknown by the quorum
-  rule at every second, and never up without a fresh passing check (src/health.stet). Storing
-  checks, and finding the ones to judge, are only tested.
+  rule at every second, and never up without a fresh passing check (src/health.stet). Finding the
+  checks to judge is only tested.
+- Each check of a known component that's neither too late nor too early is saved under its date. No
+  route forgets one, or turns a failure into a pass, while it's fresh in any second that a late
+  check could reopen, whatever its freshness or the clock (src/history.stet, src/state.stet). That
+  an early failure is saved from its arrival too, and that nothing else is saved, are only tested.
 - In the saved history, an outage begins at its first second that's down and lasts until one is up.
   That's true of a new store, and every route keeps it true (src/history.stet).
 - Given the saved history, windows and revisions, a month's four counts are exactly how many of its
@@ -117,6 +121,9 @@ Proved:
 - A window concerns a product if it covers one of its components at some second, and never if it was
   over or canceled before that component joined (src/state.stet). That a customer's list has just
   those windows is only tested.
+- A page of revisions has only the product's own, newest first, and following the pages reaches each
+  one once (src/products.stet). Those are the revisions that its seconds are counted by. Turning
+  them into the reply's items and its `next` is only tested.
 - Looking a product up by name succeeds just for operators and for customers whose key names it. Its
   answer, even a refusal, doesn't depend on any other customer's product (src/access.stet). That the
   routes use it, and that the rest of each reply gives nothing away, are only tested.
@@ -125,11 +132,12 @@ Checked on every write: a component's history that's over 15 minutes old doesn't
 product's past, and the time of the newest check never goes back.
 
 Only tested:
-- The whole path from checks to replies. src/main.tests compares the server's figures, statuses and
-  pages of incidents with a model that works out every second from scratch, given batches of early,
-  late and refused checks.
-- That no check is forgotten while it can still matter, whatever the clock does, and that checks are
-  safe to repeat, even early ones (src/history.tests).
+- The whole path from checks to replies. src/main.tests compares the server's figures, statuses,
+  incidents and revisions with a model that works out every second from scratch, given batches of
+  early, late and refused checks.
+- That the history is that of every accepted check, whatever the clock does, that a location's
+  latest check is remembered however old it is, and that checks are safe to repeat, even early ones
+  (src/history.tests).
 - That a month does become final, and that its replies stay the same through other requests,
   restarts and a clock that's set back (src/reports.tests, src/final.tests).
 - Who may call what, and that a customer's replies are the same whatever happens to other customers'
