@@ -160,3 +160,5 @@ small windows, but 365 revisions with 1,000 windows of 100 components each took 
 
 A batch of checks on 1,000 components from one of 10 locations took 0.06 s, and 0.4 s if it was 14
 minutes late. Other writes wait for it.
+
+The largest page of revisions, which is 1,000 of 100 components each, is 7 MB and took 0.06 s.
