@@ -38,8 +38,8 @@ None.
   that's open stays open until the revised product is up.
 - A product can be revised during an outage, even by dropping the component that failed.
 - A description that's replaced within its own second never counted, and isn't listed among the
-  revisions. Sending the current description again adds nothing. But a change that's undone within
-  its second leaves a revision that's just like the one before.
+  revisions. Sending the current description again adds nothing. But a change that's undone
+  within its second leaves a revision that's just like the one before.
 - In a list of revisions or incidents, a `from` that isn't a time gets 400.
 - Months are calendar months in UTC.
 - A month keeps the target that it began with, so a new target applies from the next month.
