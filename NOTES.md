@@ -18,6 +18,10 @@ None.
 10. No second is maintenance while the failing components alone would leave the product too few,
     even if their probes are silent. That goes for every saved month, even one that an earlier
     version called final, and is the only exception to rule 6's "nobody can change it".
+11. A month never has more maintenance than the allowance that it began with, and none of it comes
+    from a window that gave less than that month's notice, whatever an operator does during the
+    month.
+12. A product with no terms has just the figures that it had before products could have terms.
 
 ## Other rules
 - Names of components, products, locations and customers are 1 to 64 lowercase letters, digits,
@@ -42,7 +46,9 @@ None.
   within its second leaves a revision that's just like the one before.
 - In a list of revisions or incidents, a `from` that isn't a time gets 400.
 - Months are calendar months in UTC.
-- A month keeps the target that it began with, so a new target applies from the next month.
+- A month keeps the target and the terms that it began with, so new ones apply from the next month.
+  It begins with the revision that counts in its first second, even one that's made in that second.
+- A product that was saved before there were terms has a notice of 0 and no limit.
 - A product's first month, and that month's budget, begin when the product was created. Earlier
   months and future ones get 404.
 - A month is final once a check of any component, made 15 minutes or more after its end, has been
@@ -51,9 +57,14 @@ None.
 - While this service is off, checks go stale as usual. That time is unknown, unless the probes send
   their checks again within 15 minutes.
 - Availability is null if no second outside maintenance has passed.
-- Maintenance can't start in the past. It needs no notice, and has no longest length.
+- Maintenance can't start in the past. It can be announced at any notice, and has no longest length.
+  Each product's terms decide how much of it counts for that product.
+- `is_short_notice` only compares a window's announcement with its start, by the terms of the month
+  in which it starts. Those are the latest terms for a month that's still to come, and the first
+  month's if it started before the product existed. So it doesn't say whether the window counts.
+- A late check that changes which seconds were maintenance also moves when the allowance ran out.
 - An outage begins when the quorum is reached. So maintenance that's announced after one location
-  has seen a failure, but before enough agree, is in time.
+  has seen a failure, but before enough agree, is in time if the product's notice has passed by then.
 - Maintenance that overruns can't be extended, since the extension comes after the outage began.
 - Maintenance on a spare excuses nothing. If the rest of the product fails, it's down.
 - A window has one note, which every customer whom it concerns can read.
