@@ -9,7 +9,9 @@ import ./components
 import ./past
 import ./paging { Page, PageSize, WantedPage }
 import ./seconds { second_of, timestamp, Second }
-import ./state { database, Definition, Name, Names, Needs, Product, Revision, Target }
+import ./state {
+  database, Definition, Name, Names, Needs, Product, Revision, Target, Terms, TermSeconds,
+}
 
 pub fn add_routes(edit router: http.Router<Text>) {
   router.write("PUT /products/:name", describe)
@@ -18,13 +20,17 @@ pub fn add_routes(edit router: http.Router<Text>) {
   router.read("GET /products/:name/revisions", list_revisions)
 }
 
-data ProductView is Json {
+data ProductView {
   name: Text,
   components: Names,
   needs: Needs,
   target_percent: Target,
+  notice_seconds: Int,
+  allowance_seconds: Int?,
   revised_at: time.Timestamp,
 }
+
+ProductView is Json { writes_null = true }
 
 fn view(name: Str, revision: Revision) -> ProductView {
   ProductView {
@@ -32,11 +38,19 @@ fn view(name: Str, revision: Revision) -> ProductView {
     components: revision.definition.components,
     needs: revision.definition.needs,
     target_percent: revision.target,
+    notice_seconds: revision.terms.notice,
+    allowance_seconds: revision.terms.allowance,
     revised_at: timestamp(revision.since),
   }
 }
 
-data Description is Json { components: Names, needs: Needs, target_percent: Target }
+data Description is Json {
+  components: Names,
+  needs: Needs,
+  target_percent: Target,
+  notice_seconds: TermSeconds?,
+  allowance_seconds: TermSeconds?,
+}
 
 // Adds a product, or revises it from this second on.
 fn describe(operator: Staff<Text>, request: Request, name: Name, new: Description) -> Response {
@@ -48,7 +62,8 @@ fn describe(operator: Staff<Text>, request: Request, name: Name, new: Descriptio
     components.check_exist(state, new.components)
     state.check_clock(tx.now.seconds())
     definition = Definition { components: new.components, needs: new.needs }
-    revision = Revision { since: tx.now.seconds(), definition, target: new.target_percent }
+    terms = Terms { notice: new.notice_seconds else 0, allowance: new.allowance_seconds }
+    revision = Revision { since: tx.now.seconds(), definition, target: new.target_percent, terms }
     existing = state.products.get(name)
     product = if existing is some(found) {
       revised(found, revision)
@@ -67,10 +82,8 @@ fn revised(product: Product, revision: Revision) -> Product {
   }
 
   latest = product.latest()
-  if latest.definition == revision.definition and latest.target == revision.target {
-    return product
-  }
-
+  is_repeat = revision == Revision { ..latest, since: revision.since }
+  if is_repeat { return product }
   if latest.since > revision.since {
     fail error.conflict("The server's clock is behind the last revision.", code: "clock_behind")
   }

@@ -112,3 +112,43 @@ test "a description that's replaced within its own second isn't listed" {
     expect listed.json_at("items.1.target_percent") == "20.0000"
   })
 }
+
+test "changing either term makes a revision, and every description shows both" {
+  with_server(() => {
+    _ = add_component("a")
+    plain = describe_product("shop", ["a"], `"all"`)
+    expect plain.int_at("notice_seconds") == 0 and plain.json_at("allowance_seconds") == "null"
+
+    wait(1m)
+    same = describe_product("shop", ["a"], `"all"`, notice: each("0", "null"), allowance: "null")
+    expect same.body == plain.body
+
+    for (notice, allowance) in [("0", "0"), ("2678400", "0"), ("2678400", "2678400")] {
+      wait(1m)
+      shown = describe_product("shop", ["a"], `"all"`, notice: notice, allowance: allowance)
+      expect shown.json_at("notice_seconds") == notice
+      expect shown.json_at("allowance_seconds") == allowance
+      expect operator().get("/products/shop").body == shown.body
+      expect operator().get("/products").json_at("items.0") == shown.body
+      expect operator().get("/products/shop/revisions").json_at("items.0") == shown.body
+    }
+
+    expect operator().get("/products/shop/revisions").int_at("items.size") == 4
+  })
+}
+
+test "a term that isn't a whole number of seconds, up to 31 days, is refused" {
+  with_server(() => {
+    _ = add_component("a")
+    before = describe_product("shop", ["a"], `"all"`, notice: "5", allowance: "6")
+    wait(1m)
+    for value in ["-1", "1.5", "2678401", "99999999999999999999", `"60"`, "true", "[]"] {
+      notice = describe_product("shop", ["a"], `"all"`, notice: value)
+      expect notice.status() == 400 and notice.text_at("field") == "notice_seconds"
+      allowance = describe_product("shop", ["a"], `"all"`, allowance: value)
+      expect allowance.status() == 400 and allowance.text_at("field") == "allowance_seconds"
+    }
+
+    expect operator().get("/products/shop").body == before.body
+  })
+}

@@ -50,15 +50,20 @@ pub fn report(client: TestClient, component: Str, passed: Bool, at: Second? = no
   client.post("/checks", "\{\"checks\":[{check.finish()}]}")
 }
 
-// `needs` and `target` are JSON.
+// `needs`, `target` and the terms are JSON. A term that's none is left out.
 pub fn describe_product(
   name: Str,
   components: List<Text>,
   needs: Str,
   target: Str = "99.9",
+  notice: Str? = none,
+  allowance: Str? = none,
 ) -> Reply {
-  body = "\{\"components\":{json.encode(components)},\"needs\":{needs},\"target_percent\":{target}}"
-  operator().put("/products/{name}", body)
+  var fields = "\"components\":{json.encode(components)},\"needs\":{needs}"
+  fields += ",\"target_percent\":{target}"
+  if notice is some(value) { fields += ",\"notice_seconds\":{value}" }
+  if allowance is some(value) { fields += ",\"allowance_seconds\":{value}" }
+  operator().put("/products/{name}", "\{{fields}}")
 }
 
 pub fn plan_maintenance(components: List<Text>, starts: Second, ends: Second) -> Reply {

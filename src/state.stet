@@ -43,8 +43,15 @@ pub fn Definition.needed(self) -> Int { @needs.out_of(@components.size) }
 pub type Percent = Decimal(4)
 pub type Target = Percent where 0 < it <= 100
 
+// Up to the length of the longest month.
+pub type TermSeconds = Int where 0 <= it <= 2_678_400
+
+// How far ahead maintenance has to be announced, and how much of it counts in a month. With no
+// `allowance`, there's no limit.
+pub data Terms { notice: TermSeconds = 0, allowance: TermSeconds? = none }
+
 // What a product is from the second `since` until its next revision.
-pub data Revision { since: Second, definition: Definition, target: Target }
+pub data Revision { since: Second, definition: Definition, target: Target, terms: Terms = Terms {} }
 
 pub data Product { revisions: List<Revision> }
   where revisions.size >= 1,
