@@ -17,6 +17,7 @@ spec fn Incident.lasts(
   self,
   state: State,
   product: Product,
+  month_start: Int,
   from: Int,
   to: Int,
   counted_until: Int,
@@ -25,7 +26,7 @@ spec fn Incident.lasts(
   first = max(@began, from)
   first < to
     and (every second in first..to { began_at(state, product, second) == @began })
-    and @seconds.counts(state, product, first, min(to, counted_until))
+    and @seconds.counts(state, product, month_start, first, min(to, counted_until))
 }
 
 // Whether it was open in the period, and lasted until the first second that was up, or until now.
@@ -33,12 +34,13 @@ spec fn Incident.is_true(
   self,
   state: State,
   product: Product,
+  month_start: Int,
   from: Int,
   end: Int,
   now: Int,
 ) -> Bool {
   opaque
-  @lasts(state, product, from, @ended else now + 1, min(end, now))
+  @lasts(state, product, month_start, from, @ended else now + 1, min(end, now))
     and max(@began, from) < end
     and (@ended is not some(ended) or ended <= now and health_at(state, product, ended) is :up)
 }
@@ -48,10 +50,12 @@ pub spec fn downtime(incidents: [Incident]) -> Int {
 }
 
 // Finds the first `limit` outages that were open at some time from `from` up to but not including
-// `end`. The second `now` can begin or end one, but isn't counted until it has passed.
+// `end`, within the month that starts at `month_start`. The second `now` can begin or end one, but
+// isn't counted until it has passed.
 pub fn find(
   state: State,
   product: Product,
+  month_start: Second,
   from: Second,
   end: Second,
   now: Second,
@@ -61,11 +65,14 @@ pub fn find(
 
   // The incidents add up to the downtime, as far as the second at which the next page begins.
   claim downtime(result.incidents)
-    == seconds_with(state, product, :down, from, result.next else min(end, now))
+    == seconds_with(state, product, month_start, :down, from, result.next else min(end, now))
   claim if result.next is some(next) { from < next <= min(end, now) }
 
   // Each has its true times and seconds, and no outage is left out, even if it's all excused.
-  claim every incident in result.incidents { incident.is_true(state, product, from, end, now) }
+  claim every incident in result.incidents {
+    incident.is_true(state, product, month_start, from, end, now)
+  }
+
   claim every second in from..(result.next else min(end, now + 1)) {
     if began_at(state, product, second) is some(began) {
       any incident in result.incidents { incident.began == began }
@@ -73,14 +80,14 @@ pub fn find(
   }
 
   counted_until = min(end, now)
-  var past = replay.starting_at(state, product, from)
+  var past = replay.starting_at(state, product, month_start, from)
   var incidents = List<Incident>(), open: Incident? = none
 
   // An outage that outlasts the period is followed to its end.
   while past.second <= now and (past.second < end or open is not none) {
     invariant past.is_true_to(state, product) and from <= past.second <= now + 1
     invariant downtime(incidents) + (open?.seconds.down else 0)
-      == seconds_with(state, product, :down, from, min(past.second, counted_until))
+      == seconds_with(state, product, month_start, :down, from, min(past.second, counted_until))
     invariant if past.second == from {
       incidents.is_empty() and open is none
     } else {
@@ -91,10 +98,13 @@ pub fn find(
       incidents.size < limit
         and incident.ended is none
         and max(incident.began, from) < end
-        and incident.lasts(state, product, from, past.second, counted_until)
+        and incident.lasts(state, product, month_start, from, past.second, counted_until)
     }
 
-    invariant every incident in incidents { incident.is_true(state, product, from, end, now) }
+    invariant every incident in incidents {
+      incident.is_true(state, product, month_start, from, end, now)
+    }
+
     invariant every second in from..past.second {
       if began_at(state, product, second) is some(began) {
         open?.began == began or any incident in incidents { incident.began == began }
@@ -104,14 +114,18 @@ pub fn find(
     is_counted = past.second < counted_until
     stretch = past.next(state, product, limit: if is_counted { counted_until } else { now + 1 })
     prove stretch.outage_began == began_at(state, product, stretch.from)
-      and stretch.status == timeline.status_at(state, product, stretch.from)
-    proof timeline.down_is_in_an_outage(state, product, stretch.from)
-    proof timeline.counts_stretch(state, product, stretch.status, from, stretch.from, stretch.to)
+      and stretch.status == timeline.status_at(state, product, month_start, stretch.from)
+    proof timeline.down_is_in_an_outage(state, product, month_start, stretch.from)
+    proof timeline.counts_stretch(
+      state, product, month_start, stretch.status, from, stretch.from, stretch.to,
+    )
     if stretch.outage_began is some(began) {
       if incidents.size == limit { return Found { incidents, next: began } }
       var incident = open else Incident { began }
       spec first = max(began, from)
-      proof timeline.counts_stretch(state, product, stretch.status, first, stretch.from, stretch.to)
+      proof timeline.counts_stretch(
+        state, product, month_start, stretch.status, first, stretch.from, stretch.to,
+      )
       if is_counted { incident.seconds.add(stretch) }
       open = incident
     } else if open.take() is some(incident) {

@@ -25,7 +25,7 @@ data Seen { component: Text, place: Text, at: Int, passed: Bool }
 data Announced { id: Text, components: List<Text>, at: Int, starts: Int, ends: Int }
 
 // `target` is in millionths.
-data Described { at: Int, components: List<Text>, needed: Int, target: Int }
+data Described { at: Int, components: List<Text>, needed: Int, target: Int, notice: Int = 0 }
 
 fn Described.needs(self) -> Text {
   if @needed == @components.size { return `"all"` }
@@ -85,10 +85,17 @@ fn Model.seconds(self, views: [Map<Text, Word>], descriptions: [Described]) -> L
 
     track_outage(edit began, "shop", seen, second)
 
+    month_start = if second < april { opened } else { april }
+    terms = descriptions.last_where(described => described.at <= month_start) else panic("none")
     in_service = shop.components.filter(name => not @windows.any(window => {
       window.components.has(name)
         and window.starts <= second < window.ends
         and [name[..], "shop"].all(of => window.at < (began.get(of) else Int.max_value()))
+        and [
+          window.starts,
+          began.get(name) else Int.max_value(),
+          began.get("shop") else Int.max_value(),
+        ].all(deadline => window.at + terms.notice <= deadline)
     }))
 
     unbroken = shop.components.size - in_service.count(name => words[name] is :down)
@@ -142,7 +149,10 @@ fn Model.compare_figures(self, shop: [Counted], month: Month, now: Int) {
   expect shown.json_at("availability_percent")
     == if total.up + lost == 0 { "null" } else { percent(total.up * 1_000_000 / (total.up + lost)) }
 
-  target = @descriptions.last_where(described => described.at <= from)?.target else panic("none")
+  first = @descriptions.last_where(described => described.at <= from) else panic("none")
+  expect shown.int_at("notice_seconds") == first.notice
+
+  target = first.target
   expect shown.json_at("target_percent") == percent(target)
 
   // The budget is the whole month's, less the seconds that have to be up.
@@ -233,8 +243,9 @@ fn Model.describe(edit self, edit rng: random.Rng, now: Int) {
   components = some_components(edit rng)
   needed = 1 + rng.below(components.size)
   target = [1, 500_000, 990_000, 999_500, 1_000_000][rng.below(5)]
-  described = Described { at: now, components, needed, target }
-  reply = describe_product("shop", components, described.needs(), percent(target))
+  notice = [0, 0, 0, 10, 11, 30][rng.below(6)]
+  described = Described { at: now, components, needed, target, notice }
+  reply = describe_product("shop", components, described.needs(), percent(target), "{notice}")
   expect reply.status() is 200 | 201
   @descriptions.push(described)
 }

@@ -5,6 +5,7 @@ import ./seconds { Second }
 import ./state { revision_in_force, Product, State, Window }
 import ./timeline {
   began_at, covers, first_announced, health_at, part_at, parts_at, seconds_with, status_at,
+  terms_of,
 }
 import ./status { Status }
 
@@ -53,9 +54,16 @@ pub proof fn is_kept_by_both(first: State, second: State, third: State, cutoff: 
   claim is_kept(first, third, cutoff)
 }
 
-proof fn same_part(before: State, after: State, cutoff: Int, component: Str, second: Int) {
+proof fn same_part(
+  before: State,
+  after: State,
+  cutoff: Int,
+  component: Str,
+  notice: Int,
+  second: Int,
+) {
   require is_kept(before, after, cutoff), second < cutoff
-  claim part_at(after, component, second) == part_at(before, component, second)
+  claim part_at(after, component, notice, second) == part_at(before, component, notice, second)
 
   history.same_rows_same_past(before.history, after.history, component, second)
 }
@@ -66,23 +74,32 @@ proof fn same_status(
   was: Product,
   product: Product,
   cutoff: Int,
+  month_start: Int,
   second: Int,
 ) {
   require is_kept(before, after, cutoff), keeps_product(was, product, cutoff)
+  require terms_of(product, month_start) == terms_of(was, month_start)
   require was.created() <= second < cutoff
   decreases second - was.created()
   claim began_at(after, product, second) == began_at(before, was, second)
-  claim status_at(after, product, second) == status_at(before, was, second)
+  claim status_at(after, product, month_start, second)
+    == status_at(before, was, month_start, second)
 
-  if was.created() < second { same_status(before, after, was, product, cutoff, second - 1) }
-  definition = timeline.definition_at(was, second)
-  prove every name in definition.components {
-    part_at(after, name, second) == part_at(before, name, second)
-  } by {
-    same_part(before, after, cutoff, name, second)
+  if was.created() < second {
+    same_status(before, after, was, product, cutoff, month_start, second - 1)
   }
 
-  prove parts_at(after, product, second) == parts_at(before, was, second)
+  notice = terms_of(was, month_start).notice
+  definition = timeline.definition_at(was, second)
+  prove every name in definition.components {
+    part_at(after, name, notice, second) == part_at(before, name, notice, second)
+  } by {
+    same_part(before, after, cutoff, name, notice, second)
+  }
+
+  prove parts_at(after, product, notice, second) == parts_at(before, was, notice, second)
+  timeline.parts_show_health(before, was, notice, second)
+  timeline.parts_show_health(after, product, notice, second)
 }
 
 pub proof fn same_counts(
@@ -91,17 +108,20 @@ pub proof fn same_counts(
   was: Product,
   product: Product,
   cutoff: Int,
+  month_start: Int,
   from: Int,
   to: Int,
 ) {
   require is_kept(before, after, cutoff), keeps_product(was, product, cutoff)
+  require terms_of(product, month_start) == terms_of(was, month_start)
   require was.created() <= from <= to <= cutoff
   decreases to - from
   claim every status: Status {
-    seconds_with(after, product, status, from, to) == seconds_with(before, was, status, from, to)
+    seconds_with(after, product, month_start, status, from, to)
+      == seconds_with(before, was, month_start, status, from, to)
   }
 
   if from == to { return }
-  same_counts(before, after, was, product, cutoff, from, to - 1)
-  same_status(before, after, was, product, cutoff, to - 1)
+  same_counts(before, after, was, product, cutoff, month_start, from, to - 1)
+  same_status(before, after, was, product, cutoff, month_start, to - 1)
 }

@@ -7,7 +7,9 @@ import ./history
 import ./seconds { end_of_time, Second }
 import ./state { Definition, Product, State, Window }
 import ./status { Part, Plan, Status }
-import ./timeline { began_at, definition_at, health_at, part_at, parts_at, seconds_with, status_at }
+import ./timeline {
+  began_at, definition_at, health_at, part_at, parts_at, seconds_with, status_at, terms_of,
+}
 
 // Seconds that all count alike, from `from` up to but not including `to`.
 pub data Stretch { from: Second, to: Second, status: Status, outage_began: Second? }
@@ -18,6 +20,8 @@ data Source { component: Text, plans: List<Plan>, until: Second }
 pub type Replay {
   pub readonly second: Second,          // the first that hasn't been replayed
   condition: Condition = Condition {},  // the product's, just before that
+  pub readonly month_start: Second,     // of the month whose terms it counts by
+  notice: Size,
   revision_ends: Second,
   needed: Int = 0,
   sources: List<Source> = [],
@@ -25,13 +29,17 @@ pub type Replay {
 }
 
 // Returns a replay whose next stretch begins at `from`. An outage that's under way then keeps its
-// true beginning, however long ago that was.
-pub fn starting_at(state: State, product: Product, from: Second) -> Replay {
-  require product.created() <= from < end_of_time
-  claim result.second == from and result.is_true_to(state, product)
+// true beginning, however long ago that was. It can follow an outage past the end of the month, but
+// the statuses there go by the wrong terms.
+pub fn starting_at(state: State, product: Product, month_start: Second, from: Second) -> Replay {
+  require product.created() <= month_start <= from < end_of_time
+  claim result.second == from
+    and result.month_start == month_start
+    and result.is_true_to(state, product)
 
   start = before_any_outage(state, product, from)
-  var replay = Replay { second: start, revision_ends: start }
+  terms = product.terms(month_start)
+  var replay = Replay { second: start, month_start, notice: terms.notice, revision_ends: start }
   while replay.second < from { _ = replay.next(state, product, limit: from) }
   replay
 }
@@ -59,7 +67,8 @@ fn was_up(state: State, product: Product, second: Second) -> Bool {
     Part { condition: history.condition_at(state, name, second), announced: none }
   })
 
-  spec all = parts_at(state, product, second)
+  proof timeline.parts_show_health(state, product, 0, second)
+  spec all = parts_at(state, product, 0, second)
   prove all.size == parts.size
     and every i in 0..parts.size { all[i].condition == parts[i].condition }
   prove all.count(part => part.condition.health is :up)
@@ -71,9 +80,9 @@ fn was_up(state: State, product: Product, second: Second) -> Bool {
 pub fn Replay.next(edit self, state: State, product: Product, limit: Second) -> Stretch {
   require @second < limit <= end_of_time
   proved require @is_true_to(state, product)
-  claim @is_true_to(state, product)
+  claim @is_true_to(state, product) and @month_start == old @month_start
   claim every second in result.from..result.to {
-    result.status == status_at(state, product, second)
+    result.status == status_at(state, product, @month_start, second)
       and result.outage_began == began_at(state, product, second)
   }
 
@@ -89,28 +98,31 @@ pub fn Replay.next(edit self, state: State, product: Product, limit: Second) -> 
 
   next_change = @refresh(state, proof_only(definition_at(product, from)))
   to = min(limit, min(@revision_ends, next_change))
-  prove every second in from..to { parts_at(state, product, second) == @parts } by {
+  prove every second in from..to { parts_at(state, product, @notice, second) == @parts } by {
     prove definition_at(product, second) == definition_at(product, from)
-    prove every i in 0..@parts.size { parts_at(state, product, second)[i] == @parts[i] }
+    prove every i in 0..@parts.size { parts_at(state, product, @notice, second)[i] == @parts[i] }
   }
 
   @condition = @condition.followed_by(status.product_health(@parts, @needed), from)
-  prove every second in from..to { health_at(state, product, second) == @condition.health }
+  prove every second in from..to { health_at(state, product, second) == @condition.health } by {
+    timeline.parts_show_health(state, product, @notice, second)
+  }
+
   prove every second in from..to {
     began_at(state, product, second) == @condition.outage_began
   } by {
     timeline.outage_lasts(state, product, from, second)
   }
 
-  prove every i in 0..@sources.size { is_source(state, @sources[i], @parts[i], to) } by {
-    stays_a_source(state, @sources[i], @parts[i], from, to)
+  prove every i in 0..@sources.size { is_source(state, @notice, @sources[i], @parts[i], to) } by {
+    stays_a_source(state, @notice, @sources[i], @parts[i], from, to)
   }
 
   @second = to
   Stretch {
     from,
     to,
-    status: status.status(@parts, @needed, @condition),
+    status: status.status(@parts, @needed, @condition, @notice),
     outage_began: @condition.outage_began,
   }
 }
@@ -127,7 +139,10 @@ fn Replay.refresh(edit self, state: State, definition: ProofOnly<Definition>) ->
 
   var until = end_of_time
   for index, edit source in @sources {
-    if source.until <= @second { @parts[index] = source.look_up(state, @second) }
+    if source.until <= @second {
+      @parts[index] = source.look_up(state, proof_only(@notice), @second)
+    }
+
     until = min(until, source.until)
   }
 
@@ -145,7 +160,7 @@ fn Replay.follow(edit self, state: State, definition: Definition) {
     List.filled(definition.components.size, Part { condition: Condition {}, announced: none })
   windows = windows_from(state, @second)
   @sources = definition.components.map(component => {
-    Source { component, plans: plans_for(windows, component), until: @second }
+    Source { component, plans: plans_for(windows, component, @notice), until: @second }
   })
 }
 
@@ -156,29 +171,32 @@ fn windows_from(state: State, from: Second) -> List<Window> {
   state.windows.all_by(it => it.ending).after(from).values()
 }
 
-fn plans_for(windows: [Window], component: Str) -> List<Plan> {
+// Leaves out the windows that gave too little notice, so that they can't hide one that gave enough.
+fn plans_for(windows: [Window], component: Str, notice: Size) -> List<Plan> {
   claim every plan in result {
-    any window in windows { is_plan_of(plan, window, component) }
+    any window in windows { is_plan_of(plan, window, component, notice) }
   }
 
   claim every window in windows {
-    if window.components.any(name => name == component) {
-      any plan in result { is_plan_of(plan, window, component) }
+    if window.components.any(name => name == component)
+        and window.announced + notice <= window.starts {
+      any plan in result { is_plan_of(plan, window, component, notice) }
     }
   }
 
   windows.filter_map(window => {
     if not window.components.any(name => name == component) { return none }
+    if not window.gave_notice(notice) { return none }
     Plan { announced: window.announced, starts: window.starts, ends: window.until() }
   })
 }
 
-fn Source.look_up(edit self, state: State, second: Second) -> Part {
+fn Source.look_up(edit self, state: State, notice: ProofOnly<Int>, second: Second) -> Part {
   require second < end_of_time
-  proved require are_plans(state, @component, second, @plans)
+  proved require are_plans(state, @component, notice, second, @plans)
   claim second < @until
   claim @component == old @component and @plans == old @plans
-  claim every later in second..@until { result == part_at(state, @component, later) }
+  claim every later in second..@until { result == part_at(state, @component, notice, later) }
 
   cover = status.cover(@plans, second)
   @until = min(cover.until, history.next_change(state, @component, second))
@@ -190,11 +208,18 @@ pub data Tally { up: Int = 0, down: Int = 0, maintenance: Int = 0, unknown: Int 
   where up >= 0, down >= 0, maintenance >= 0, unknown >= 0
 
 // Whether each second from `from` up to but not including `to` is counted as what it was.
-pub spec fn Tally.counts(self, state: State, product: Product, from: Int, to: Int) -> Bool {
-  @up == seconds_with(state, product, :up, from, to)
-    and @down == seconds_with(state, product, :down, from, to)
-    and @maintenance == seconds_with(state, product, :maintenance, from, to)
-    and @unknown == seconds_with(state, product, :unknown, from, to)
+pub spec fn Tally.counts(
+  self,
+  state: State,
+  product: Product,
+  month_start: Int,
+  from: Int,
+  to: Int,
+) -> Bool {
+  @up == seconds_with(state, product, month_start, :up, from, to)
+    and @down == seconds_with(state, product, month_start, :down, from, to)
+    and @maintenance == seconds_with(state, product, month_start, :maintenance, from, to)
+    and @unknown == seconds_with(state, product, month_start, :unknown, from, to)
 }
 
 pub fn Tally.add(edit self, stretch: Stretch) {
@@ -209,21 +234,23 @@ pub fn Tally.add(edit self, stretch: Stretch) {
   }
 }
 
-pub fn tally(state: State, product: Product, from: Second, to: Second) -> Tally {
-  require product.created() <= from <= to < end_of_time
+pub fn tally(state: State, product: Product, month_start: Second, to: Second) -> Tally {
+  require product.created() <= month_start <= to < end_of_time
 
-  claim result.counts(state, product, from, to)
+  claim result.counts(state, product, month_start, month_start, to)
 
   // Every second is counted once, however many components fail in it.
-  claim result.up + result.down + result.maintenance + result.unknown == to - from
+  claim result.up + result.down + result.maintenance + result.unknown == to - month_start
 
-  var replay = starting_at(state, product, from), total = Tally {}
+  var replay = starting_at(state, product, month_start, from: month_start), total = Tally {}
   while replay.second < to {
     // The seconds that have been replayed are the ones that have been counted.
-    invariant total.counts(state, product, from, replay.second)
+    invariant total.counts(state, product, month_start, month_start, replay.second)
 
     stretch = replay.next(state, product, limit: to)
-    proof timeline.counts_stretch(state, product, stretch.status, from, stretch.from, stretch.to)
+    proof timeline.counts_stretch(
+      state, product, month_start, stretch.status, month_start, stretch.from, stretch.to,
+    )
     total.add(stretch)
   }
 

@@ -30,7 +30,7 @@ fn show_status(caller: SignedIn<Text>, request: Request, name: Str) -> StatusVie
   database.read(request, state => {
     product = access.product(state, caller, name)
     if now < product.created() { fail error.not_found("The product didn't exist then.") }
-    var current = replay.starting_at(state, product, now)
+    var current = replay.starting_at(state, product, period_of(state, product, none, now).from, now)
     stretch = current.next(state, product, limit: now + 1)
     outage_began_at = stretch.outage_began.map(began => timestamp(began))
     StatusView { at: timestamp(now), status: stretch.status, outage_began_at }
@@ -61,6 +61,7 @@ data Availability {
   availability_percent: Percent?,
   target_percent: Target,
   budget: Budget,
+  notice_seconds: Int,
 }
 
 Availability is Json { writes_null = true }
@@ -86,9 +87,10 @@ fn month_figures(
   claim succeeds == (period_of(state, product, month, now) returns _)
   claim if succeeds {
     if period_of(state, product, month, now) returns period {
-      result.seconds.counts(state, product, period.from, period.to)
+      result.seconds.counts(state, product, period.from, period.from, period.to)
         and result.availability_percent == uptime.availability(result.seconds)
         and result.target_percent == revision_in_force(product, period.from).target
+        and result.notice_seconds == revision_in_force(product, period.from).terms.notice
         and result.budget
           == uptime.budget(result.target_percent, result.seconds, period.end - period.to)
     }
@@ -104,10 +106,11 @@ fn month_figures(
 
   period = period_of(state, product, month, now)
   tally = replay.tally(state, product, period.from, period.to)
-  proof timeline.silence_is_never_up(state, product, period.from, period.to)
+  proof timeline.silence_is_never_up(state, product, period.from, period.from, period.to)
 
   // A month keeps the target that it began with, so a bad one can't be rescued by lowering it.
   target = product.revision_at(period.from).target
+  terms = product.terms(period.from)
   Availability {
     month: period.month,
     from: timestamp(period.from),
@@ -117,6 +120,7 @@ fn month_figures(
     availability_percent: uptime.availability(tally),
     target_percent: target,
     budget: uptime.budget(target, tally, to_come: period.end - period.to),
+    notice_seconds: terms.notice,
   }
 }
 
@@ -147,7 +151,7 @@ pub proof fn final_figures_stay(
   product = after.products.row(name) else return
   if period_of(before, was, month, now) returns period {
     if period.end <= settled {
-      past.same_counts(before, after, was, product, settled, period.from, period.to)
+      past.same_counts(before, after, was, product, settled, period.from, period.from, period.to)
     }
   }
 }
@@ -205,7 +209,8 @@ fn incident_page(
     fail error.with_field(error.bad_request("is outside the month's figures"), "from")
   }
 
-  found = incidents.find(state, product, from, period.end, state.present(now), wanted.limit)
+  found =
+    incidents.find(state, product, period.from, from, period.end, state.present(now), wanted.limit)
   items = found.incidents.map(incident => IncidentView {
     began_at: timestamp(incident.began),
     ended_at: incident.ended.map(ended => timestamp(ended)),

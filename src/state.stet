@@ -79,6 +79,10 @@ pub fn Product.revision_at(self, second: Second) -> Revision {
   @revisions[@revisions.partition_point(revision => revision.since <= second) - 1]
 }
 
+// A month keeps the terms that it began with. Here and elsewhere, `month_start` is the first second
+// of a month in which the product existed.
+pub fn Product.terms(self, month_start: Second) -> Terms { @revision_at(month_start).terms }
+
 // When the first revision after `second` takes over.
 pub fn Product.next_revision(self, second: Second) -> Second {
   claim every later in second..result {
@@ -108,6 +112,8 @@ pub data Window {
 
 // When it really ends. That's before `starts` if it was canceled ahead of time.
 pub fn Window.until(self) -> Second { @canceled else @ends }
+
+pub fn Window.gave_notice(self, notice: Int) -> Bool { @starts - @announced >= notice }
 
 // Whether this component was one of the product's during the window, or when it was canceled.
 pub fn Window.concerns(self, product: Product, component: Name) -> Bool {

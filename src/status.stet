@@ -59,42 +59,46 @@ pub fn product_health(parts: [Part], needed: Int) -> Health {
   if up >= needed { :up } else if down > parts.size - needed { :down } else { :unknown }
 }
 
-// An announcement in the very second that an outage began is too late, as it may have come second.
 // The product's outage matters as well as the component's, since it can pass from one to another.
-fn Part.is_excused(self, product_outage_began: Second?) -> Bool {
+fn Part.is_excused(self, product_outage_began: Second?, notice: Size) -> Bool {
   announced = @announced else return false
-  is_before(announced, @condition.outage_began) and is_before(announced, product_outage_began)
+  is_in_time(announced, @condition.outage_began, notice)
+    and is_in_time(announced, product_outage_began, notice)
 }
 
-fn is_before(second: Second, outage_began: Second?) -> Bool {
+// Even if no notice is due, an announcement in the very second that an outage began is too late, as
+// it may have come second.
+fn is_in_time(announced: Second, outage_began: Second?, notice: Size) -> Bool {
   began = outage_began else return true
-  second < began
+  announced < began and began - announced >= notice
 }
 
-pub spec fn came_in_time(part: Part, product_outage_began: Int?) -> Bool {
+pub spec fn came_in_time(part: Part, product_outage_began: Int?, notice: Int) -> Bool {
   part.announced is some(announced)
-    and not (part.condition.outage_began is some(began) and began <= announced)
-    and not (product_outage_began is some(began) and began <= announced)
+    and not (part.condition.outage_began is some(began) and began < announced + max(notice, 1))
+    and not (product_outage_began is some(began) and began < announced + max(notice, 1))
 }
 
 // Whether its own outage is open, even if its probes are silent, and no maintenance counts for it.
-pub spec fn is_failing(part: Part, product_outage_began: Int?) -> Bool {
-  part.condition.outage_began is not none and not came_in_time(part, product_outage_began)
+pub spec fn is_failing(part: Part, product_outage_began: Int?, notice: Int) -> Bool {
+  part.condition.outage_began is not none and not came_in_time(part, product_outage_began, notice)
 }
 
 // `product` is the product's own condition. The second is maintenance if the announced work alone
 // leaves too few components, unless the failures outside it would have done that anyway. If that
 // takes a failure whose probes have gone silent, the second is unknown.
-pub fn status(parts: [Part], needed: Int, product: Condition) -> Status {
+pub fn status(parts: [Part], needed: Int, product: Condition, notice: Size) -> Status {
   require 1 <= needed <= parts.size
-  spec is_planned = parts.count(part => came_in_time(part, product.outage_began))
+  spec is_planned = parts.count(part => came_in_time(part, product.outage_began, notice))
       > parts.size - needed
     and parts.count(
-      part => part.condition.health is :down and not came_in_time(part, product.outage_began)
+      part => part.condition.health is :down
+        and not came_in_time(part, product.outage_began, notice)
     ) <= parts.size - needed
   claim (result is :maintenance)
     == (is_planned
-      and parts.count(part => is_failing(part, product.outage_began)) <= parts.size - needed)
+      and parts.count(part => is_failing(part, product.outage_began, notice))
+        <= parts.size - needed)
   claim match result {
     :up => product.health is :up and not is_planned
     :down => product.health is :down and not is_planned
@@ -108,14 +112,14 @@ pub fn status(parts: [Part], needed: Int, product: Condition) -> Status {
   }
 
   spare = parts.size - needed
-  planned = parts.count(part => part.is_excused(product.outage_began))
+  planned = parts.count(part => part.is_excused(product.outage_began, notice))
   unplanned = parts.count(part => {
-    part.condition.health is :down and not part.is_excused(product.outage_began)
+    part.condition.health is :down and not part.is_excused(product.outage_began, notice)
   })
 
   if planned > spare and unplanned <= spare {
     failing = parts.count(part => {
-      part.condition.outage_began is not none and not part.is_excused(product.outage_began)
+      part.condition.outage_began is not none and not part.is_excused(product.outage_began, notice)
     })
 
     return if failing > spare { :unknown } else { :maintenance }
@@ -130,7 +134,13 @@ pub fn status(parts: [Part], needed: Int, product: Condition) -> Status {
 
 // A second that spends the budget still does if any of the components go silent, with their outages
 // and the product's left as they were.
-pub proof fn silence_rescues_nothing(heard: [Part], silenced: [Part], needed: Int, began: Second?) {
+pub proof fn silence_rescues_nothing(
+  heard: [Part],
+  silenced: [Part],
+  needed: Int,
+  began: Second?,
+  notice: Size,
+) {
   require 1 <= needed <= heard.size, silenced.size == heard.size
   require every part in heard {
     if part.condition.health is :down { part.condition.outage_began is not none }
@@ -143,16 +153,17 @@ pub proof fn silence_rescues_nothing(heard: [Part], silenced: [Part], needed: In
 
   spec before = Condition { health: product_health(heard, needed), outage_began: began }
   spec after = Condition { health: product_health(silenced, needed), outage_began: began }
-  claim if status(heard, needed, before) is :down | :unknown {
-    status(silenced, needed, after) is :down | :unknown
+  claim if status(heard, needed, before, notice) is :down | :unknown {
+    status(silenced, needed, after, notice) is :down | :unknown
   }
 
-  prove silenced.count(part => came_in_time(part, began))
-    == heard.count(part => came_in_time(part, began))
-  prove silenced.count(part => is_failing(part, began))
-    == heard.count(part => is_failing(part, began))
-  prove heard.count(part => part.condition.health is :down and not came_in_time(part, began))
-    <= heard.count(part => is_failing(part, began))
+  prove silenced.count(part => came_in_time(part, began, notice))
+    == heard.count(part => came_in_time(part, began, notice))
+  prove silenced.count(part => is_failing(part, began, notice))
+    == heard.count(part => is_failing(part, began, notice))
+  prove heard.count(
+    part => part.condition.health is :down and not came_in_time(part, began, notice)
+  ) <= heard.count(part => is_failing(part, began, notice))
   prove silenced.count(part => part.condition.health is :up)
     <= heard.count(part => part.condition.health is :up)
 }

@@ -11,8 +11,8 @@ const lost = Part { condition: Condition { health: :unknown, outage_began: 100 }
 fn Part.planned(self, announced: Second = 0) -> Part { Part { ..self, announced } }
 
 // The status at second 500, where any outage of the product began at `began`.
-fn needing(needed: Int, parts: [Part], began: Second = 100) -> Status {
-  status(parts, needed, Condition {}.followed_by(product_health(parts, needed), began))
+fn needing(needed: Int, parts: [Part], began: Second = 100, notice: Size = 0) -> Status {
+  status(parts, needed, Condition {}.followed_by(product_health(parts, needed), began), notice)
 }
 
 test "all, any and a certain number" {
@@ -61,6 +61,12 @@ test "maintenance on a spare excuses nothing" {
 test "an announcement has to beat both the product's outage and the component's" {
   expect needing(2, [up, down(since: 300).planned(200)], began: 100) is :down
   expect needing(1, [down(100).planned(200), down(300).planned(200)], began: 300) is :down
+}
+
+test "the notice has to pass before both the product's outage and the component's" {
+  (own, began) = each((100, 300), (300, 100))
+  expect needing(1, [down(since: own).planned(40)], began, notice: 60) is :maintenance
+  expect needing(1, [down(since: own).planned(40)], began, notice: 61) is :down
 }
 
 test "the earliest announcement among overlapping windows counts" {

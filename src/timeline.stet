@@ -4,60 +4,70 @@ import ./health { outage_at, Health }
 import ./status { came_in_time, is_failing, Part, Status }
 import ./seconds { Second }
 import ./history { saved_at }
-import ./state { revision_in_force, Definition, Product, State, Window }
+import ./state { revision_in_force, Definition, Product, State, Terms, Window }
 
-pub spec fn covers(window: Window, component: Str, second: Int) -> Bool {
+// A window that gave less than `notice` covers nothing.
+pub spec fn covers(window: Window, component: Str, notice: Int, second: Int) -> Bool {
   window.components.any(name => name == component)
+    and window.announced + notice <= window.starts
     and window.starts <= second < (window.canceled else window.ends)
 }
 
 // When the first of the windows that cover a component at `second` was announced.
-pub spec fn first_announced(state: State, component: Str, second: Int) -> Int? {
+pub spec fn first_announced(state: State, component: Str, notice: Int, second: Int) -> Int? {
   opaque
 
-  claim is_first_announced(state, component, second, result)
+  claim is_first_announced(state, component, notice, second, result)
 
   spec rows = state.windows.entries()
   prove every id: Text {
     if state.windows.row(id) is some(window) { rows.has((id, window)) }
   }
 
-  first_among(rows, component, second)
+  first_among(rows, component, notice, second)
 }
 
-spec fn first_among(rows: [(Text, Window)], component: Str, second: Int) -> Second? {
+spec fn first_among(rows: [(Text, Window)], component: Str, notice: Int, second: Int) -> Second? {
   claim result is none or any (_, window) in rows {
-    covers(window, component, second) and result == window.announced
+    covers(window, component, notice, second) and result == window.announced
   }
 
   claim every (_, window) in rows {
-    if covers(window, component, second) { result is some(first) and first <= window.announced }
+    if covers(window, component, notice, second) {
+      result is some(first) and first <= window.announced
+    }
   }
 
   (_, window) = rows.last() else return none
-  earlier = first_among(rows[..rows.size - 1], component, second)
-  if not covers(window, component, second) { return earlier }
+  earlier = first_among(rows[..rows.size - 1], component, notice, second)
+  if not covers(window, component, notice, second) { return earlier }
   min(window.announced, earlier else window.announced)
 }
 
-pub spec fn is_first_announced(state: State, component: Str, second: Int, announced: Int?) -> Bool {
+pub spec fn is_first_announced(
+  state: State,
+  component: Str,
+  notice: Int,
+  second: Int,
+  announced: Int?,
+) -> Bool {
   (announced is none or any id: Text {
     state.windows.row(id) is some(window)
-      and covers(window, component, second)
+      and covers(window, component, notice, second)
       and announced == window.announced
   })
     and every id: Text {
-      if state.windows.row(id) is some(window) and covers(window, component, second) {
+      if state.windows.row(id) is some(window) and covers(window, component, notice, second) {
         announced is some(first) and first <= window.announced
       }
     }
 }
 
-pub spec fn part_at(state: State, component: Str, second: Int) -> Part {
+pub spec fn part_at(state: State, component: Str, notice: Int, second: Int) -> Part {
   opaque
   Part {
     condition: saved_at(state.history, component, second),
-    announced: first_announced(state, component, second),
+    announced: first_announced(state, component, notice, second),
   }
 }
 
@@ -66,9 +76,10 @@ pub spec fn definition_at(product: Product, second: Int) -> Definition {
   revision_in_force(product, second).definition
 }
 
-pub spec fn parts_at(state: State, product: Product, second: Int) -> List<Part> {
+pub spec fn parts_at(state: State, product: Product, notice: Int, second: Int) -> List<Part> {
   opaque
-  definition_at(product, second).components.map(component => part_at(state, component, second))
+  definition_at(product, second).components
+    .map(component => part_at(state, component, notice, second))
 }
 
 pub spec fn needed_at(product: Product, second: Int) -> Int {
@@ -82,9 +93,25 @@ pub spec fn needed_at(product: Product, second: Int) -> Int {
 
 pub spec fn health_at(state: State, product: Product, second: Int) -> Health {
   opaque
-  (parts, needed) = (parts_at(state, product, second), needed_at(product, second))
-  if parts.count(part => part.condition.health is :up) >= needed { return :up }
-  if parts.count(part => part.condition.health is not :down) < needed { :down } else { :unknown }
+  (names, needed) = (definition_at(product, second).components, needed_at(product, second))
+  up = names.count(name => saved_at(state.history, name, second).health is :up)
+  maybe_up = names.count(name => saved_at(state.history, name, second).health is not :down)
+  if up >= needed { :up } else if maybe_up < needed { :down } else { :unknown }
+}
+
+// The parts show the same health, whatever the notice.
+pub proof fn parts_show_health(state: State, product: Product, notice: Int, second: Int) {
+  spec parts = parts_at(state, product, notice, second)
+  spec needed = needed_at(product, second)
+  spec up = parts.count(part => part.condition.health is :up)
+  spec maybe_up = parts.count(part => part.condition.health is not :down)
+  claim health_at(state, product, second)
+    == if up >= needed { :up } else if maybe_up < needed { :down } else { :unknown }
+
+  components = definition_at(product, second).components
+  prove parts.size == components.size and every i in 0..parts.size {
+    parts[i].condition == saved_at(state.history, components[i], second)
+  }
 }
 
 // The first second of the product's outage, if one is open.
@@ -95,14 +122,22 @@ pub spec fn began_at(state: State, product: Product, second: Int) -> Int? {
   outage_at(began_at(state, product, second - 1), health_at(state, product, second), second)
 }
 
-pub spec fn status_at(state: State, product: Product, second: Int) -> Status {
+pub spec fn terms_of(product: Product, month_start: Int) -> Terms {
   opaque
-  (parts, began) = (parts_at(state, product, second), began_at(state, product, second))
+  revision_in_force(product, month_start).terms
+}
+
+// What a second is by the terms of the month that starts at `month_start`.
+pub spec fn status_at(state: State, product: Product, month_start: Int, second: Int) -> Status {
+  opaque
+  notice = terms_of(product, month_start).notice
+  (parts, began) = (parts_at(state, product, notice, second), began_at(state, product, second))
   spare = parts.size - needed_at(product, second)
-  planned = parts.count(part => came_in_time(part, began))
-  unplanned = parts.count(part => part.condition.health is :down and not came_in_time(part, began))
+  planned = parts.count(part => came_in_time(part, began, notice))
+  unplanned =
+    parts.count(part => part.condition.health is :down and not came_in_time(part, began, notice))
   if planned > spare and unplanned <= spare {
-    failing = parts.count(part => is_failing(part, began))
+    failing = parts.count(part => is_failing(part, began, notice))
     return if failing > spare { :unknown } else { :maintenance }
   }
 
@@ -117,32 +152,36 @@ pub spec fn status_at(state: State, product: Product, second: Int) -> Status {
 pub spec fn seconds_with(
   state: State,
   product: Product,
+  month_start: Int,
   status: Status,
   from: Int,
   to: Int,
 ) -> Int {
-  range_list(from, to).count(second => status_at(state, product, second) == status)
+  range_list(from, to).count(second => status_at(state, product, month_start, second) == status)
 }
 
 // Seconds that all have one status add to its count, and to no other.
 pub proof fn counts_stretch(
   state: State,
   product: Product,
+  month_start: Int,
   status: Status,
   from: Int,
   middle: Int,
   to: Int,
 ) {
   require from <= middle <= to
-  require every second in middle..to { status_at(state, product, second) == status }
+  require every second in middle..to { status_at(state, product, month_start, second) == status }
   decreases to - middle
   claim every wanted: Status {
-    seconds_with(state, product, wanted, from, to)
-      == seconds_with(state, product, wanted, from, middle)
+    seconds_with(state, product, month_start, wanted, from, to)
+      == seconds_with(state, product, month_start, wanted, from, middle)
         + if wanted == status { to - middle } else { 0 }
   }
 
-  if middle < to { counts_stretch(state, product, status, from, middle, to - 1) }
+  if middle < to {
+    counts_stretch(state, product, month_start, status, from, middle, to - 1)
+  }
 }
 
 pub proof fn outage_lasts(state: State, product: Product, first: Int, last: Int) {
@@ -157,15 +196,17 @@ pub proof fn outage_lasts(state: State, product: Product, first: Int, last: Int)
   if first < last { outage_lasts(state, product, first, last - 1) }
 }
 
-pub proof fn down_is_in_an_outage(state: State, product: Product, second: Int) {
+pub proof fn down_is_in_an_outage(state: State, product: Product, month_start: Int, second: Int) {
   require product.revisions[0].since <= second
   decreases second - product.revisions[0].since
   claim if began_at(state, product, second) is some(began) { began <= second }
-  claim if status_at(state, product, second) is :down {
+  claim if status_at(state, product, month_start, second) is :down {
     began_at(state, product, second) is not none
   }
 
-  if product.revisions[0].since < second { down_is_in_an_outage(state, product, second - 1) }
+  if product.revisions[0].since < second {
+    down_is_in_an_outage(state, product, month_start, second - 1)
+  }
 }
 
 // Whether the probes showed as many of the product's components to be up as it needs.
@@ -175,41 +216,51 @@ pub spec fn was_seen_up(state: State, product: Product, second: Int) -> Bool {
     >= needed_at(product, second)
 }
 
-pub proof fn silence_is_never_up(state: State, product: Product, from: Int, to: Int) {
+pub proof fn silence_is_never_up(
+  state: State,
+  product: Product,
+  month_start: Int,
+  from: Int,
+  to: Int,
+) {
   decreases to - from
-  claim seconds_with(state, product, :up, from, to)
+  claim seconds_with(state, product, month_start, :up, from, to)
     <= range_list(from, to).count(second => was_seen_up(state, product, second))
 
   if from >= to { return }
-  silence_is_never_up(state, product, from, to - 1)
-  up_was_seen(state, product, to - 1)
+  silence_is_never_up(state, product, month_start, from, to - 1)
+  up_was_seen(state, product, month_start, to - 1)
 }
 
-proof fn up_was_seen(state: State, product: Product, second: Int) {
-  claim if status_at(state, product, second) is :up { was_seen_up(state, product, second) }
-
-  (components, parts) =
-    (definition_at(product, second).components, parts_at(state, product, second))
-  prove parts.size == components.size and every i in 0..parts.size {
-    parts[i].condition == saved_at(state.history, components[i], second)
+proof fn up_was_seen(state: State, product: Product, month_start: Int, second: Int) {
+  claim if status_at(state, product, month_start, second) is :up {
+    was_seen_up(state, product, second)
   }
+
+  parts_show_health(state, product, terms_of(product, month_start).notice, second)
 }
 
 // A second that's down stays down if no window that covers it was announced before the outage.
 pub proof fn late_maintenance_excuses_nothing(
   state: State,
   product: Product,
+  month_start: Int,
   second: Int,
   began: Int,
 ) {
   require health_at(state, product, second) is :down and began_at(state, product, second) == began
   require every id: Text {
     if state.windows.row(id) is some(window) and window.announced < began {
-      every name in definition_at(product, second).components { not covers(window, name, second) }
+      every name in definition_at(product, second).components {
+        not covers(window, name, 0, second)
+      }
     }
   }
 
-  claim status_at(state, product, second) is :down
+  claim status_at(state, product, month_start, second) is :down
 
-  prove every part in parts_at(state, product, second) { not came_in_time(part, began) }
+  notice = terms_of(product, month_start).notice
+  prove every part in parts_at(state, product, notice, second) {
+    not came_in_time(part, began, notice)
+  }
 }

@@ -4,6 +4,7 @@ part of replay
 // Whether what it remembers is right for the seconds that it has yet to replay.
 pub spec fn Replay.is_true_to(self, state: State, product: Product) -> Bool {
   if @second < product.created() { return false }
+  if @notice != terms_of(product, @month_start).notice { return false }
 
   // It may start at a second that's up without knowing what came before.
   knows_outage = @condition.outage_began == began_at(state, product, @second - 1)
@@ -16,12 +17,14 @@ pub spec fn Replay.is_true_to(self, state: State, product: Product) -> Bool {
 }
 
 spec fn Replay.is_following(self, state: State, definition: Definition) -> Bool {
-  @needed == definition.needed() and are_sources(state, definition, @sources, @parts, @second)
+  @needed == definition.needed()
+    and are_sources(state, definition, @notice, @sources, @parts, @second)
 }
 
 spec fn are_sources(
   state: State,
   definition: Definition,
+  notice: Int,
   sources: [Source],
   parts: [Part],
   from: Int,
@@ -30,19 +33,28 @@ spec fn are_sources(
     and parts.size == sources.size
     and every i in 0..sources.size {
       sources[i].component == definition.components[i]
-        and is_source(state, sources[i], parts[i], from)
+        and is_source(state, notice, sources[i], parts[i], from)
     }
 }
 
-spec fn is_source(state: State, source: Source, part: Part, from: Int) -> Bool {
+spec fn is_source(state: State, notice: Int, source: Source, part: Part, from: Int) -> Bool {
   opaque
-  are_plans(state, source.component, from, source.plans)
-    and every later in from..source.until { part == part_at(state, source.component, later) }
+  are_plans(state, source.component, notice, from, source.plans)
+    and every later in from..source.until {
+      part == part_at(state, source.component, notice, later)
+    }
 }
 
-proof fn stays_a_source(state: State, source: Source, part: Part, from: Int, later: Int) {
-  require is_source(state, source, part, from), from <= later
-  claim is_source(state, source, part, later)
+proof fn stays_a_source(
+  state: State,
+  notice: Int,
+  source: Source,
+  part: Part,
+  from: Int,
+  later: Int,
+) {
+  require is_source(state, notice, source, part, from), from <= later
+  claim is_source(state, notice, source, part, later)
 }
 
 spec fn are_windows_from(state: State, from: Int, windows: [Window]) -> Bool {
@@ -54,25 +66,27 @@ spec fn are_windows_from(state: State, from: Int, windows: [Window]) -> Bool {
     }
 }
 
-spec fn is_plan_of(plan: Plan, window: Window, component: Str) -> Bool {
+spec fn is_plan_of(plan: Plan, window: Window, component: Str, notice: Int) -> Bool {
   window.components.any(name => name == component)
+    and window.announced + notice <= window.starts
     and plan.announced == window.announced
     and plan.starts == window.starts
     and plan.ends == (window.canceled else window.ends)
 }
 
 // Whether these are all of a component's windows that matter from the second `from` on.
-spec fn are_plans(state: State, component: Str, from: Int, plans: [Plan]) -> Bool {
+spec fn are_plans(state: State, component: Str, notice: Int, from: Int, plans: [Plan]) -> Bool {
   (every plan in plans {
     any id: Text {
-      state.windows.row(id) is some(window) and is_plan_of(plan, window, component)
+      state.windows.row(id) is some(window) and is_plan_of(plan, window, component, notice)
     }
   })
     and every id: Text {
       if state.windows.row(id) is some(window)
           and window.components.any(name => name == component)
+          and window.announced + notice <= window.starts
           and window.until() > from {
-        any plan in plans { is_plan_of(plan, window, component) }
+        any plan in plans { is_plan_of(plan, window, component, notice) }
       }
     }
 }
