@@ -7,8 +7,8 @@ import server/verbs { Verbs }
 import ./access
 import ./components
 import ./paging { Page, WantedPage }
-import ./seconds { second_of, timestamp }
-import ./state { database, Names, Note, Window }
+import ./seconds { month_bounds, month_of, second_of, timestamp }
+import ./state { database, Names, Note, Product, Window }
 
 pub fn add_routes(edit router: http.Router<Text>) {
   router.write("POST /maintenance", announce)
@@ -25,6 +25,7 @@ data WindowView {
   starts_at: time.Timestamp,
   ends_at: time.Timestamp,
   canceled_at: time.Timestamp?,
+  is_short_notice: Bool?? = none,  // left out, except in a product's list
 }
 
 WindowView is Json { writes_null = true }
@@ -92,11 +93,18 @@ fn list_for_product(
     product = access.product(state, caller, name)
     page = state.windows.all().reversed().page(wanted.from, wanted.limit, (id, window) => {
       own = try Names.of(window.components.filter(component => window.concerns(product, component)))
-      some(WindowView { ..view(id, window), components: own })
+      is_short_notice = some(some(is_short_notice_for(product, window)))
+      some(WindowView { ..view(id, window), components: own, is_short_notice })
     })
 
     Page { items: page.items, next: page.next }
   })
+}
+
+// Goes by the month in which the window starts, or the product's first if that's later.
+fn is_short_notice_for(product: Product, window: Window) -> Bool {
+  (start, _) = month_bounds(month_of(window.starts))
+  not window.gave_notice(product.terms(max(start, product.created())).notice)
 }
 
 // Calls off what's left of a window. The part that has passed stays maintenance.

@@ -8,6 +8,7 @@ import ./scene {
 with scenarios
 
 const april = 1_806_537_600  // 2027-04-01T00:00:00Z
+const may = april + 30 * 86_400
 
 // Adds api, which passes at this second. Returns the probe.
 fn open_api(at: Int = april) -> TestClient {
@@ -38,6 +39,16 @@ fn counts(up: Int = 0, down: Int = 0, maintenance: Int = 0, unknown: Int = 0) ->
   seen.put("maintenance", maintenance).put("unknown", unknown).finish()
 }
 
+// Whether each of a product's windows is short of notice, oldest first.
+fn short_notices(product: Str) -> List<Bool> {
+  listed = operator().get("/products/{product}/maintenance")
+  List
+    .filled_by(listed.int_at("items.size"), index => {
+      json.decode<Bool>(listed.json_at("items.{index}.is_short_notice"))
+    })
+    .reversed()
+}
+
 test "a window can give enough notice for one product, and too little for another" {
   with_server(() => {
     paris = open_api()
@@ -54,6 +65,8 @@ test "a window can give enough notice for one product, and too little for anothe
     expect figures("shop").int_at("notice_seconds") == 100
     expect figures("strict").json_at("seconds") == counts(up: 520, down: 80)
     expect figures("strict").json_at("availability_percent") == "86.6666"
+    expect short_notices("shop") == [false] and short_notices("strict") == [true]
+    expect not operator().get("/maintenance").contains("is_short_notice")
     expect operator().get("/products/strict/incidents").json_at("items.0.seconds")
       == counts(down: 80)
     expect operator().get("/components/api/incidents").json_at("items.0.seconds")
@@ -80,6 +93,7 @@ test "the notice has to pass before the outage begins" {
     report_at(april + agreed, probes[1], false)
     go_to(april + 600)
     expect figures("shop").json_at("seconds") == expected
+    expect short_notices("shop") == [false]
   })
 }
 
@@ -94,5 +108,28 @@ test "overlapping windows are each judged by their own notice" {
     report_at(april + 350, paris, true)
     go_to(april + 600)
     expect figures("shop").json_at("seconds") == counts(up: 450, down: 50, maintenance: 100)
+    expect short_notices("shop") == [true, false]
+  })
+}
+
+test "short notice goes by the terms of the month in which a window starts" {
+  with_server(() => {
+    _ = open_api(at: april - 100)
+    _ = plan_maintenance(["api"], april - 50, april + 900)  // It starts before the product exists.
+    go_to(april + 100)
+    set_terms("shop", notice: "51")
+    _ = plan_maintenance(["api"], april + 300, april + 900)
+    go_to(april + 200)
+    _ = plan_maintenance(["api"], may, may + 60)
+    go_to(april + 201)
+    last_second = 253_402_300_799  // of the year 9999
+    _ = plan_maintenance(["api"], last_second - 1, last_second)
+    expect short_notices("shop") == [true, false, false, false]
+
+    set_terms("shop", notice: "2678400")
+    expect short_notices("shop") == [true, false, true, false]
+    go_to(may + 1)
+    set_terms("shop")
+    expect short_notices("shop") == [true, false, true, false]
   })
 }
