@@ -26,6 +26,7 @@ type Attempt =
   | announce(Part, Age)
   | cancel_windows
   | revise(Part)
+  | tighten_terms
   | replace_component(Part)
   | revoke_keys
   | restart
@@ -77,6 +78,8 @@ fn make(attempt: Attempt, paris: TestClient) {
       _ = operator().post("/maintenance/{id}/cancel", "")
     }
     :revise(part) => _ = describe_product("shop", [part.name], `"any"`, target: "1")
+    :tighten_terms =>
+      _ = describe_product("shop", ["api", "db"], `"all"`, notice: "900", allowance: "0")
     :replace_component(part) => _ = add_component(part.name, quorum: 2)
     :revoke_keys => for id in ids_at("/keys") { _ = operator().delete("/keys/{id}") }
     :restart => {

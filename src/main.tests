@@ -25,7 +25,14 @@ data Seen { component: Text, place: Text, at: Int, passed: Bool }
 data Announced { id: Text, components: List<Text>, at: Int, starts: Int, ends: Int }
 
 // `target` is in millionths.
-data Described { at: Int, components: List<Text>, needed: Int, target: Int, notice: Int = 0 }
+data Described {
+  at: Int,
+  components: List<Text>,
+  needed: Int,
+  target: Int,
+  notice: Int = 0,
+  allowance: Int? = none,
+}
 
 fn Described.needs(self) -> Text {
   if @needed == @components.size { return `"all"` }
@@ -68,6 +75,7 @@ fn Model.views(self, now: Int) -> List<Map<Text, Word>> {
 // Every second of a product, from its first description on.
 fn Model.seconds(self, views: [Map<Text, Word>], descriptions: [Described]) -> List<Counted> {
   var counted = List<Counted>(), began = Map<Text, Int>()
+  var spent = Map<Int, Int>()  // of each allowance, by the start of its month
   for offset, words in views {
     second = first_check + offset
     for name, word in words { track_outage(edit began, name, word, second) }
@@ -102,6 +110,8 @@ fn Model.seconds(self, views: [Map<Text, Word>], descriptions: [Described]) -> L
     var word: Word = if in_service.size < shop.needed <= unbroken { :maintenance } else { seen }
     failing = in_service.count(name => began.has(name))
     if word is :maintenance and shop.components.size - failing < shop.needed { word = :unknown }
+    if terms.allowance == (spent.get(month_start) else 0) { word = seen }
+    if word is :maintenance { spent.increment(month_start) }
     counted.push(Counted { second, word, began: began.get("shop") })
   }
 
@@ -151,6 +161,13 @@ fn Model.compare_figures(self, shop: [Counted], month: Month, now: Int) {
 
   first = @descriptions.last_where(described => described.at <= from) else panic("none")
   expect shown.int_at("notice_seconds") == first.notice
+  if first.allowance is some(allowance) {
+    expect shown.int_at("allowance.total_seconds") == allowance
+    expect shown.int_at("allowance.spent_seconds") == total.maintenance
+    expect shown.int_at("allowance.remaining_seconds") == allowance - total.maintenance
+  } else {
+    expect shown.json_at("allowance") == "null"
+  }
 
   target = first.target
   expect shown.json_at("target_percent") == percent(target)
@@ -202,6 +219,8 @@ fn Model.compare_revisions(self) {
     expect page.json_at("items.0.components") == json.encode(change.components)
     expect page.json_at("items.0.needs") == change.needs()
     expect page.json_at("items.0.target_percent") == percent(change.target)
+    expect page.int_at("items.0.notice_seconds") == change.notice
+    expect page.json_at("items.0.allowance_seconds") == json.encode(change.allowance)
     expect (page.json_at("next") == "null") == (change.at == opened)
     if change.at > opened { from = page.text_at("next") }
   }
@@ -244,8 +263,16 @@ fn Model.describe(edit self, edit rng: random.Rng, now: Int) {
   needed = 1 + rng.below(components.size)
   target = [1, 500_000, 990_000, 999_500, 1_000_000][rng.below(5)]
   notice = [0, 0, 0, 10, 11, 30][rng.below(6)]
-  described = Described { at: now, components, needed, target, notice }
-  reply = describe_product("shop", components, described.needs(), percent(target), "{notice}")
+  allowance: Int? = if rng.below(2) == 0 { none } else { [0, 1, 30, 75, 200][rng.below(5)] }
+  described = Described { at: now, components, needed, target, notice, allowance }
+  reply = describe_product(
+    "shop",
+    components,
+    described.needs(),
+    percent(target),
+    "{notice}",
+    json.encode(allowance),
+  )
   expect reply.status() is 200 | 201
   @descriptions.push(described)
 }

@@ -9,6 +9,7 @@ import ./state { Definition, Product, State, Window }
 import ./status { Part, Plan, Status }
 import ./timeline {
   began_at, definition_at, health_at, part_at, parts_at, seconds_with, status_at, terms_of,
+  unlimited_status_at,
 }
 
 // Seconds that all count alike, from `from` up to but not including `to`.
@@ -22,6 +23,7 @@ pub type Replay {
   condition: Condition = Condition {},  // the product's, just before that
   pub readonly month_start: Second,     // of the month whose terms it counts by
   notice: Size,
+  allowance_left: Size?,  // none if there's no limit
   revision_ends: Second,
   needed: Int = 0,
   sources: List<Source> = [],
@@ -37,9 +39,22 @@ pub fn starting_at(state: State, product: Product, month_start: Second, from: Se
     and result.month_start == month_start
     and result.is_true_to(state, product)
 
-  start = before_any_outage(state, product, from)
+  // Only a month with an allowance has to be replayed from its start, to see what's left of that.
   terms = product.terms(month_start)
-  var replay = Replay { second: start, month_start, notice: terms.notice, revision_ends: start }
+  spends_from = if terms.allowance is none { from } else { month_start }
+  start = before_any_outage(state, product, spends_from)
+  var replay = Replay {
+    second: start,
+    month_start,
+    notice: terms.notice,
+    allowance_left: terms.allowance,
+    revision_ends: start,
+  }
+
+  while replay.second < spends_from {
+    _ = replay.advance(state, product, limit: spends_from, max_maintenance: none)
+  }
+
   while replay.second < from { _ = replay.next(state, product, limit: from) }
   replay
 }
@@ -90,6 +105,41 @@ pub fn Replay.next(edit self, state: State, product: Product, limit: Second) -> 
   claim result.from == old @second and result.to == @second
   claim result.from < result.to <= limit
 
+  is_used_up = @allowance_left == 0
+  var stretch = @advance(state, product, limit, if is_used_up { none } else { @allowance_left })
+  if is_used_up {
+    stretch.status = status.by_probes(@condition.health)
+  } else if stretch.status is :maintenance and @allowance_left is some(left) {
+    @allowance_left = left - (stretch.to - stretch.from)
+  }
+
+  stretch
+}
+
+// Like `next`, but ignores the allowance. A stretch of maintenance is cut off after
+// `max_maintenance` seconds.
+fn Replay.advance(
+  edit self,
+  state: State,
+  product: Product,
+  limit: Second,
+  max_maintenance: Size?,
+) -> Stretch {
+  require @second < limit <= end_of_time, max_maintenance != 0
+  proved require @is_in_step(state, product)
+  claim @is_in_step(state, product)
+  claim every second in result.from..result.to {
+    result.status == unlimited_status_at(state, product, @notice, second)
+      and result.outage_began == began_at(state, product, second)
+      and @condition.health == health_at(state, product, second)
+  }
+
+  claim result.from == old @second and result.to == @second
+  claim result.from < result.to <= limit
+  claim if result.status is :maintenance and max_maintenance is some(most) {
+    result.to - result.from <= most
+  }
+
   from = @second
   if from >= @revision_ends {
     @follow(state, product.revision_at(from).definition)
@@ -114,17 +164,19 @@ pub fn Replay.next(edit self, state: State, product: Product, limit: Second) -> 
     timeline.outage_lasts(state, product, from, second)
   }
 
-  prove every i in 0..@sources.size { is_source(state, @notice, @sources[i], @parts[i], to) } by {
-    stays_a_source(state, @notice, @sources[i], @parts[i], from, to)
+  counts_as = status.status(@parts, @needed, @condition, @notice)
+  end = if counts_as is :maintenance and max_maintenance is some(most) {
+    min(to, from + most)
+  } else {
+    to
   }
 
-  @second = to
-  Stretch {
-    from,
-    to,
-    status: status.status(@parts, @needed, @condition, @notice),
-    outage_began: @condition.outage_began,
+  prove every i in 0..@sources.size { is_source(state, @notice, @sources[i], @parts[i], end) } by {
+    stays_a_source(state, @notice, @sources[i], @parts[i], from, end)
   }
+
+  @second = end
+  Stretch { from, to: end, status: counts_as, outage_began: @condition.outage_began }
 }
 
 // Looks up the parts that are out of date, and returns when the next one will be.

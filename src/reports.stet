@@ -62,6 +62,7 @@ data Availability {
   target_percent: Target,
   budget: Budget,
   notice_seconds: Int,
+  allowance: Budget?,
 }
 
 Availability is Json { writes_null = true }
@@ -121,6 +122,7 @@ fn month_figures(
     target_percent: target,
     budget: uptime.budget(target, tally, to_come: period.end - period.to),
     notice_seconds: terms.notice,
+    allowance: uptime.allowance(terms, tally),
   }
 }
 

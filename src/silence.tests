@@ -11,11 +11,11 @@ const april = 1_806_537_600  // 2027-04-01T00:00:00Z
 
 // The shop needs api and db, which both pass as April begins. A check of api is fresh for a minute,
 // and db is in maintenance from 50 to 600 seconds in. Returns the probe.
-fn open_shop() -> TestClient {
+fn open_shop(allowance: Str? = none) -> TestClient {
   go_to(april)
   _ = add_component("api", fresh_seconds: 60)
   _ = add_component("db", fresh_seconds: 3600)
-  _ = describe_product("shop", ["api", "db"], `"all"`)
+  _ = describe_product("shop", ["api", "db"], `"all"`, allowance: allowance)
   _ = plan_maintenance(["db"], april + 50, april + 600)
   paris = probe("paris")
   for name in ["api", "db"] { _ = report(paris, name, true) }
@@ -85,6 +85,22 @@ test "a silent failure is unknown even while the component in maintenance is dow
     expect incidents.text_at("items.0.began_at") == stamp(april + 60)
     expect incidents.json_at("items.0.seconds")
       == `{"up":0,"down":60,"maintenance":40,"unknown":440}`
+  })
+}
+
+test "a silent failure spends no allowance, and once that's gone it's counted by the probes" {
+  with_server(() => {
+    (allowance, expected, remaining) = each(
+      ("51", `{"up":50,"down":60,"maintenance":50,"unknown":440}`, 1),
+      ("30", `{"up":50,"down":520,"maintenance":30,"unknown":0}`, 0),
+    )
+
+    paris = open_shop(allowance)
+    report_at(60, paris, "db", false)
+    report_at(100, paris, "api", false)
+    figures = read_at(600, "availability")
+    expect figures.json_at("seconds") == expected
+    expect figures.int_at("allowance.remaining_seconds") == remaining
   })
 }
 

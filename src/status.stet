@@ -125,7 +125,12 @@ pub fn status(parts: [Part], needed: Int, product: Condition, notice: Size) -> S
     return if failing > spare { :unknown } else { :maintenance }
   }
 
-  match product.health {
+  by_probes(product.health)
+}
+
+// What a second counts as if no window does.
+pub fn by_probes(health: Health) -> Status {
+  match health {
     :up => :up
     :down => :down
     :unknown => :unknown

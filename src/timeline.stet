@@ -130,7 +130,34 @@ pub spec fn terms_of(product: Product, month_start: Int) -> Terms {
 // What a second is by the terms of the month that starts at `month_start`.
 pub spec fn status_at(state: State, product: Product, month_start: Int, second: Int) -> Status {
   opaque
-  notice = terms_of(product, month_start).notice
+  if allowance_left(state, product, month_start, second) == 0 {
+    probed_status_at(state, product, second)
+  } else {
+    unlimited_status_at(state, product, terms_of(product, month_start).notice, second)
+  }
+}
+
+// What's left of the month's allowance as `second` begins, or none if there's no limit.
+pub spec fn allowance_left(state: State, product: Product, month_start: Int, second: Int) -> Int? {
+  decreases second - month_start
+  claim (result is none) == (terms_of(product, month_start).allowance is none)
+  claim if result is some(left) { left >= 0 }
+
+  terms = terms_of(product, month_start)
+  if second <= month_start { return terms.allowance }
+  before = try allowance_left(state, product, month_start, second - 1)
+  was_planned = unlimited_status_at(state, product, terms.notice, second - 1) is :maintenance
+  if before > 0 and was_planned { before - 1 } else { before }
+}
+
+// What a second would be if maintenance had no allowance to run out of.
+pub spec fn unlimited_status_at(
+  state: State,
+  product: Product,
+  notice: Int,
+  second: Int,
+) -> Status {
+  opaque
   (parts, began) = (parts_at(state, product, notice, second), began_at(state, product, second))
   spare = parts.size - needed_at(product, second)
   planned = parts.count(part => came_in_time(part, began, notice))
@@ -141,6 +168,11 @@ pub spec fn status_at(state: State, product: Product, month_start: Int, second: 
     return if failing > spare { :unknown } else { :maintenance }
   }
 
+  probed_status_at(state, product, second)
+}
+
+// What a second would be if there were no windows.
+pub spec fn probed_status_at(state: State, product: Product, second: Int) -> Status {
   match health_at(state, product, second) {
     :up => :up
     :down => :down

@@ -1,7 +1,7 @@
 // The figures that customers are owed. Maintenance is left out of them, unknown time counts against
 // us as downtime does, and rounding is never in our favor.
 import ./replay { Tally }
-import ./state { Percent, Target }
+import ./state { Percent, Target, Terms }
 
 // 100%, in a Percent's units.
 const whole = 1_000_000
@@ -43,5 +43,12 @@ pub fn budget(target: Target, so_far: Tally, to_come: Size) -> Budget {
 
   spent_seconds = so_far.down + so_far.unknown
   total_seconds = (so_far.up + spent_seconds + to_come) * (whole - target.units) / whole
+  Budget { total_seconds, spent_seconds, remaining_seconds: total_seconds - spent_seconds }
+}
+
+// How much of a month's allowance of maintenance is spent. Returns none if there's no limit.
+pub fn allowance(terms: Terms, so_far: Tally) -> Budget? {
+  total_seconds = try terms.allowance
+  spent_seconds = so_far.maintenance
   Budget { total_seconds, spent_seconds, remaining_seconds: total_seconds - spent_seconds }
 }

@@ -3,8 +3,15 @@ part of replay
 
 // Whether what it remembers is right for the seconds that it has yet to replay.
 pub spec fn Replay.is_true_to(self, state: State, product: Product) -> Bool {
+  @is_in_step(state, product)
+    and @month_start <= @second
+    and @notice == terms_of(product, @month_start).notice
+    and @allowance_left == timeline.allowance_left(state, product, @month_start, @second)
+}
+
+// The same, but leaving out the month's terms.
+spec fn Replay.is_in_step(self, state: State, product: Product) -> Bool {
   if @second < product.created() { return false }
-  if @notice != terms_of(product, @month_start).notice { return false }
 
   // It may start at a second that's up without knowing what came before.
   knows_outage = @condition.outage_began == began_at(state, product, @second - 1)
