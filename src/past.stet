@@ -5,7 +5,7 @@ import ./seconds { Second }
 import ./state { revision_in_force, Product, State, Window }
 import ./timeline {
   began_at, covers, first_announced, health_at, part_at, parts_at, seconds_with, status_at,
-  terms_of,
+  terms_of, allowance_left, unlimited_status_at,
 }
 import ./status { Status }
 
@@ -79,9 +79,11 @@ proof fn same_status(
 ) {
   require is_kept(before, after, cutoff), keeps_product(was, product, cutoff)
   require terms_of(product, month_start) == terms_of(was, month_start)
-  require was.created() <= second < cutoff
+  require was.created() <= month_start, was.created() <= second < cutoff
   decreases second - was.created()
   claim began_at(after, product, second) == began_at(before, was, second)
+  claim allowance_left(after, product, month_start, second + 1)
+    == allowance_left(before, was, month_start, second + 1)
   claim status_at(after, product, month_start, second)
     == status_at(before, was, month_start, second)
 
@@ -114,7 +116,7 @@ pub proof fn same_counts(
 ) {
   require is_kept(before, after, cutoff), keeps_product(was, product, cutoff)
   require terms_of(product, month_start) == terms_of(was, month_start)
-  require was.created() <= from <= to <= cutoff
+  require was.created() <= month_start <= from <= to <= cutoff
   decreases to - from
   claim every status: Status {
     seconds_with(after, product, month_start, status, from, to)

@@ -107,6 +107,15 @@ pub fn Replay.next(edit self, state: State, product: Product, limit: Second) -> 
 
   is_used_up = @allowance_left == 0
   var stretch = @advance(state, product, limit, if is_used_up { none } else { @allowance_left })
+  proof timeline.spends_stretch(
+    state, product, @month_start, stretch.status, stretch.from, stretch.to,
+  )
+  prove every second in stretch.from..stretch.to {
+    (timeline.allowance_left(state, product, @month_start, second) == 0) == is_used_up
+  } by {
+    timeline.spends_stretch(state, product, @month_start, stretch.status, stretch.from, second)
+  }
+
   if is_used_up {
     stretch.status = status.by_probes(@condition.health)
   } else if stretch.status is :maintenance and @allowance_left is some(left) {
@@ -165,6 +174,12 @@ fn Replay.advance(
   }
 
   counts_as = status.status(@parts, @needed, @condition, @notice)
+  prove every second in from..to {
+    unlimited_status_at(state, product, @notice, second) == counts_as
+  } by {
+    parts_show_status(state, product, @notice, second, @parts, @needed, @condition)
+  }
+
   end = if counts_as is :maintenance and max_maintenance is some(most) {
     min(to, from + most)
   } else {

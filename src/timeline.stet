@@ -216,6 +216,34 @@ pub proof fn counts_stretch(
   }
 }
 
+// Seconds that would all be maintenance spend the allowance until it's gone, and others spend none.
+pub proof fn spends_stretch(
+  state: State,
+  product: Product,
+  month_start: Int,
+  status: Status,
+  from: Int,
+  to: Int,
+) {
+  spec notice = terms_of(product, month_start).notice
+
+  require month_start <= from <= to
+  require every second in from..to {
+    unlimited_status_at(state, product, notice, second) == status
+  }
+
+  decreases to - from
+
+  claim if allowance_left(state, product, month_start, from) is some(left) {
+    allowance_left(state, product, month_start, to)
+      == if status is :maintenance { max(left - (to - from), 0) } else { left }
+  }
+
+  if from < to {
+    spends_stretch(state, product, month_start, status, from, to - 1)
+  }
+}
+
 pub proof fn outage_lasts(state: State, product: Product, first: Int, last: Int) {
   require product.revisions[0].since <= first <= last
   require every second in first..=last {

@@ -64,6 +64,24 @@ proof fn stays_a_source(
   claim is_source(state, notice, source, part, later)
 }
 
+// Given a second's true parts and condition, `status` says what the timeline does.
+proof fn parts_show_status(
+  state: State,
+  product: Product,
+  notice: Size,
+  second: Int,
+  parts: [Part],
+  needed: Int,
+  condition: Condition,
+) {
+  require parts == parts_at(state, product, notice, second)
+  require needed == timeline.needed_at(product, second), 1 <= needed <= parts.size
+  require condition.health == health_at(state, product, second)
+  require condition.outage_began == began_at(state, product, second)
+  claim status.status(parts, needed, condition, notice)
+    == unlimited_status_at(state, product, notice, second)
+}
+
 spec fn are_windows_from(state: State, from: Int, windows: [Window]) -> Bool {
   (every window in windows {
     any id: Text { state.windows.row(id) == window }
