@@ -105,9 +105,25 @@ fn month_figures(
     }
   }
 
+  // A month never has more maintenance than the allowance that it began with.
+  claim if succeeds {
+    if period_of(state, product, month, now) returns period {
+      if revision_in_force(product, period.from).terms.allowance is some(total) {
+        result.seconds.maintenance <= total
+          and result.allowance is some(shown)
+          and shown.total_seconds == total
+          and shown.spent_seconds == result.seconds.maintenance
+          and shown.remaining_seconds == total - result.seconds.maintenance
+      } else {
+        result.allowance is none
+      }
+    }
+  }
+
   period = period_of(state, product, month, now)
   tally = replay.tally(state, product, period.from, period.to)
   proof timeline.silence_is_never_up(state, product, period.from, period.from, period.to)
+  proof timeline.maintenance_is_what_was_spent(state, product, period.from, period.to)
 
   // A month keeps the target that it began with, so a bad one can't be rescued by lowering it.
   target = product.revision_at(period.from).target

@@ -324,3 +324,69 @@ pub proof fn late_maintenance_excuses_nothing(
     not came_in_time(part, began, notice)
   }
 }
+
+// Each second of maintenance comes out of the allowance, and nothing else does.
+pub proof fn maintenance_is_what_was_spent(
+  state: State,
+  product: Product,
+  month_start: Int,
+  to: Int,
+) {
+  require month_start <= to
+  decreases to - month_start
+  claim if revision_in_force(product, month_start).terms.allowance is some(total) {
+    allowance_left(state, product, month_start, to)
+      == total - seconds_with(state, product, month_start, :maintenance, month_start, to)
+  }
+
+  if month_start < to {
+    maintenance_is_what_was_spent(state, product, month_start, to - 1)
+  }
+}
+
+// Whether a window on this component is under way that was announced at least `notice` before its
+// start, and before any open outage of the component or the product.
+spec fn had_notice(
+  state: State,
+  product: Product,
+  component: Str,
+  notice: Int,
+  second: Int,
+) -> Bool {
+  any id: Text {
+    state.windows.row(id) is some(window)
+      and window.components.any(name => name == component)
+      and window.starts <= second < (window.canceled else window.ends)
+      and window.starts - window.announced >= notice
+      and (saved_at(state.history, component, second).outage_began is not some(own)
+        or own - window.announced >= notice)
+      and (began_at(state, product, second) is not some(began)
+        or began - window.announced >= notice)
+  }
+}
+
+// A second is only maintenance if the work of which customers had the month's notice is enough, by
+// itself, to leave the product too few components.
+pub proof fn short_notice_excuses_nothing(
+  state: State,
+  product: Product,
+  month_start: Int,
+  second: Int,
+) {
+  spec notice = revision_in_force(product, month_start).terms.notice
+  spec components = definition_at(product, second).components
+  claim if status_at(state, product, month_start, second) is :maintenance {
+    components.count(name => had_notice(state, product, name, notice, second))
+      > components.size - needed_at(product, second)
+  }
+
+  (parts, began) = (parts_at(state, product, notice, second), began_at(state, product, second))
+  prove parts.size == components.size and every i in 0..parts.size {
+    if came_in_time(parts[i], began, notice) {
+      had_notice(state, product, components[i], notice, second)
+    }
+  }
+
+  prove parts.count(part => came_in_time(part, began, notice))
+    <= components.count(name => had_notice(state, product, name, notice, second))
+}
