@@ -6,8 +6,10 @@ import ./seconds { timestamp, Second }
 
 const operator_token = "a-long-token-for-the-operator"
 
-pub fn with_server(scene: fn()) {
-  scenarios.run(main.main, settings: ["OPERATOR_TOKENS=olga:{operator_token}"], scene)
+pub fn with_server(scene: fn()) { with_saved_files([], scene) }
+
+pub fn with_saved_files(files: [(Str, [u8])], scene: fn()) {
+  scenarios.run(main.main, settings: ["OPERATOR_TOKENS=olga:{operator_token}"], files: files, scene)
 }
 
 pub fn operator() -> TestClient {

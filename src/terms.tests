@@ -2,7 +2,8 @@
 import json
 import server/scenarios { Reply, TestClient }
 import ./scene {
-  add_component, describe_product, go_to, operator, plan_maintenance, probe, report, with_server,
+  add_component, describe_product, go_to, operator, plan_maintenance, probe, report,
+  with_saved_files, with_server,
 }
 
 with scenarios
@@ -238,5 +239,23 @@ test "a late check moves the moment when the allowance ran out" {
     _ = report(paris, "api", true, at: april + 160)
     expect status_at(april + 279) == "maintenance" and status_at(april + 280) == "up"
     expect figures("shop").json_at("seconds") == counts(up: 49, down: 111, maintenance: 120)
+  })
+}
+
+// The last version without terms saved this. It has a window that was announced with no notice, and
+// an outage that outlasted it. The figures below are the ones that it gave.
+const before_terms: [u8] = embed "testdata/before_terms.state"
+
+test "a product that was saved before there were terms has none, and keeps its figures" {
+  with_saved_files([("data/state.1", before_terms)], () => {
+    go_to(1_799_251_567)  // 2027-01-06T16:06:07Z
+    shown = operator().get("/products/shop")
+    expect shown.int_at("notice_seconds") == 0 and shown.json_at("allowance_seconds") == "null"
+
+    shop = figures("shop")
+    expect shop.json_at("seconds") == counts(up: 3, down: 4, maintenance: 5)
+    expect shop.json_at("availability_percent") == "42.8571"
+    expect shop.int_at("budget.remaining_seconds") == 2184
+    expect shop.int_at("notice_seconds") == 0 and shop.json_at("allowance") == "null"
   })
 }
