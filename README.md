@@ -49,6 +49,13 @@ as $acme /products/shop/availability
   But it's down if the components that are down outside that work would have been enough. If not,
   it's unknown if the *failing* ones would have been. Those are the ones whose own outage is open,
   even if their probes have gone silent, and for which no maintenance counts.
+- **A product's terms** limit that. A month keeps the terms that it began with, so new ones apply
+  from the next. A component's own incidents are counted with no terms.
+  - **Notice.** A window counts only if it was announced at least `notice_seconds` before its start,
+    and that long before any outage that's still open. Windows that overlap are judged separately.
+  - **The allowance.** Each second of maintenance spends one of the month's `allowance_seconds`.
+    When none remains, the rest of the month is counted as if there were no windows. Nothing carries
+    over.
 - **Availability** is up ÷ (up + down + unknown), rounded down to four places of a percent.
 - **The budget** is what the target allows of the whole month, leaving out the maintenance so far.
   Down and unknown seconds spend it, and what remains can be negative.
@@ -64,7 +71,7 @@ and names the `field` if it's about one.
 | Operator | `POST /components` | `{"name", "quorum", "fresh_seconds"}`, with a quorum of up to 100 and a freshness of up to 3,600 |
 | Operator | `GET /components`, `GET /components/:name` | Their health now, and each location's latest check |
 | Operator | `GET /components/:name/incidents` | As for a product |
-| Operator | `PUT /products/:name` | `{"components", "needs", "target_percent"}`, with up to 100 components. `needs` is `"all"`, `"any"` or `{"at_least": 2}` |
+| Operator | `PUT /products/:name` | `{"components", "needs", "target_percent", "notice_seconds", "allowance_seconds"}`, with up to 100 components. `needs` is `"all"`, `"any"` or `{"at_least": 2}`. The last two are 0 to 2,678,400. Left out or null, they mean no notice and no limit |
 | Operator | `POST /maintenance` | `{"components", "starts_at", "ends_at", "note"}`. Leave out `starts_at` to start at once. The `note` is optional, and customers see it |
 | Operator | `GET /maintenance`, `POST /maintenance/:id/cancel` | Canceling calls off what's left of a window |
 | Operator | `POST /keys` | `{"kind": "probe", "location"}` or `{"kind": "customer", "name", "products"}`. The reply has the `token`, which isn't shown again |
@@ -72,9 +79,9 @@ and names the `field` if it's about one.
 | Customer | `GET /products`, `GET /products/:name` | Their descriptions |
 | Customer | `GET /products/:name/revisions` | Each description that it has had, in the same form, newest first and back to its creation |
 | Customer | `GET /products/:name/status` | Its `status` this second |
-| Customer | `GET /products/:name/availability?month=2027-01` | Its `seconds` by status, `availability_percent`, `budget`, and whether that `is_final` |
+| Customer | `GET /products/:name/availability?month=2027-01` | Its `seconds` by status, `availability_percent`, `budget`, and whether that `is_final`. It also has the month's `notice_seconds` and `allowance`, which is `{"total_seconds", "spent_seconds", "remaining_seconds"}`, or null for no limit |
 | Customer | `GET /products/:name/incidents?month=2027-01` | Each outage's `began_at`, `ended_at` and `seconds` |
-| Customer | `GET /products/:name/maintenance` | Its components' windows, newest first |
+| Customer | `GET /products/:name/maintenance` | Its components' windows, newest first, and whether each `is_short_notice` |
 | Anyone | `GET /healthz` | |
 
 Operators can read all that customers can. With no `month`, it's the current one. A list is
@@ -100,6 +107,11 @@ Proved:
   seconds were up, down, maintenance and unknown by the rules above. So no second is counted twice,
   and none is up unless the history has enough components up in it (src/replay.stet,
   src/reports.stet). Which seconds are in the month is only tested.
+- A month's figures never have more maintenance than the allowance of the revision that it began
+  with, and show exactly what's spent and what remains (src/reports.stet). A second is maintenance
+  only if the windows that gave that revision's notice leave too few components by themselves
+  (src/timeline.stet). That nobody can replace that revision in the month's first 15 minutes, once
+  its first second has passed, is checked on every write.
 - A second that's down stays down if all the maintenance in it was announced once the product's
   outage had begun (src/timeline.stet).
 - No second is maintenance while the failing components alone would leave too few. One that spends
@@ -135,6 +147,8 @@ Only tested:
 - The whole path from checks to replies. src/main.tests compares the server's figures, statuses,
   incidents and revisions with a model that works out every second from scratch, given batches of
   early, late and refused checks.
+- `is_short_notice`, that a status goes by the current month's terms, and that data from before
+  there were terms keeps its figures (src/terms.tests).
 - That the history is that of every accepted check, whatever the clock does, that a location's
   latest check is remembered however old it is, and that checks are safe to repeat, even early ones
   (src/history.tests).
@@ -155,8 +169,14 @@ component's health is kept for good. A month's report on 100 components took 0.2
 changes, and 2 s with a million, when the server used about 50 MB. A report or a status also goes
 back to when the product was last up, which is its whole life if it never was.
 
-For each revision that it passes, it reads every window that ends later. That took 1.5 ms for 3,000
-small windows, but 365 revisions with 1,000 windows of 100 components each took 6 to 9 s in all.
+If the month has an allowance, a status or a page of incidents also goes back to the month's start,
+so it can take as long as the month's report. With a million changes and 1,000 windows of 100
+components each, the report took 4.9 s with terms or without. A page of incidents from its last
+week or so took 4.3 s with an allowance, and 0.6 s without.
+
+For each revision that a report passes, it reads every window that ends later. That took 1.5 ms for
+3,000 small windows, but 365 revisions with 1,000 windows of 100 components each took 6 to 9 s in
+all.
 
 A batch of checks on 1,000 components from one of 10 locations took 0.06 s, and 0.4 s if it was 14
 minutes late. Other writes wait for it.
