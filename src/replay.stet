@@ -86,8 +86,6 @@ fn was_up(state: State, product: Product, second: Second) -> Bool {
   spec all = parts_at(state, product, 0, second)
   prove all.size == parts.size
     and every i in 0..parts.size { all[i].condition == parts[i].condition }
-  prove all.count(part => part.condition.health is :up)
-    == parts.count(part => part.condition.health is :up)
   status.product_health(parts, definition.needed()) is :up
 }
 
@@ -159,7 +157,6 @@ fn Replay.advance(
   to = min(limit, min(@revision_ends, next_change))
   prove every second in from..to { parts_at(state, product, @notice, second) == @parts } by {
     prove definition_at(product, second) == definition_at(product, from)
-    prove every i in 0..@parts.size { parts_at(state, product, @notice, second)[i] == @parts[i] }
   }
 
   @condition = @condition.followed_by(status.product_health(@parts, @needed), from)
@@ -167,6 +164,7 @@ fn Replay.advance(
     timeline.parts_show_health(state, product, @notice, second)
   }
 
+  // While the health stays the same, no outage begins or ends.
   prove every second in from..to {
     began_at(state, product, second) == @condition.outage_began
   } by {
@@ -186,9 +184,7 @@ fn Replay.advance(
     to
   }
 
-  prove every i in 0..@sources.size { is_source(state, @notice, @sources[i], @parts[i], end) } by {
-    stays_a_source(state, @notice, @sources[i], @parts[i], from, end)
-  }
+  prove every i in 0..@sources.size { is_source(state, @notice, @sources[i], @parts[i], end) }
 
   @second = end
   Stretch { from, to: end, status: counts_as, outage_began: @condition.outage_began }

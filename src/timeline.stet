@@ -296,8 +296,6 @@ proof fn up_was_seen(state: State, product: Product, month_start: Int, second: I
   claim if status_at(state, product, month_start, second) is :up {
     was_seen_up(state, product, second)
   }
-
-  parts_show_health(state, product, terms_of(product, month_start).notice, second)
 }
 
 // A second that's down stays down if no window that covers it was announced before the outage.

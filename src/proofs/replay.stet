@@ -52,18 +52,6 @@ spec fn is_source(state: State, notice: Int, source: Source, part: Part, from: I
     }
 }
 
-proof fn stays_a_source(
-  state: State,
-  notice: Int,
-  source: Source,
-  part: Part,
-  from: Int,
-  later: Int,
-) {
-  require is_source(state, notice, source, part, from), from <= later
-  claim is_source(state, notice, source, part, later)
-}
-
 // Given a second's true parts and condition, `status` says what the timeline does.
 proof fn parts_show_status(
   state: State,
