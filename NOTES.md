@@ -1,7 +1,8 @@
 # Notes
 
 ## Open questions
-None.
+- Should terms that are sent within a month's very first second apply to that month? They do, as a
+  target always has, since a revision counts from the second in which it's made.
 
 ## Rules that must always hold
 1. Every second is counted once, as exactly one of up, down, maintenance or unknown.

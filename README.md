@@ -110,8 +110,8 @@ Proved:
 - A month's figures never have more maintenance than the allowance of the revision that it began
   with, and show exactly what's spent and what remains (src/reports.stet). A second is maintenance
   only if the windows that gave that revision's notice leave too few components by themselves
-  (src/timeline.stet). That nobody can replace that revision in the month's first 15 minutes, once
-  its first second has passed, is checked on every write.
+  (src/timeline.stet). That no later description takes that revision's place is checked on every
+  write.
 - A second that's down stays down if all the maintenance in it was announced once the product's
   outage had begun (src/timeline.stet).
 - No second is maintenance while the failing components alone would leave too few. One that spends
