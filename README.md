@@ -116,7 +116,8 @@ Proved:
   outage had begun (src/timeline.stet).
 - No second is maintenance while the failing components alone would leave too few. One that spends
   the budget still does if any components go silent in it, given the same outages (src/status.stet).
-  That doesn't cover silence that keeps an outage from being declared at all.
+  That doesn't cover silence that keeps an outage from being declared at all, or the allowance,
+  which is applied afterward.
 - Availability comes from those counts, is rounded down, and is never 100% if a second was lost. The
   remaining budget is exactly how many more can be lost with the target still met, if the month has
   no more maintenance. A window that's still to come will shrink it (src/uptime.stet).
