@@ -1,8 +1,11 @@
 # Notes
 
 ## Open questions
-- Should terms that are sent within a month's very first second apply to that month? They do, as a
-  target always has, since a revision counts from the second in which it's made.
+- Should moving a window's end later excuse an outage that has already begun, as when the work
+  overruns? It doesn't, because of rule 5. The move succeeds, but the added time only counts once
+  that outage is over.
+- Does the time that a move adds need a product's notice? It does, because of rule 11. Otherwise a
+  one-second window that was announced in good time could be stretched to any length with no warning.
 
 ## Rules that must always hold
 1. Every second is counted once, as exactly one of up, down, maintenance or unknown.
@@ -23,6 +26,8 @@
     from a window that gave less than that month's notice, whatever an operator does during the
     month.
 12. A product with no terms has just the figures that it had before products could have terms.
+13. Moving a window's end never changes what a second that has already passed counts as.
+14. A window whose end was never moved counts just as it did before ends could be moved.
 
 ## Other rules
 - Names of components, products, locations and customers are 1 to 64 lowercase letters, digits,
@@ -66,14 +71,19 @@
 - A late check that changes which seconds were maintenance also moves when the allowance ran out.
 - An outage begins when the quorum is reached. So maintenance that's announced after one location
   has seen a failure, but before enough agree, is in time if the product's notice has passed by then.
-- Maintenance that overruns can't be extended, since the extension comes after the outage began.
+- The time that a move adds to a window is announced by that move, though `announced_at` stays as it
+  was. That goes for time that was taken off and put back, too. The rest keeps its announcement.
+- A second that a move added counts for a product only if the move came at least the notice before
+  that second, and the window gave that notice too. A move never changes `is_short_notice`.
+- A move is refused for its body first, then an unknown id, a clock that's behind, a window that's
+  over, and last an end that's too early. So an `ends_at` that isn't a time always gets 400.
 - Maintenance on a spare excuses nothing. If the rest of the product fails, it's down.
 - A window has one note, which every customer whom it concerns can read.
-- If the server's clock is set back, announcing or canceling maintenance and describing a product
-  get 409 until it has caught up with the newest check. A revision also waits for the last revision.
-  A check is too late if it's over 15 minutes older than the newest one. Figures and incidents
-  still run as far as the newest check. So if the server's clock and a probe's both jump far ahead
-  and come back, the time in between is unknown, and its months are final.
+- If the server's clock is set back, announcing, moving or canceling maintenance and describing a
+  product get 409 until it has caught up with the newest check. A revision also waits for the last
+  revision. A check is too late if it's over 15 minutes older than the newest one. Figures and
+  incidents still run as far as the newest check. So if the server's clock and a probe's both jump
+  far ahead and come back, the time in between is unknown, and its months are final.
 - An outage is listed as an incident even if maintenance excuses all of it. Silence alone isn't one.
 - An outage that's under way when its product or component is created is listed from that second.
 - An incident that spans months is listed in each, with its true times and that month's seconds.
