@@ -8,8 +8,8 @@ import ./seconds { end_of_time, Second }
 import ./state { Definition, Product, State, Window }
 import ./status { Part, Plan, Status }
 import ./timeline {
-  began_at, definition_at, health_at, part_at, parts_at, seconds_with, status_at, terms_of,
-  unlimited_status_at,
+  announced_for, began_at, covers, definition_at, health_at, part_at, parts_at, seconds_with,
+  status_at, terms_of, unlimited_status_at,
 }
 
 // Seconds that all count alike, from `from` up to but not including `to`.
@@ -234,24 +234,34 @@ fn windows_from(state: State, from: Second) -> List<Window> {
   state.windows.all_by(it => it.ending).after(from).values()
 }
 
-// Leaves out the windows that gave too little notice, so that they can't hide one that gave enough.
+// Leaves out the time that had too little notice, so that it can't hide a window that gave enough.
 fn plans_for(windows: [Window], component: Str, notice: Size) -> List<Plan> {
   claim every plan in result {
     any window in windows { is_plan_of(plan, window, component, notice) }
   }
 
-  claim every window in windows {
-    if window.components.any(name => name == component)
-        and window.announced + notice <= window.starts {
-      any plan in result { is_plan_of(plan, window, component, notice) }
-    }
+  claim every window in windows { has_plans_of(result, window, component, notice) }
+
+  windows.flat_map(window => plans_of(window, component, notice))
+}
+
+// A plan for the time that was first announced, and one for each extension.
+fn plans_of(window: Window, component: Str, notice: Size) -> List<Plan> {
+  claim every plan in result { is_plan_of(plan, window, component, notice) }
+  claim has_plans_of(result, window, component, notice)
+
+  if not window.components.any(name => name == component) { return [] }
+  if not window.gave_notice(notice) { return [] }
+
+  var plans = List<Plan>(), ends = window.until()
+  for extension in reverse window.extensions {
+    starts = max(max(window.starts, extension.starts), extension.announced + notice)
+    plans.push(Plan { announced: extension.announced, starts, ends })
+    ends = min(ends, extension.starts)
   }
 
-  windows.filter_map(window => {
-    if not window.components.any(name => name == component) { return none }
-    if not window.gave_notice(notice) { return none }
-    Plan { announced: window.announced, starts: window.starts, ends: window.until() }
-  })
+  plans.push(Plan { announced: window.announced, starts: window.starts, ends })
+  plans
 }
 
 fn Source.look_up(edit self, state: State, notice: ProofOnly<Int>, second: Second) -> Part {

@@ -1,4 +1,4 @@
-import ./world { flip_at, needing, plan, revision, three_components }
+import ./world { flip_at, move_end, needing, plan, revision, three_components }
 
 test "overlapping failures cost a product their time only once" {
   var state = three_components()
@@ -18,6 +18,29 @@ test "maintenance excuses only its own window, and an extension comes too late" 
   plan(edit state, ["a"], announced: 190, starts: 200, ends: 350)
   expect tally(state, needing(:all, ["a"]), 0, 1000)
     == Tally { up: 750, down: 100, maintenance: 150 }
+}
+
+test "time that a move adds only excuses an outage that begins after the move" {
+  (moved, down) = each((149, 0), (150, 100), (190, 100))
+  var state = three_components()
+  flip_at(edit state, "a", [150, 300])
+  plan(edit state, ["a"], announced: 10, starts: 100, ends: 200)
+  move_end(edit state, "0", ends: 350, now: moved)
+  expect tally(state, needing(:all, ["a"]), 0, 1000)
+    == Tally { up: 750, down, maintenance: 250 - down }
+}
+
+test "time that's put back is announced afresh, and time that's left keeps its announcement" {
+  shortened = each(180, 200, 250, 300, 400)
+  var state = three_components()
+  flip_at(edit state, "a", [150, 500])
+  plan(edit state, ["a"], announced: 10, starts: 100, ends: 200)
+  for (now, ends) in [(20, 300), (30, 400), (160, shortened), (170, 500)] {
+    move_end(edit state, "0", ends, now)
+  }
+
+  expect tally(state, needing(:all, ["a"]), 0, 1000)
+    == Tally { up: 600, down: 500 - shortened, maintenance: shortened - 100 }
 }
 
 test "canceling a window keeps the part that has passed" {

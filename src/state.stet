@@ -100,6 +100,13 @@ pub fn Component.as_product(self, name: Name) -> Product {
 
 pub type Note = Text where it.size <= 2000
 
+// Time that was added to a window by moving its end. It runs from the second `starts` until the
+// next extension does, or the window ends.
+pub data Extension { announced: Second, starts: Second }
+
+pub type Extensions = List<Extension>
+  where every i in 1..it.size { it[i - 1].starts < it[i].starts }
+
 // Announced maintenance, from the second `starts` up to but not including `ends`.
 pub data Window {
   components: Names,
@@ -108,12 +115,23 @@ pub data Window {
   starts: Second,
   ends: Second,
   canceled: Second? = none,
+  extensions: Extensions = [],
 } where announced <= starts < ends
 
 // When it really ends. That's before `starts` if it was canceled ahead of time.
 pub fn Window.until(self) -> Second { @canceled else @ends }
 
 pub fn Window.gave_notice(self, notice: Int) -> Bool { @starts - @announced >= notice }
+
+// Any time that this adds is announced `now`, so that it can't excuse an outage that has begun.
+pub fn Window.with_end(self, ends: Second, now: Second) -> Window {
+  require @starts < ends
+
+  added_from = min(@ends, ends)
+  kept = @extensions[..@extensions.partition_point(extension => extension.starts < added_from)]
+  if ends <= @ends { return Window { ..self, ends, extensions: kept } }
+  Window { ..self, ends, extensions: kept + [Extension { announced: now, starts: added_from }] }
+}
 
 // Whether this component was one of the product's during the window, or when it was canceled.
 pub fn Window.concerns(self, product: Product, component: Name) -> Bool {

@@ -6,14 +6,21 @@ import ./seconds { Second }
 import ./history { saved_at }
 import ./state { revision_in_force, Definition, Product, State, Terms, Window }
 
-// A window that gave less than `notice` covers nothing.
+// When one of a window's seconds was announced, which is later if a move of its end added it.
+pub spec fn announced_for(window: Window, second: Int) -> Second {
+  window.extensions.last_where(extension => extension.starts <= second)?.announced
+    else window.announced
+}
+
+// A window that gave less than `notice` covers nothing, and a second that was added needs it too.
 pub spec fn covers(window: Window, component: Str, notice: Int, second: Int) -> Bool {
   window.components.any(name => name == component)
     and window.announced + notice <= window.starts
+    and announced_for(window, second) + notice <= second
     and window.starts <= second < (window.canceled else window.ends)
 }
 
-// When the first of the windows that cover a component at `second` was announced.
+// When `second` was first announced, among the windows that cover a component then.
 pub spec fn first_announced(state: State, component: Str, notice: Int, second: Int) -> Int? {
   opaque
 
@@ -29,19 +36,19 @@ pub spec fn first_announced(state: State, component: Str, notice: Int, second: I
 
 spec fn first_among(rows: [(Text, Window)], component: Str, notice: Int, second: Int) -> Second? {
   claim result is none or any (_, window) in rows {
-    covers(window, component, notice, second) and result == window.announced
+    covers(window, component, notice, second) and result == announced_for(window, second)
   }
 
   claim every (_, window) in rows {
     if covers(window, component, notice, second) {
-      result is some(first) and first <= window.announced
+      result is some(first) and first <= announced_for(window, second)
     }
   }
 
   (_, window) = rows.last() else return none
   earlier = first_among(rows[..rows.size - 1], component, notice, second)
   if not covers(window, component, notice, second) { return earlier }
-  min(window.announced, earlier else window.announced)
+  min(announced_for(window, second), earlier else announced_for(window, second))
 }
 
 pub spec fn is_first_announced(
@@ -54,11 +61,11 @@ pub spec fn is_first_announced(
   (announced is none or any id: Text {
     state.windows.row(id) is some(window)
       and covers(window, component, notice, second)
-      and announced == window.announced
+      and announced == announced_for(window, second)
   })
     and every id: Text {
       if state.windows.row(id) is some(window) and covers(window, component, notice, second) {
-        announced is some(first) and first <= window.announced
+        announced is some(first) and first <= announced_for(window, second)
       }
     }
 }
@@ -298,7 +305,7 @@ proof fn up_was_seen(state: State, product: Product, month_start: Int, second: I
   }
 }
 
-// A second that's down stays down if no window that covers it was announced before the outage.
+// A second that's down stays down if no window had announced it before the outage.
 pub proof fn late_maintenance_excuses_nothing(
   state: State,
   product: Product,
@@ -308,7 +315,7 @@ pub proof fn late_maintenance_excuses_nothing(
 ) {
   require health_at(state, product, second) is :down and began_at(state, product, second) == began
   require every id: Text {
-    if state.windows.row(id) is some(window) and window.announced < began {
+    if state.windows.row(id) is some(window) and announced_for(window, second) < began {
       every name in definition_at(product, second).components {
         not covers(window, name, 0, second)
       }
@@ -343,7 +350,8 @@ pub proof fn maintenance_is_what_was_spent(
 }
 
 // Whether a window on this component is under way that was announced at least `notice` before its
-// start, and before any open outage of the component or the product.
+// start. This second of it has to have been announced that far ahead too, and that long before any
+// open outage of the component or the product.
 spec fn had_notice(
   state: State,
   product: Product,
@@ -356,10 +364,11 @@ spec fn had_notice(
       and window.components.any(name => name == component)
       and window.starts <= second < (window.canceled else window.ends)
       and window.starts - window.announced >= notice
+      and second - announced_for(window, second) >= notice
       and (saved_at(state.history, component, second).outage_began is not some(own)
-        or own - window.announced >= notice)
+        or own - announced_for(window, second) >= notice)
       and (began_at(state, product, second) is not some(began)
-        or began - window.announced >= notice)
+        or began - announced_for(window, second) >= notice)
   }
 }
 

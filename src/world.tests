@@ -35,3 +35,8 @@ pub fn plan(edit state: State, components: Names, announced: Second, starts: Sec
   window = Window { components, note: "", announced, starts, ends }
   state.windows.insert("{state.windows.size()}", window)
 }
+
+pub fn move_end(edit state: State, id: Str, ends: Second, now: Second) {
+  window = state.windows.get(id) else panic("there's no such window")
+  state.windows.put(id, window.with_end(ends, now))
+}

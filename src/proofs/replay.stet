@@ -79,12 +79,22 @@ spec fn are_windows_from(state: State, from: Int, windows: [Window]) -> Bool {
     }
 }
 
+// Whether the window covers each of the plan's seconds, and they were announced when the plan says.
 spec fn is_plan_of(plan: Plan, window: Window, component: Str, notice: Int) -> Bool {
-  window.components.any(name => name == component)
-    and window.announced + notice <= window.starts
-    and plan.announced == window.announced
-    and plan.starts == window.starts
-    and plan.ends == (window.canceled else window.ends)
+  every second in plan.starts..plan.ends {
+    covers(window, component, notice, second) and plan.announced == announced_for(window, second)
+  }
+}
+
+// Whether each second that the window covers is in one of the plans, with its true announcement.
+spec fn has_plans_of(plans: [Plan], window: Window, component: Str, notice: Int) -> Bool {
+  every second: Int {
+    if covers(window, component, notice, second) {
+      any plan in plans {
+        plan.starts <= second < plan.ends and plan.announced == announced_for(window, second)
+      }
+    }
+  }
 }
 
 // Whether these are all of a component's windows that matter from the second `from` on.
@@ -95,11 +105,8 @@ spec fn are_plans(state: State, component: Str, notice: Int, from: Int, plans: [
     }
   })
     and every id: Text {
-      if state.windows.row(id) is some(window)
-          and window.components.any(name => name == component)
-          and window.announced + notice <= window.starts
-          and window.until() > from {
-        any plan in plans { is_plan_of(plan, window, component, notice) }
+      if state.windows.row(id) is some(window) and window.until() > from {
+        has_plans_of(plans, window, component, notice)
       }
     }
 }
