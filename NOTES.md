@@ -84,6 +84,8 @@
   revision. A check is too late if it's over 15 minutes older than the newest one. Figures and
   incidents still run as far as the newest check. So if the server's clock and a probe's both jump
   far ahead and come back, the time in between is unknown, and its months are final.
+- A write that comes after the clock has stepped back by a minute or less, with no restart, is dated
+  no earlier than the write before it. So it isn't refused for the clock.
 - An outage is listed as an incident even if maintenance excuses all of it. Silence alone isn't one.
 - An outage that's under way when its product or component is created is listed from that second.
 - An incident that spans months is listed in each, with its true times and that month's seconds.

@@ -49,10 +49,13 @@ as $acme /products/shop/availability
   But it's down if the components that are down outside that work would have been enough. If not,
   it's unknown if the *failing* ones would have been. Those are the ones whose own outage is open,
   even if their probes have gone silent, and for which no maintenance counts.
-- **A product's terms** limit that. A month keeps the terms that it began with, so new ones apply
-  from the next. A component's own incidents are counted with no terms.
+- **Moving a window's end** later announces the added time then. So that time doesn't excuse an
+  outage that had already begun. The rest of the window keeps its announcement.
+- **A product's terms** limit maintenance. A month keeps the terms that it began with, so new ones
+  apply from the next. A component's own incidents are counted with no terms.
   - **Notice.** A window counts only if it was announced at least `notice_seconds` before its start,
     and that long before any outage that's still open. Windows that overlap are judged separately.
+    A second that a move added also needs the move to be that long before it, and before the outage.
   - **The allowance.** Each second of maintenance spends one of the month's `allowance_seconds`.
     When none remains, the rest of the month is counted as if there were no windows. Nothing carries
     over.
@@ -74,6 +77,7 @@ and names the `field` if it's about one.
 | Operator | `PUT /products/:name` | `{"components", "needs", "target_percent", "notice_seconds", "allowance_seconds"}`, with up to 100 components. `needs` is `"all"`, `"any"` or `{"at_least": 2}`. The last two are 0 to 2,678,400. Left out or null, they mean no notice and no limit |
 | Operator | `POST /maintenance` | `{"components", "starts_at", "ends_at", "note"}`. Leave out `starts_at` to start at once. The `note` is optional, and customers see it |
 | Operator | `GET /maintenance`, `POST /maintenance/:id/cancel` | Canceling calls off what's left of a window |
+| Operator | `POST /maintenance/:id/move-end` | `{"ends_at"}`, which may be earlier or later, but is after both the window's start and the current second. The reply is the window. One that has ended or was canceled gets 409 `already_over` |
 | Operator | `POST /keys` | `{"kind": "probe", "location"}` or `{"kind": "customer", "name", "products"}`. The reply has the `token`, which isn't shown again |
 | Operator | `GET /keys`, `DELETE /keys/:id` | |
 | Customer | `GET /products`, `GET /products/:name` | Their descriptions |

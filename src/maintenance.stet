@@ -1,4 +1,4 @@
-// The routes for announcing maintenance, reading about it and calling it off.
+// The routes for announcing maintenance, reading about it, moving its end and calling it off.
 import error
 import json { Json }
 import time
@@ -7,12 +7,13 @@ import server/verbs { Verbs }
 import ./access
 import ./components
 import ./paging { Page, WantedPage }
-import ./seconds { month_bounds, month_of, second_of, timestamp }
-import ./state { database, Names, Note, Product, Window }
+import ./seconds { month_bounds, month_of, second_of, timestamp, Second }
+import ./state { database, Names, Note, Product, State, Window }
 
 pub fn add_routes(edit router: http.Router<Text>) {
   router.write("POST /maintenance", announce)
   router.read("GET /maintenance", list)
+  router.write("POST /maintenance/:id/move-end", move_end)
   router.write("POST /maintenance/:id/cancel", cancel)
   router.read("GET /products/:name/maintenance", list_for_product)
 }
@@ -107,16 +108,42 @@ fn is_short_notice_for(product: Product, window: Window) -> Bool {
   not window.gave_notice(product.terms(max(start, product.created())).notice)
 }
 
+// Finds a window, and refuses if it can't be changed as of `now`.
+fn window_to_change(state: State, id: Str, now: Second) -> Window {
+  window = error.found(state.windows.get(id))
+  state.check_clock(now)
+  if window.canceled is not none or window.ends <= now {
+    fail error.conflict("That maintenance is already over.", code: "already_over")
+  }
+
+  window
+}
+
+data NewEnd is Json { ends_at: time.Timestamp }
+
+fn move_end(operator: Staff<Text>, request: Request, id: Str, new: NewEnd) -> Response {
+  database.write(request, operator, (state, tx) => {
+    now = tx.now.seconds()
+    window = window_to_change(state, id, now)
+    ends = second_of(new.ends_at)
+    if ends <= max(window.starts, now) {
+      fail error.with_field(
+        error.bad_request("must be after the start, and in the future"),
+        "ends_at",
+      )
+    }
+
+    moved = window.with_end(ends, now)
+    state.windows.put(id, moved)
+    http.json_of(200, view(id, moved))
+  })
+}
+
 // Calls off what's left of a window. The part that has passed stays maintenance.
 fn cancel(operator: Staff<Text>, request: Request, id: Str) -> Response {
   database.write(request, operator, (state, tx) => {
-    var window = error.found(state.windows.get(id))
     now = tx.now.seconds()
-    state.check_clock(now)
-    if window.canceled is not none or window.ends <= now {
-      fail error.conflict("That maintenance is already over.", code: "already_over")
-    }
-
+    var window = window_to_change(state, id, now)
     window.canceled = now
     state.windows.put(id, window)
     http.json_of(200, view(id, window))

@@ -72,3 +72,7 @@ pub fn plan_maintenance(components: List<Text>, starts: Second, ends: Second) ->
   times = json.object().put("starts_at", stamp(starts)).put("ends_at", stamp(ends))
   operator().post("/maintenance", times.put("components", components).finish())
 }
+
+pub fn move_end(client: TestClient, id: Str, ends: Second) -> Reply {
+  client.post("/maintenance/{id}/move-end", json.object().put("ends_at", stamp(ends)).finish())
+}

@@ -252,11 +252,15 @@ pub State is saved_state.Stored {
       window = new_window else return false
       if now < present { return false }
       was = old_window else return window.announced == now
-      was.canceled is none and now < was.ends and window == Window { ..was, canceled: now }
+      if was.canceled is not none or was.ends <= now { return false }
+      window == Window { ..was, canceled: now }
+        or (max(now, was.starts) < window.ends and window == was.with_end(window.ends, now))
     })
 
-    kept_windows =
-      tx.keeps_rule("maintenance is only announced or canceled as of now", are_windows_honest)
+    kept_windows = tx.keeps_rule(
+      "maintenance is only announced, moved or canceled as of now",
+      are_windows_honest,
+    )
     proved require kept_windows
 
     is_history_final =

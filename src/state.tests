@@ -49,13 +49,21 @@ test "a product is never removed, and its past is never revised" {
   expect not is_allowed(state => state.products.remove("shop"))
 }
 
-test "maintenance is only announced or canceled as of now" {
+test "maintenance is only announced, moved or canceled as of now" {
   expect is_allowed(state => state.windows.put("new", announced_at(now)))
   expect not is_allowed(state => state.windows.put("new", announced_at(now - 1)))
   expect is_allowed(state => _ = state.windows.update("w", it => it.canceled = now))
   expect not is_allowed(state => _ = state.windows.update("w", it => it.canceled = now - 1))
   expect not is_allowed(state => _ = state.windows.update("w", it => it.ends += 1))
   expect not is_allowed(state => state.windows.remove("w"))
+
+  window = announced_at(0)
+  longer = window.with_end(now + 90, now)
+  expect is_allowed(state => state.windows.put("w", longer))
+  expect is_allowed(state => state.windows.put("w", window.with_end(now + 1, now)))
+  expect not is_allowed(state => state.windows.put("w", window.with_end(now, now)))
+  expect not is_allowed(state => state.windows.put("w", window.with_end(now + 90, now - 1)))
+  expect not is_allowed(state => state.windows.put("w", Window { ..longer, starts: 1 }))
 }
 
 test "maintenance is never dated before a check that's been saved" {
@@ -74,13 +82,24 @@ test "canceling never makes a window longer" {
   expect tx.broken_rule is not none
 }
 
+test "a window that's over is never moved" {
+  over = each(Window { ..announced_at(0), ends: now }, Window { ..announced_at(0), canceled: now })
+  var before = sample(), tx = saved_state.fake_tx("olga", Moment.from_seconds(now))
+  before.windows.put("w", over)
+  var after = copy before
+  after.windows.put("w", over.with_end(now + 90, now))
+  saved_state.run_rules(before, after, edit tx)
+  expect tx.broken_rule is not none
+}
+
 test "a clock that's behind the newest check doesn't reopen the past" {
   expect not is_allowed(state => state.newest_check = -1)
   expect not is_allowed(state => {
     state.newest_check = now + 1
-    match each(0..3) {
+    match each(0..4) {
       0 => _ = state.windows.update("w", it => it.canceled = now)
       1 => state.products.put("shop", revised_at([0, now]))
+      2 => state.windows.put("w", announced_at(0).with_end(now + 90, now))
       else => state.history.put(("api", now - 900), Condition { health: :up })
     }
   })

@@ -1,44 +1,13 @@
 // How a product's notice and allowance limit the maintenance that counts for it.
 import json
-import server/scenarios { Reply, TestClient }
+import server/scenarios
 import ./scene {
   add_component, describe_product, go_to, operator, plan_maintenance, probe, report,
   with_saved_files, with_server,
 }
+import ./shop { april, counts, figures, may, open_api, report_at, set_terms, status_at }
 
 with scenarios
-
-const april = 1_806_537_600  // 2027-04-01T00:00:00Z
-const may = april + 30 * 86_400
-
-// Adds api, which passes at this second. Returns the probe.
-fn open_api(at: Int = april) -> TestClient {
-  go_to(at)
-  _ = add_component("api", fresh_seconds: 3600)
-  paris = probe("paris")
-  _ = report(paris, "api", true)
-  paris
-}
-
-// Describes a product that needs api alone.
-fn set_terms(product: Str, notice: Str? = none, allowance: Str? = none) {
-  expect describe_product(product, ["api"], `"all"`, "99.9", notice, allowance).status() is 200
-    | 201
-}
-
-fn report_at(second: Int, client: TestClient, passed: Bool) {
-  go_to(second)
-  expect report(client, "api", passed).int_at("accepted") == 1
-}
-
-fn figures(product: Str, month: Str = "") -> Reply {
-  operator().get("/products/{product}/availability?month={month}")
-}
-
-fn counts(up: Int = 0, down: Int = 0, maintenance: Int = 0, unknown: Int = 0) -> Text {
-  seen = json.object().put("up", up).put("down", down)
-  seen.put("maintenance", maintenance).put("unknown", unknown).finish()
-}
 
 // Whether each of a product's windows is short of notice, oldest first.
 fn short_notices(product: Str) -> List<Bool> {
@@ -134,11 +103,6 @@ test "short notice goes by the terms of the month in which a window starts" {
     set_terms("shop")
     expect short_notices("shop") == [true, false, true, false]
   })
-}
-
-fn status_at(second: Int) -> Text {
-  go_to(second)
-  operator().get("/products/shop/status").text_at("status")
 }
 
 test "maintenance stops counting when the allowance runs out, even if the terms are dropped" {

@@ -1,0 +1,235 @@
+// Moving the end of a maintenance window. Offsets are in seconds from the start of April.
+import tasks
+import server/scenarios { Reply, TestClient, anonymous, kill, start }
+import ./scene {
+  go_to, holder_of, issue_customer_key, move_end, operator, plan_maintenance, stamp, with_server,
+}
+import ./shop { april, counts, figures, open_api, report_at, set_terms, status_at }
+
+with scenarios
+
+// Opens shop, with a window from 100 to 200. Returns the probe and the window's id.
+fn open_shop(notice: Str? = none, allowance: Str? = none) -> (TestClient, Text) {
+  paris = open_api()
+  set_terms("shop", notice, allowance)
+  (paris, plan_maintenance(["api"], april + 100, april + 200).text_at("id"))
+}
+
+fn move(id: Str, at: Int, to: Int) -> Reply {
+  go_to(april + at)
+  move_end(operator(), id, april + to)
+}
+
+fn seconds_by_600(product: Str = "shop") -> Text {
+  go_to(april + 600)
+  figures(product).json_at("seconds")
+}
+
+test "a window that's moved before it starts stays one window, even after a restart" {
+  with_server(() => {
+    (paris, id) = open_shop()
+    moved = move(id, at: 50, to: 300)
+    expect moved.status() == 200 and moved.text_at("id") == id
+    expect moved.text_at("announced_at") == stamp(april)
+    expect moved.text_at("starts_at") == stamp(april + 100)
+    expect moved.text_at("ends_at") == stamp(april + 300)
+    again = move(id, at: 60, to: 300)
+    expect again.status() == 200 and again.body == moved.body
+    report_at(april + 120, paris, false)
+    report_at(april + 280, paris, true)
+
+    restarts = each(false, true)
+    if restarts {
+      kill()
+      start([])
+    }
+
+    expect seconds_by_600() == counts(up: 400, maintenance: 200)
+    incidents = operator().get("/products/shop/incidents")
+    expect incidents.int_at("items.size") == 1
+    expect incidents.json_at("items.0.seconds") == counts(maintenance: 160)
+    expect operator().get("/maintenance").json_at("items") == "[{moved.body}]"
+    own = operator().get("/products/shop/maintenance")
+    expect own.int_at("items.size") == 1 and own.text_at("items.0.ends_at") == stamp(april + 300)
+  })
+}
+
+test "a window can be made longer while it's under way" {
+  with_server(() => {
+    (paris, id) = open_shop()
+    expect move(id, at: 150, to: 300).status() == 200
+    report_at(april + 250, paris, false)
+    expect status_at(april + 299) == "maintenance" and status_at(april + 300) == "down"
+    report_at(april + 350, paris, true)
+    expect seconds_by_600() == counts(up: 350, down: 50, maintenance: 200)
+    expect figures("shop").json_at("availability_percent") == "87.5000"
+  })
+}
+
+test "a window that's made shorter keeps its notice" {
+  with_server(() => {
+    (paris, id) = open_shop(notice: "100")
+    expect move(id, at: 50, to: 150).status() == 200
+    report_at(april + 120, paris, false)
+    report_at(april + 180, paris, true)
+    expect seconds_by_600() == counts(up: 520, down: 30, maintenance: 50)
+    expect operator().get("/products/shop/maintenance").json_at("items.0.is_short_notice")
+      == "false"
+  })
+}
+
+test "added time spends the allowance" {
+  with_server(() => {
+    (paris, id) = open_shop(allowance: "150")
+    expect move(id, at: 50, to: 300).status() == 200
+    report_at(april + 120, paris, false)
+    report_at(april + 280, paris, true)
+    expect seconds_by_600() == counts(up: 420, down: 30, maintenance: 150)
+    expect figures("shop").int_at("allowance.remaining_seconds") == 0
+  })
+}
+
+test "a window can be moved twice and then canceled, but not moved after that" {
+  with_server(() => {
+    (_, id) = open_shop()
+    expect move(id, at: 10, to: 500).status() == 200 and move(id, at: 20, to: 400).status() == 200
+    go_to(april + 250)
+    canceled = operator().post("/maintenance/{id}/cancel", "")
+    expect canceled.text_at("ends_at") == stamp(april + 400)
+    expect canceled.text_at("canceled_at") == stamp(april + 250)
+    refused = move(id, at: 260, to: each(0, 400, 500))
+    expect refused.status() == 409 and refused.text_at("error") == "already_over"
+    expect seconds_by_600() == counts(up: 450, maintenance: 150)
+  })
+}
+
+test "a move that's refused changes nothing" {
+  with_server(() => {
+    (paris, id) = open_shop()
+    at_start = move(id, at: 50, to: 100)
+    expect at_start.status() == 400 and at_start.text_at("field") == "ends_at"
+    for client in [holder_of(issue_customer_key("ann", ["shop"])), paris] {
+      expect move_end(client, id, april + 300).status() == 403
+    }
+
+    expect move_end(anonymous(), id, april + 300).status() == 401
+    expect move("other", at: 50, to: 300).status() == 404
+    at_once = move(id, at: 150, to: 150)
+    expect at_once.status() == 400 and at_once.text_at("field") == "ends_at"
+    within_second = `{"ends_at":"2027-04-01T00:02:30.9Z"}`
+    expect operator().post("/maintenance/{id}/move-end", within_second).text_at("field")
+      == "ends_at"
+
+    for to in [0, 200, 300] {
+      over = move(id, at: 200, to)
+      expect over.status() == 409 and over.text_at("error") == "already_over"
+    }
+
+    expect operator().get("/maintenance").text_at("items.0.ends_at") == stamp(april + 200)
+    expect seconds_by_600() == counts(up: 500, maintenance: 100)
+  })
+}
+
+test "setting the clock back doesn't get a move in ahead of a known outage" {
+  with_server(() => {
+    (paris, id) = open_shop()
+    report_at(april + 120, paris, false)
+    refused = move(id, at: 50, to: each(150, 200, 300))
+    expect refused.status() == 409 and refused.text_at("error") == "clock_behind"
+  })
+}
+
+// The store's time stands still through a step back of up to a minute, so this move is dated 120.
+test "nor does setting it back by a second, though the move is accepted" {
+  with_server(() => {
+    (paris, id) = open_shop()
+    report_at(april + 120, paris, false)
+    (to, maintenance) = each((150, 50), (200, 100), (300, 100))
+    expect move(id, at: 119, to).status() == 200
+    expect seconds_by_600() == counts(up: 100, down: 500 - maintenance, maintenance: maintenance)
+  })
+}
+
+test "a moved window keeps its place in the lists, however far off its end is" {
+  with_server(() => {
+    _ = open_shop()
+    id = plan_maintenance(["api"], april + 100, april + 250).text_at("id")
+    _ = plan_maintenance(["api"], april + 100, april + 300)
+    path = each("/maintenance", "/products/shop/maintenance")
+    before = operator().get(path).body
+    ends = each(april + 101, 253_402_300_799)  // the last second of the year 9999
+    expect move_end(operator(), id, ends).status() == 200
+    expect operator().get(path).body == before.replace(stamp(april + 250), stamp(ends))
+  })
+}
+
+test "a move doesn't excuse an outage that has begun, but does excuse the next" {
+  with_server(() => {
+    (paris, id) = open_shop()
+    report_at(april + 120, paris, false)
+    expect move(id, at: each(120, 199), to: 400).text_at("ends_at") == stamp(april + 400)
+    expect status_at(april + 199) == "maintenance" and status_at(april + 200) == "down"
+    for (offset, passed) in [(280, true), (300, false), (350, true)] {
+      report_at(april + offset, paris, passed)
+    }
+
+    expect seconds_by_600() == counts(up: 300, down: 80, maintenance: 220)
+    incidents = operator().get(each("/products/shop/incidents", "/components/api/incidents"))
+    expect incidents.json_at("items.0.seconds") == counts(down: 80, maintenance: 80)
+    expect incidents.json_at("items.1.seconds") == counts(maintenance: 50)
+  })
+}
+
+test "sending the same end again during an outage doesn't announce it afresh" {
+  with_server(() => {
+    (paris, id) = open_shop()
+    moved = move(id, at: 50, to: 300)
+    report_at(april + 120, paris, false)
+    expect move(id, at: 130, to: 300).body == moved.body
+    expect seconds_by_600() == counts(up: 100, down: 300, maintenance: 200)
+  })
+}
+
+test "added time counts once a product's notice has passed, if the window gave it too" {
+  with_server(() => {
+    (_, id) = open_shop(notice: "100")
+    set_terms("strict", notice: "101")
+    (at, maintenance) = each((0, 200), (100, 200), (101, 199), (199, 101))
+    expect move(id, at, to: 300).status() == 200
+    expect seconds_by_600() == counts(up: 600 - maintenance, maintenance: maintenance)
+    expect seconds_by_600("strict") == counts(up: 600)
+    expect operator().get("/products/shop/maintenance").json_at("items.0.is_short_notice")
+      == "false"
+  })
+}
+
+test "a move's notice has to pass before the outage begins" {
+  with_server(() => {
+    (paris, id) = open_shop(notice: "100")
+    _ = move(id, at: 50, to: 300)
+    (began, status) = each((149, "down"), (150, "maintenance"))
+    report_at(april + began, paris, false)
+    expect status_at(april + 199) == "maintenance" and status_at(april + 200) == status
+  })
+}
+
+test "a move that races with a cancellation never brings the window back" {
+  with_server(() => {
+    (_, id) = open_shop()
+    replies = simulate(only: [], () => tasks.map_index(3, turn => {
+      if turn == 0 { return operator().post("/maintenance/{id}/cancel", "") }
+      move_end(operator(), id, april + 150 * turn)
+    }))
+
+    expect operator().get("/maintenance").json_at("items") == "[{replies[0].body}]"
+    for turn in 1..3 {
+      if replies[turn].status() == 200 {
+        expect replies[turn].text_at("ends_at") == stamp(april + 150 * turn)
+      } else {
+        expect replies[turn].text_at("error") == "already_over"
+      }
+    }
+
+    expect seconds_by_600() == counts(up: 600)
+  })
+}

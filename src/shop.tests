@@ -1,0 +1,41 @@
+// Helpers for the scenes in which products such as shop need one component, api.
+import json
+import server/scenarios { Reply, TestClient }
+import ./scene { add_component, describe_product, go_to, operator, probe, report }
+
+pub const april = 1_806_537_600  // 2027-04-01T00:00:00Z
+pub const may = april + 30 * 86_400
+
+// Adds api, which passes at this second. Returns the probe.
+pub fn open_api(at: Int = april) -> TestClient {
+  go_to(at)
+  _ = add_component("api", fresh_seconds: 3600)
+  paris = probe("paris")
+  _ = report(paris, "api", true)
+  paris
+}
+
+// Describes a product that needs api alone.
+pub fn set_terms(product: Str, notice: Str? = none, allowance: Str? = none) {
+  expect describe_product(product, ["api"], `"all"`, "99.9", notice, allowance).status() is 200
+    | 201
+}
+
+pub fn report_at(second: Int, client: TestClient, passed: Bool) {
+  go_to(second)
+  expect report(client, "api", passed).int_at("accepted") == 1
+}
+
+pub fn figures(product: Str, month: Str = "") -> Reply {
+  operator().get("/products/{product}/availability?month={month}")
+}
+
+pub fn counts(up: Int = 0, down: Int = 0, maintenance: Int = 0, unknown: Int = 0) -> Text {
+  seen = json.object().put("up", up).put("down", down)
+  seen.put("maintenance", maintenance).put("unknown", unknown).finish()
+}
+
+pub fn status_at(second: Int) -> Text {
+  go_to(second)
+  operator().get("/products/shop/status").text_at("status")
+}
