@@ -3,8 +3,8 @@ import server/request_search
 import server/scenarios { anonymous, wait }
 import server/two_worlds
 import ./scene {
-  add_component, describe_product, holder_of, issue_customer_key, now, operator, plan_maintenance,
-  probe, report, with_server,
+  add_component, describe_product, holder_of, issue_customer_key, move_end, now, operator,
+  plan_maintenance, probe, report, with_server,
 }
 
 with scenarios
@@ -108,7 +108,14 @@ test "a customer still sees their own maintenance once it's been called off" {
 }
 
 // What might happen to Ann's products, none of which is Bo's business.
-type Secret = new_product | revision | outage | new_window | canceled_window | new_key
+type Secret =
+  | new_product
+  | revision
+  | outage
+  | new_window
+  | moved_window
+  | canceled_window
+  | new_key
 
 test "a customer's replies don't depend on another customer's products" {
   set_time_limit(5m)
@@ -126,6 +133,7 @@ test "a customer's replies don't depend on another customer's products" {
       :revision => describe_product("ann-shop", ["bo-api"], `"all"`, target: "50")
       :outage => report(probe("lima"), "ann-db", false)
       :new_window => plan_maintenance(["ann-api"], at + 60, at + 90)
+      :moved_window => move_end(operator(), window, at + 100)
       :canceled_window => operator().post("/maintenance/{window}/cancel", "")
       :new_key => issue_customer_key("cy", ["bo-shop"])
     })

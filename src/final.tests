@@ -1,7 +1,7 @@
 // Once a month has been called final, tries to change its figures by every route that writes.
 import server/scenarios { Reply, TestClient, kill, move_clock, start, wait }
 import ./scene {
-  add_component, describe_product, go_to, now, operator, plan_maintenance, probe, report,
+  add_component, describe_product, go_to, move_end, now, operator, plan_maintenance, probe, report,
   with_server,
 }
 
@@ -25,6 +25,8 @@ type Attempt =
   | check_from_new_location(Part, Bool, Age)
   | announce(Part, Age)
   | cancel_windows
+  | shorten_windows(Age)
+  | lengthen_windows
   | revise(Part)
   | tighten_terms
   | replace_component(Part)
@@ -67,6 +69,10 @@ fn ids_at(path: Str) -> List<Text> {
   List.filled_by(listed.int_at("items.size"), index => listed.text_at("items.{index}.id"))
 }
 
+fn move_ends(to: Int) {
+  for id in ids_at("/maintenance") { _ = move_end(operator(), id, to) }
+}
+
 fn make(attempt: Attempt, paris: TestClient) {
   match attempt {
     :check(part, passed, age) => _ = report(paris, part.name, passed, now() - age.seconds)
@@ -77,6 +83,8 @@ fn make(attempt: Attempt, paris: TestClient) {
     :cancel_windows => for id in ids_at("/maintenance") {
       _ = operator().post("/maintenance/{id}/cancel", "")
     }
+    :shorten_windows(age) => move_ends(now() + 1 - age.seconds)
+    :lengthen_windows => move_ends(now() + 86_400)
     :revise(part) => _ = describe_product("shop", [part.name], `"any"`, target: "1")
     :tighten_terms =>
       _ = describe_product("shop", ["api", "db"], `"all"`, notice: "900", allowance: "0")
@@ -119,13 +127,21 @@ test "a final month stays the same if the clock is set back" (attempts: Attempts
   })
 }
 
-test "with the clock set back, no cancellation, revision or check reaches a final month" {
+test "with the clock set back, no cancellation, move, revision or check reaches a final month" {
   with_server(() => {
     paris = play_march()
     _ = report(paris, "api", false)
     final = march()
     move_clock(-18m)
-    make(each(Attempt.cancel_windows, :revise(:db), :check(:api, true, :current)), paris)
+    make(
+      each(
+        Attempt.cancel_windows,
+        :shorten_windows(:current),
+        :revise(:db),
+        :check(:api, true, :current),
+      ),
+      paris,
+    )
     move_clock(18m)
     expect march() == final
   })

@@ -5,7 +5,8 @@ import json { Json }
 import random
 import server/scenarios { TestClient, kill, start }
 import ./scene {
-  add_component, describe_product, go_to, operator, plan_maintenance, probe, stamp, with_server,
+  add_component, describe_product, go_to, move_end, operator, plan_maintenance, probe, stamp,
+  with_server,
 }
 
 const april = 1_806_537_600  // 2027-04-01T00:00:00Z
@@ -22,7 +23,14 @@ const specs: List<Spec> = [
 ]
 
 data Seen { component: Text, place: Text, at: Int, passed: Bool }
-data Announced { id: Text, components: List<Text>, at: Int, starts: Int, ends: Int }
+
+// `seconds` has when each of the window's seconds was announced, from `starts` on.
+data Announced { id: Text, components: List<Text>, at: Int, starts: Int, seconds: List<Int> }
+
+fn Announced.ends(self) -> Int { @starts + @seconds.size }
+
+// A window that was canceled before its start has no seconds.
+fn Announced.is_over(self, now: Int) -> Bool { @seconds.is_empty() or @ends() <= now }
 
 // `target` is in millionths.
 data Described {
@@ -96,14 +104,15 @@ fn Model.seconds(self, views: [Map<Text, Word>], descriptions: [Described]) -> L
     month_start = if second < april { opened } else { april }
     terms = descriptions.last_where(described => described.at <= month_start) else panic("none")
     in_service = shop.components.filter(name => not @windows.any(window => {
+      told = window.seconds.get(second - window.starts) else return false
       window.components.has(name)
-        and window.starts <= second < window.ends
-        and [name[..], "shop"].all(of => window.at < (began.get(of) else Int.max_value()))
+        and window.at + terms.notice <= window.starts
+        and [name[..], "shop"].all(of => told < (began.get(of) else Int.max_value()))
         and [
-          window.starts,
+          second,
           began.get(name) else Int.max_value(),
           began.get("shop") else Int.max_value(),
-        ].all(deadline => window.at + terms.notice <= deadline)
+        ].all(deadline => told + terms.notice <= deadline)
     }))
 
     unbroken = shop.components.size - in_service.count(name => words[name] is :down)
@@ -277,6 +286,22 @@ fn Model.describe(edit self, edit rng: random.Rng, now: Int) {
   @descriptions.push(described)
 }
 
+// Tries to move the end of one of the last few windows, even if it's over.
+fn Model.move_window(edit self, edit rng: random.Rng, now: Int) {
+  edit window = @windows.get(@windows.size - 1 - rng.below(3)) else return
+  ends = window.ends() + 10 * (rng.below(16) - 5)
+  reply = move_end(operator(), window.id, ends)
+  if window.is_over(now) {
+    expect reply.status() == 409 and reply.text_at("error") == "already_over"
+  } else if ends <= window.starts or ends <= now {
+    expect reply.status() == 400 and reply.text_at("field") == "ends_at"
+  } else {
+    expect reply.status() == 200 and reply.text_at("ends_at") == stamp(ends)
+    window.seconds.truncate(ends - window.starts)
+    window.seconds.grow_to(ends - window.starts, now)
+  }
+}
+
 data Sent is Json { component: Text, at: Text, passed: Bool }
 data Refused { index: Int, reason: Text }
 data Receipt is Json { accepted: Int, refused: List<Refused> }
@@ -327,28 +352,30 @@ test "the server agrees with a model that counts each second" (seed: u32) with s
     go_to(now)
     model.describe(edit rng, now)
 
-    for step in 1..=120 {
+    for step in 1..=140 {
       now += 10 * rng.below(4)
       go_to(now)
-      match rng.below(24) {
+      match rng.below(28) {
         0 => model.describe(edit rng, now)
         1..=3 => {
           (components, starts) = (some_components(edit rng), now + 10 * rng.below(6))
           ends = starts + 10 + 10 * rng.below(20)
           id = plan_maintenance(components, starts, ends).text_at("id")
-          model.windows.push(Announced { id, components, at: now, starts, ends })
+          seconds = List.filled(ends - starts, now)
+          model.windows.push(Announced { id, components, at: now, starts, seconds })
         }
-        4 => if edit model.windows.last_where(window => window.ends > now) is some(window) {
+        4 => if edit model.windows.last_where(window => not window.is_over(now)) is some(window) {
           expect operator().post("/maintenance/{window.id}/cancel", "").status() == 200
-          window.ends = now
+          window.seconds.truncate(max(now - window.starts, 0))
         }
+        5..=8 => model.move_window(edit rng, now)
         else => {
           place = rng.below(3)
           model.send_checks(edit rng, probes[place], places[place], now)
         }
       }
 
-      if step == 60 {
+      if step == 70 {
         model.compare(now)
         kill()
         start([])
