@@ -2,7 +2,8 @@
 import tasks
 import server/scenarios { Reply, TestClient, anonymous, kill, start }
 import ./scene {
-  go_to, holder_of, issue_customer_key, move_end, operator, plan_maintenance, stamp, with_server,
+  go_to, holder_of, issue_customer_key, move_end, operator, plan_maintenance, probe, stamp,
+  with_saved_files, with_server,
 }
 import ./shop { april, counts, figures, open_api, report_at, set_terms, status_at }
 
@@ -231,5 +232,32 @@ test "a move that races with a cancellation never brings the window back" {
     }
 
     expect seconds_by_600() == counts(up: 600)
+  })
+}
+
+// The last version that couldn't move a window saved this. It has api, shop with a notice of 100,
+// and a window from 100 to 200 that was announced months before.
+const before_moves: [u8] = embed "testdata/before_moves.state"
+
+test "a window that was saved before there were moves counts as it did, and can be moved" {
+  with_saved_files([("data/state.1", before_moves)], () => {
+    go_to(april)
+    paris = probe("paris")
+    report_at(april, paris, true)
+    saved = operator().get("/maintenance")
+    expect saved.text_at("items.0.announced_at") == "2027-01-07T03:20:08Z"
+    (ends, down) = each((200, 80), (150, 130), (300, 0))
+    if ends != 200 {
+      expect move(saved.text_at("items.0.id"), at: 10, to: ends).body
+        == saved.json_at("items.0").replace(stamp(april + 200), stamp(april + ends))
+    }
+
+    report_at(april + 120, paris, false)
+    report_at(april + 280, paris, true)
+    kill()
+    start([])
+    maintenance = ends - 100
+    expect seconds_by_600()
+      == counts(up: 600 - down - maintenance, down: down, maintenance: maintenance)
   })
 }
