@@ -4,8 +4,8 @@ import ./history { History }
 import ./seconds { Second }
 import ./state { revision_in_force, Product, State, Window }
 import ./timeline {
-  began_at, covers, first_announced, health_at, part_at, parts_at, seconds_with, status_at,
-  terms_of, allowance_left, unlimited_status_at,
+  announced_for, began_at, covers, first_announced, health_at, part_at, parts_at, seconds_with,
+  status_at, terms_of, allowance_left, unlimited_status_at,
 }
 import ./status { Status }
 
@@ -39,6 +39,9 @@ spec fn keeps_window(before: Window?, after: Window?, cutoff: Int) -> Bool {
       and window.announced == was.announced
       and window.starts == was.starts
       and min(window.until(), cutoff) == min(was.until(), cutoff)
+      and every second in was.starts..min(was.until(), cutoff) {
+        announced_for(window, second) == announced_for(was, second)
+      }
   }
 }
 

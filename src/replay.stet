@@ -254,7 +254,18 @@ fn plans_of(window: Window, component: Str, notice: Size) -> List<Plan> {
   if not window.gave_notice(notice) { return [] }
 
   var plans = List<Plan>(), ends = window.until()
-  for extension in reverse window.extensions {
+  for index, extension in reverse window.extensions {
+    // The seconds from `ends` on have their plans, and no extension that's done reaches before it.
+    invariant ends == min(window.until(), window.extensions.get(index)?.starts else window.until())
+    invariant every plan in plans { is_plan_of(plan, window, component, notice) }
+    invariant every second in ends..window.until() {
+      if covers(window, component, notice, second) {
+        any plan in plans {
+          plan.starts <= second < plan.ends and plan.announced == announced_for(window, second)
+        }
+      }
+    }
+
     starts = max(max(window.starts, extension.starts), extension.announced + notice)
     plans.push(Plan { announced: extension.announced, starts, ends })
     ends = min(ends, extension.starts)

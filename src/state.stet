@@ -7,6 +7,7 @@ import ./health { Condition, Policy }
 import ./history { has_true_dates, keeps_checks }
 import ./past
 import ./seconds { end_of_time, Second }
+import ./timeline { announced_for }
 
 // Names appear in paths, and have one spelling each.
 pub type Name = Text where is_name(it), "must be 1 to 64 lowercase letters, digits, - or _"
@@ -126,6 +127,10 @@ pub fn Window.gave_notice(self, notice: Int) -> Bool { @starts - @announced >= n
 // Any time that this adds is announced `now`, so that it can't excuse an outage that has begun.
 pub fn Window.with_end(self, ends: Second, now: Second) -> Window {
   require @starts < ends
+  claim result == Window { ..self, ends, extensions: result.extensions }
+  claim every second in @starts..ends {
+    announced_for(result, second) == if second < @ends { announced_for(self, second) } else { now }
+  }
 
   added_from = min(@ends, ends)
   kept = @extensions[..@extensions.partition_point(extension => extension.starts < added_from)]
