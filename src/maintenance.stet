@@ -7,6 +7,7 @@ import server/verbs { Verbs }
 import ./access
 import ./components
 import ./paging { Page, WantedPage }
+import ./past
 import ./seconds { month_bounds, month_of, second_of, timestamp, Second }
 import ./state { database, Names, Note, Product, State, Window }
 
@@ -123,20 +124,39 @@ data NewEnd is Json { ends_at: time.Timestamp }
 
 fn move_end(operator: Staff<Text>, request: Request, id: Str, new: NewEnd) -> Response {
   database.write(request, operator, (state, tx) => {
-    now = tx.now.seconds()
-    window = window_to_change(state, id, now)
-    ends = second_of(new.ends_at)
-    if ends <= max(window.starts, now) {
-      fail error.with_field(
-        error.bad_request("must be after the start, and in the future"),
-        "ends_at",
-      )
-    }
-
-    moved = window.with_end(ends, now)
-    state.windows.put(id, moved)
+    moved = save_end(edit state, id, second_of(new.ends_at), tx.now.seconds())
     http.json_of(200, view(id, moved))
   })
+}
+
+// Returns the window as it's then saved.
+fn save_end(edit state: State, id: Str, ends: Second, now: Second) -> Window {
+  claim succeeds
+    == ((old state).windows.row(id) is some(was)
+      and was.canceled is none
+      and (old state).newest_check <= now < was.ends
+      and max(was.starts, now) < ends)
+  claim if succeeds { state.windows.row(id) == result and result.ends == ends }
+
+  // No second that has passed counts differently for any product, and nor does the current one.
+  claim every product: Product { past.counts_alike(old state, state, product, now + 1) }
+
+  window = window_to_change(state, id, now)
+  if ends <= max(window.starts, now) {
+    fail error.with_field(
+      error.bad_request("must be after the start, and in the future"),
+      "ends_at",
+    )
+  }
+
+  moved = window.with_end(ends, now)
+  state.windows.put(id, moved)
+  prove past.is_kept(old state, state, now + 1)
+  prove every product: Product { past.counts_alike(old state, state, product, now + 1) } by {
+    past.kept_counts_alike(old state, state, product, now + 1)
+  }
+
+  moved
 }
 
 // Calls off what's left of a window. The part that has passed stays maintenance.

@@ -107,6 +107,33 @@ proof fn same_status(
   timeline.parts_show_health(after, product, notice, second)
 }
 
+// Whether each of a product's seconds before `cutoff` has the same status and outage in both
+// states, by the terms of any month that has begun.
+pub spec fn counts_alike(before: State, after: State, product: Product, cutoff: Int) -> Bool {
+  every month_start in product.created()..cutoff {
+    every second in product.created()..cutoff {
+      status_at(after, product, month_start, second)
+          == status_at(before, product, month_start, second)
+        and began_at(after, product, second) == began_at(before, product, second)
+    }
+  }
+}
+
+pub proof fn kept_counts_alike(before: State, after: State, product: Product, cutoff: Int) {
+  require is_kept(before, after, cutoff)
+  claim counts_alike(before, after, product, cutoff)
+
+  prove every month_start in product.created()..cutoff {
+    every second in product.created()..cutoff {
+      status_at(after, product, month_start, second)
+          == status_at(before, product, month_start, second)
+        and began_at(after, product, second) == began_at(before, product, second)
+    }
+  } by {
+    same_status(before, after, product, product, cutoff, month_start, second)
+  }
+}
+
 pub proof fn same_counts(
   before: State,
   after: State,
