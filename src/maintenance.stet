@@ -6,6 +6,7 @@ import server/http { Created, Reply, Request, Response, SignedIn, Staff }
 import server/verbs { Verbs }
 import ./access
 import ./components
+import ./late_moves
 import ./paging { Page, WantedPage }
 import ./past
 import ./seconds { month_bounds, month_of, second_of, timestamp, Second }
@@ -141,6 +142,11 @@ fn save_end(edit state: State, id: Str, ends: Second, now: Second) -> Window {
   // No second that has passed counts differently for any product, and nor does the current one.
   claim every product: Product { past.counts_alike(old state, state, product, now + 1) }
 
+  // It excuses no outage that has begun, and nothing of which it gives less than the notice.
+  claim every product: Product {
+    late_moves.excuses_nothing_late(old state, state, product, now)
+  }
+
   window = window_to_change(state, id, now)
   if ends <= max(window.starts, now) {
     fail error.with_field(
@@ -154,6 +160,12 @@ fn save_end(edit state: State, id: Str, ends: Second, now: Second) -> Window {
   prove past.is_kept(old state, state, now + 1)
   prove every product: Product { past.counts_alike(old state, state, product, now + 1) } by {
     past.kept_counts_alike(old state, state, product, now + 1)
+  }
+
+  prove every product: Product {
+    late_moves.excuses_nothing_late(old state, state, product, now)
+  } by {
+    late_moves.added_time_is_too_late(old state, state, product, now)
   }
 
   moved
