@@ -256,7 +256,7 @@ pub State is saved_state.Stored {
     are_windows_honest = windows.all_changes(before.windows, (_, old_window, new_window) => {
       window = new_window else return false
       if now < present { return false }
-      was = old_window else return window.announced == now
+      was = old_window else return window.announced == now and window.extensions.is_empty()
       if was.canceled is not none or was.ends <= now { return false }
       window == Window { ..was, canceled: now }
         or (max(now, was.starts) < window.ends and window == was.with_end(window.ends, now))

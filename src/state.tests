@@ -57,6 +57,9 @@ test "maintenance is only announced, moved or canceled as of now" {
   expect not is_allowed(state => _ = state.windows.update("w", it => it.ends += 1))
   expect not is_allowed(state => state.windows.remove("w"))
 
+  backdated = announced_at(now).with_end(now + 90, now - 1)
+  expect not is_allowed(state => state.windows.put("new", backdated))
+
   window = announced_at(0)
   longer = window.with_end(now + 90, now)
   expect is_allowed(state => state.windows.put("w", longer))

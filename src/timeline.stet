@@ -20,6 +20,16 @@ pub spec fn covers(window: Window, component: Str, notice: Int, second: Int) -> 
     and window.starts <= second < (window.canceled else window.ends)
 }
 
+// A window whose end was never moved stands or falls as a whole, by its one announcement.
+pub proof fn unmoved_window_is_whole(window: Window, component: Str, notice: Int, second: Int) {
+  require window.extensions.is_empty()
+  claim announced_for(window, second) == window.announced
+  claim covers(window, component, notice, second)
+    == (window.components.any(name => name == component)
+      and window.announced + notice <= window.starts
+      and window.starts <= second < (window.canceled else window.ends))
+}
+
 // When `second` was first announced, among the windows that cover a component then.
 pub spec fn first_announced(state: State, component: Str, notice: Int, second: Int) -> Int? {
   opaque
