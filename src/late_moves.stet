@@ -90,8 +90,6 @@ proof fn was_maintenance(
     <= were.count(part => came_in_time(part, began, notice))
   prove were.count(part => is_failing(part, began, notice))
     <= parts.count(part => is_failing(part, began, notice))
-  prove were.count(part => part.condition.health is :down and not came_in_time(part, began, notice))
-    <= parts.count(part => part.condition.health is :down and not came_in_time(part, began, notice))
 }
 
 proof fn same_outage(before: State, after: State, product: Product, second: Int) {
@@ -99,8 +97,5 @@ proof fn same_outage(before: State, after: State, product: Product, second: Int)
   decreases second - product.created() + 1
   claim began_at(after, product, second) == began_at(before, product, second)
 
-  if product.created() <= second {
-    same_outage(before, after, product, second - 1)
-    prove health_at(after, product, second) == health_at(before, product, second)
-  }
+  if product.created() <= second { same_outage(before, after, product, second - 1) }
 }

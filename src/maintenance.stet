@@ -157,6 +157,8 @@ fn save_end(edit state: State, id: Str, ends: Second, now: Second) -> Window {
 
   moved = window.with_end(ends, now)
   state.windows.put(id, moved)
+
+  // The old end and the new are both still to come, so the window is the same so far.
   prove past.is_kept(old state, state, now + 1)
   prove every product: Product { past.counts_alike(old state, state, product, now + 1) } by {
     past.kept_counts_alike(old state, state, product, now + 1)
