@@ -1,6 +1,5 @@
-// Runs the built server with the largest product and the largest batches, on real sockets and
-// files. It's started with the program's path in PROGRAM, a free port in PORT, and its address in
-// URL.
+// Runs the built server with the largest product, batches and window, on real sockets and files.
+// It's started with the program's path in PROGRAM, a free port in PORT, and its address in URL.
 import exec
 import json { Json }
 import settings
@@ -15,6 +14,8 @@ data Receipt is Json { accepted: Int }
 data Key is Json { token: Text }
 data Status is Json { status: Text }
 data Component is Json { outage_began_at: time.Timestamp? }
+data Window is Json { id: Text, ends_at: time.Timestamp }
+data Windows is Json { items: List<Window> }
 
 // Starts the server, and waits until it says that it's ready.
 fn start() -> exec.Child {
@@ -69,8 +70,22 @@ fn main() {
     }
   }
 
+  // Work on all of them is announced too late, and then made longer a thousand times.
+  work = json.object().put("components", names).put("ends_at", time.Timestamp.of(last + 1h))
+  var window = operator.post_json<Window>("/maintenance", work.finish())
+  for minutes in 1..=1000 {
+    body = json.object().put("ends_at", time.Timestamp.of(last + 1h + 1m * minutes))
+    window = operator.post_json<Window>("/maintenance/{window.id}/move-end", body.finish())
+  }
+
+  if window.ends_at != time.Timestamp.of(last + 1060m) { panic("the window wasn't moved") }
+
   _ = exec.stop(server, :kill, 0s)
   server = start()
+  if operator.get_json<Windows>("/products/shop/maintenance").items != [window] {
+    panic("the window's end is lost")
+  }
+
   began = operator.get_json<Component>("/components/{names[99]}").outage_began_at
   if began != time.Timestamp.of(last) { panic("the outage's beginning is lost") }
   if operator.get_json<Status>("/products/shop/status").status != "down" { panic("it isn't down") }
