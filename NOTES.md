@@ -5,7 +5,8 @@
   overruns? It doesn't, because of rule 5. The move succeeds, but the added time only counts once
   that outage is over.
 - Does the time that a move adds need a product's notice? It does, because of rule 11. Otherwise a
-  one-second window that was announced in good time could be stretched to any length with no warning.
+  one-second window that was announced in good time could be stretched to any length with no
+  warning. The added seconds count from when the notice has passed since the move.
 
 ## Rules that must always hold
 1. Every second is counted once, as exactly one of up, down, maintenance or unknown.

@@ -133,8 +133,18 @@ Proved:
   older than the clock or the newest check (src/past.stet). Final figures depend on nothing newer,
   so whenever they're shown again they're the same, whatever the clock says (src/reports.stet). That
   covers `availability`, and not `incidents`, where an open outage gets its end later.
-- No route can backdate, edit or remove maintenance, apart from canceling what's left of it as of
-  now, or change a component (src/state.stet).
+- No route can backdate, edit or remove maintenance, apart from canceling what's left of it or
+  moving its end as of now, or change a component (src/state.stet).
+- A move succeeds just when the window isn't over, the clock isn't behind, and the new end is after
+  both the start and the current second. It changes no product's status or outage in any second up
+  to and including the current one (src/maintenance.stet, src/past.stet). The reply, and which error
+  a refusal gets, are only tested.
+- A move announces just the time that it adds (src/state.stet). It makes maintenance of no second
+  in a product's outage that had begun, or of which it gave less than the notice
+  (src/late_moves.stet). That leaves out the allowance, since a window that's made shorter leaves
+  more of it for the others.
+- A window whose end was never moved counts by its own announcement, start and end alone
+  (src/timeline.stet). That one from an earlier version opens as such is only tested.
 - A window concerns a product if it covers one of its components at some second, and never if it was
   over or canceled before that component joined (src/state.stet). That a customer's list has just
   those windows is only tested.
@@ -151,7 +161,7 @@ product's past, and the time of the newest check never goes back.
 Only tested:
 - The whole path from checks to replies. src/main.tests compares the server's figures, statuses,
   incidents and revisions with a model that works out every second from scratch, given batches of
-  early, late and refused checks.
+  early, late and refused checks, and windows that are moved and canceled.
 - `is_short_notice`, that a status goes by the current month's terms, and that data from before
   there were terms keeps its figures (src/terms.tests).
 - That the history is that of every accepted check, whatever the clock does, that a location's
@@ -182,6 +192,10 @@ week or so took 4.3 s with an allowance, and 0.6 s without.
 For each revision that a report passes, it reads every window that ends later. That took 1.5 ms for
 3,000 small windows, but 365 revisions with 1,000 windows of 100 components each took 6 to 9 s in
 all.
+
+Each move that makes a window longer is kept with it, and costs a report about as much as another
+window would. For a window of 100 components, a month's report took 0.13 s with 1,000 such moves,
+and 11 s with 10,000. The last of those moves took 2 ms.
 
 A batch of checks on 1,000 components from one of 10 locations took 0.06 s, and 0.4 s if it was 14
 minutes late. Other writes wait for it.
