@@ -94,63 +94,66 @@ NOTES.md has the finer points.
 
 ## What's proved and what's tested
 
-The proofs are about calls that return. src/timeline.stet says what each second of a product is,
-straight from the saved data, and the reports are proved against that.
+The proofs are about calls that return, so they don't say that a request finishes within the
+server's limits. A large batch of late checks may not (REVIEWS.md).
+
+"Now" and "the past" go by the server's clock, which only counts as behind if a newer check is
+saved. So if it's set back, maintenance can be announced, moved or canceled as far back as the
+newest check. That changes seconds that have really passed, but never a final month.
+
+src/timeline.stet says what each second of a product is, straight from the saved data. The monthly
+figures and the incidents are proved against that. Turning any answer into a reply, with its dates,
+its `next` and its error code, is only tested.
 
 Proved:
-- Given a component's checks, the history worked out from them is down, up or unknown by the quorum
-  rule at every second, and never up without a fresh passing check (src/health.stet). Finding the
-  checks to judge is only tested.
-- Each check of a known component that's neither too late nor too early is saved under its date. No
-  route forgets one, or turns a failure into a pass, while it's fresh in any second that a late
-  check could reopen, whatever its freshness or the clock (src/history.stet, src/state.stet). That
-  an early failure is saved from its arrival too, and that nothing else is saved, are only tested.
-- In the saved history, an outage begins at its first second that's down and lasts until one is up.
-  That's true of a new store, and every route keeps it true (src/history.stet).
+- A component is down, up or unknown by the quorum rule at every second, and never up without a
+  fresh passing check (src/health.stet). Finding the checks to judge, and updating the saved history
+  when one arrives, are only tested.
+- Each check of a known component that's neither too late nor too early is saved under its date.
+  While a saved check can still change an answer, no route forgets it or turns it from a failure
+  into a pass (src/history.stet, src/state.stet). That an early failure is saved from its arrival
+  too, and that nothing else is saved, are only tested.
+- A component's saved outage begins at its first second that's down, and lasts until one is up
+  (src/history.stet).
 - Given the saved history, windows and revisions, a month's four counts are exactly how many of its
   seconds were up, down, maintenance and unknown by the rules above. So no second is counted twice,
   and none is up unless the history has enough components up in it (src/replay.stet,
   src/reports.stet). Which seconds are in the month is only tested.
-- A month's figures never have more maintenance than the allowance of the revision that it began
-  with, and show exactly what's spent and what remains (src/reports.stet). A second is maintenance
-  only if the windows that gave that revision's notice leave too few components by themselves
-  (src/timeline.stet). That no later description takes that revision's place is checked on every
-  write.
+- A month never has more maintenance than the allowance that it began with, and its figures show
+  exactly what's spent and what remains (src/reports.stet). Only windows that gave the month's
+  notice can make a second maintenance (src/timeline.stet). That the terms it began with are never
+  replaced is checked on every write.
 - A second that's down stays down if all the maintenance in it was announced once the product's
   outage had begun (src/timeline.stet).
-- No second is maintenance while the failing components alone would leave too few. One that spends
-  the budget still does if any components go silent in it, given the same outages (src/status.stet).
-  That doesn't cover silence that keeps an outage from being declared at all, or the allowance,
-  which is applied afterward.
-- Availability comes from those counts, is rounded down, and is never 100% if a second was lost. The
-  remaining budget is exactly how many more can be lost with the target still met, if the month has
-  no more maintenance. A window that's still to come will shrink it (src/uptime.stet).
-- Each incident that's found has its true times and seconds, and no outage is left out. A page of
-  them adds up to the downtime as far as where the next begins, so if a month's fit on one page,
-  they add up to the `down` in its figures (src/incidents.stet, src/reports.stet). Turning times
-  into the reply's dates and its `next` is only tested.
-- No route changes anything that a second's status depends on, once that second is over 15 minutes
-  older than the clock or the newest check (src/past.stet). Final figures depend on nothing newer,
-  so whenever they're shown again they're the same, whatever the clock says (src/reports.stet). That
-  covers `availability`, and not `incidents`, where an open outage gets its end later.
-- No route can backdate, edit or remove maintenance, apart from canceling what's left of it or
-  moving its end as of now, or change a component (src/state.stet).
+- No second is maintenance while the failing components alone would leave too few. Once an outage is
+  declared, its probes going silent can't excuse a second that would have spent the budget
+  (src/status.stet). That leaves out the allowance, and silence that keeps an outage from being
+  declared at all.
+- Availability comes from the month's counts, is rounded down, and is never 100% if a second was
+  lost. The remaining budget is exactly how many more can be lost with the target still met, if the
+  month has no more maintenance. A window that's still to come will shrink it (src/uptime.stet).
+- Each incident has its true times and seconds, and no outage is left out. If a month's incidents
+  fit on one page, they add up to the `down` in its figures (src/incidents.stet, src/reports.stet).
+- No route changes what a second counts as, once it's over 15 minutes older than the clock or the
+  newest check (src/past.stet). A month's final figures are the same whenever they're shown again,
+  whatever the clock says (src/reports.stet). Its incidents can still change, since an open outage
+  gets its end later.
+- Maintenance can only be announced, canceled or have its end moved, and only as of now. No route
+  changes a component (src/state.stet).
 - A move succeeds just when the window isn't over, the clock isn't behind, and the new end is after
-  both the start and the current second. It changes no product's status or outage in any second up
-  to and including the current one (src/maintenance.stet, src/past.stet). The reply, and which error
-  a refusal gets, are only tested.
-- A move announces just the time that it adds (src/state.stet). It makes maintenance of no second
-  in a product's outage that had begun, or of which it gave less than the notice
-  (src/late_moves.stet). That leaves out the allowance, since a window that's made shorter leaves
-  more of it for the others.
+  both the start and the current second. It changes no product's status or outage in the current
+  second or an earlier one (src/maintenance.stet, src/past.stet).
+- The time that a move adds is announced by that move, and the rest keeps its announcement
+  (src/state.stet). So a move can't excuse a product's outage that has begun, or a second that comes
+  before the notice has passed (src/late_moves.stet). That leaves out the allowance: making one
+  window shorter leaves more for another, which may then excuse more of that outage.
 - A window whose end was never moved counts by its own announcement, start and end alone
-  (src/timeline.stet). That one from an earlier version opens as such is only tested.
+  (src/timeline.stet). That one saved by an earlier version opens as unmoved is only tested.
 - A window concerns a product if it covers one of its components at some second, and never if it was
   over or canceled before that component joined (src/state.stet). That a customer's list has just
-  those windows is only tested.
+  those windows, and none from after the component left, is only tested.
 - A page of revisions has only the product's own, newest first, and following the pages reaches each
-  one once (src/products.stet). Those are the revisions that its seconds are counted by. Turning
-  them into the reply's items and its `next` is only tested.
+  one once (src/products.stet). Those are the revisions that its seconds are counted by.
 - Looking a product up by name succeeds just for operators and for customers whose key names it. Its
   answer, even a refusal, doesn't depend on any other customer's product (src/access.stet). That the
   routes use it, and that the rest of each reply gives nothing away, are only tested.
@@ -162,8 +165,8 @@ Only tested:
 - The whole path from checks to replies. src/main.tests compares the server's figures, statuses,
   incidents and revisions with a model that works out every second from scratch, given batches of
   early, late and refused checks, and windows that are moved and canceled.
-- `is_short_notice`, that a status goes by the current month's terms, and that data from before
-  there were terms keeps its figures (src/terms.tests).
+- The `status` route, including that it goes by the current month's terms.
+- `is_short_notice`, and that data from before there were terms keeps its figures (src/terms.tests).
 - That the history is that of every accepted check, whatever the clock does, that a location's
   latest check is remembered however old it is, and that checks are safe to repeat, even early ones
   (src/history.tests).
