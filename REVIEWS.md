@@ -1,5 +1,68 @@
 # Reviews
 
+## 2027-01-07, of f71e065
+
+A second look at the same code, where the review below didn't go. Two bugs were found. Like that
+review's, they take a large installation and end in 422 `over_cpu`, and where they begin depends on
+the machine. But these refuse checks that are on time, and go on refusing each new batch.
+
+### Bug 1: after a break, a busy probe's batches are all refused
+- **Input.** Add 1,000 components with a quorum of 1, fresh for 30, and a product `shop` that needs
+  `c0`. One location sends 15 minutes of passes, as a batch of 1,000 for each second. Stop the
+  server for 16 minutes, and start it. The probe then sends its usual batch, dated now.
+- **Right answer.** 200, with 1,000 accepted, and `shop` is up, or down if `c0` failed. README.md
+  allows that batch, and each of the 905 before the break took under 0.03 s. NOTES.md only has the
+  time while the service is off as unknown.
+- **What it did.** 422 `over_cpu` after 1 s, nine times out of nine, even 18 minutes later, after
+  another restart, and with a new key for that location. `shop` stayed `unknown`, which spends its
+  budget, and a failure of `c0` made no incident. Once the checks had been sent as four batches of
+  250, whole batches were accepted again.
+- **Where it begins.** With a batch every 2 s it only just got through, in 1.02 s. Longer freshness
+  brings it sooner. With 3,600 and a break of 77 minutes, a batch every 5 s was refused three times
+  out of three, every 10 s only just got through, and every 30 s took 0.3 s. 100 components every
+  second took 0.7 s. The data for those was saved by a copy of the server that took its time from
+  the checks, and then opened by the real one.
+
+### Bug 2: locations that are long gone get a live one's batches refused
+- **Input.** Add 1,000 components with a quorum of 1, fresh for 30, and `shop` as above. 375 times,
+  issue a key for a new location, send one batch of 1,000 passes, and revoke the key, as if probes
+  were named for hosts that come and go. Once all of those are stale, `paris` has the only key, and
+  sends a batch of 1,000 failures, dated now.
+- **Right answer.** 200, with 1,000 accepted, and `shop` is down. Only one location has a vote, and
+  nothing limits how many there may have been.
+- **What it did.** 422 `over_cpu` after 1 s, and `shop` stayed `unknown`. Whole batches were refused
+  eight times out of eight, even over 20 minutes later and after a restart. Batches of 250 were
+  accepted, but whole ones were still refused after them, and no route removes a location.
+- **Where it begins.** A batch took 0.3 s with 100 locations, and the first was refused at 273.
+
+### For the owner to decide
+Each was run, and is in addition to the nine below. README.md or NOTES.md names all but the last.
+
+1. **Revoking a broken probe's key doesn't withdraw its vote.** With a quorum of 1, its last failure
+   kept `shop` down while another location passed, and would for all of `fresh_seconds`. Issuing a
+   new key for that location and sending a pass ended it.
+2. **A shared window's note can tell one customer about another.** `shop`'s customer wasn't shown
+   the component `db`, but read the note "Moving bank's db".
+3. **With no allowance, one window can excuse every outage to come.** Under a window that ends in
+   the year 9999, a failing product spent none of its budget, and its availability was null.
+4. **A product that has never been up gets slower to read all its life.** With one component that
+   nobody checks, and 99 that had flapped for two months, its status took 3 s. A product that had
+   been up took 0.04 s.
+5. **A product can have too many revisions to be revised.** With 9,000, each of 100 names of 64
+   characters, `PUT` got 413 `over_memory`. With 3,000 it took 0.2 s. The copy saved those too.
+
+### What else was tried, and was right
+- Data that 6b0e72c saved, opened by this version after a kill. Its figures, incidents, windows and
+  keys were kept, and a window could be moved. The old version then refused to open it.
+- Twelve kills and stops while six callers sent checks and announced windows, and a limit on the
+  size of files (507). Each location's last accepted batch was there in full, as was every window.
+- Sixteen callers at once creating one component, describing one product, and moving and canceling
+  one window.
+- Names that begin with one another, component names with NULs or 200,000 bytes, the other spellings
+  of a time, offsets that leave the years 0 to 9999, odd `needs`, and an indented batch of 251 KB.
+- Reports on two months of flapping while eight probes sent checks, and following the pages of 1,000
+  components with over 300 locations each.
+
 ## 2027-01-07, of 12f5fd6
 
 One bug was found. It takes a large installation.
