@@ -1,45 +1,18 @@
 // Runs the built server with the largest product, batches and window, on real sockets and files.
-// It's started with the program's path in PROGRAM, a free port in PORT, and its address in URL.
 import exec
 import json { Json }
-import settings
 import time
 import web
+import ./built { Check, start }
 
-const operator_token = "a-long-token-for-the-operator"
-
-data Check is Json { component: Text, at: time.Timestamp, passed: Bool }
-data Checks is Json { checks: List<Check> }
-data Receipt is Json { accepted: Int }
-data Key is Json { token: Text }
 data Status is Json { status: Text }
 data Component is Json { outage_began_at: time.Timestamp? }
 data Window is Json { id: Text, ends_at: time.Timestamp }
 data Windows is Json { items: List<Window> }
 
-// Starts the server, and waits until it says that it's ready.
-fn start() -> exec.Child {
-  program = settings.program("PROGRAM") else panic("PROGRAM isn't set")
-  options = exec.Start {
-    output: :pipe,
-    error: :inherit,
-    env: [exec.Variable { name: "OPERATOR_TOKENS", value: "olga:{operator_token}" }],
-    overrides: exec.any_environment(),
-  }
-
-  :started(server) = exec.start(program, options) else panic("the server didn't start")
-  if Exec.stream(server, :output)?.next() is none { panic("the server didn't start") }
-  server
-}
-
-fn client(token: Str) -> web.Client {
-  url = settings.url("URL") else panic("URL isn't set")
-  web.Client { site: web.site(url), auth: web.bearer_from_secret(Text(token), url) }
-}
-
 fn main() {
   var server = start()
-  operator = client(operator_token)
+  operator = built.operator()
   names = List.filled_by(100, i => i.zero_pad(64))
   for name in names {
     body = json.object().put("name", name).put("quorum", 3).put("fresh_seconds", 3600)
@@ -56,8 +29,7 @@ fn main() {
   // turns, and has been failing since `last`.
   last = Clock.now().round_down(1s)
   for place in 0..5 {
-    body = json.object().put("kind", "probe").put("location", "place-{place}")
-    probe = client(operator.post_json<Key>("/keys", body.finish()).token)
+    probe = built.probe("place-{place}")
     for batch in 0..6 {
       checks = List.filled_by(1000, i => {
         turn = batch * 10 + i / 100
@@ -65,8 +37,7 @@ fn main() {
         Check { component: names[i % 100], at, passed: turn % 2 == 1 }
       })
 
-      receipt = probe.post_json<Receipt>("/checks", json.encode(Checks { checks }))
-      if receipt.accepted != 1000 { panic("checks were refused") }
+      built.send(probe, checks)
     }
   }
 
@@ -91,5 +62,5 @@ fn main() {
   if operator.get_json<Status>("/products/shop/status").status != "down" { panic("it isn't down") }
   _ = operator.get("/products/shop/availability")
   _ = operator.get("/products/shop/incidents")
-  if exec.stop(server, :term, 10s) is not :exited(0) { panic("the server didn't stop cleanly") }
+  built.stop(server)
 }

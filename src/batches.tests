@@ -1,0 +1,57 @@
+// The figures after a break, a late batch or locations that have gone. The scripts in test/ send
+// the same batches on 1,000 components to the built server. Offsets are from the start of April.
+import json { Json }
+import server/scenarios { TestClient, kill, start }
+import ./scene { add_component, describe_product, go_to, operator, probe, stamp, with_server }
+import ./shop { april, counts, figures, status_at }
+
+with scenarios
+
+fn open_shop(fresh_seconds: Int) {
+  go_to(april)
+  for name in ["c0", "c1"] { _ = add_component(name, fresh_seconds: fresh_seconds) }
+  _ = describe_product("shop", ["c0"], `"all"`)
+}
+
+data Sent is Json { component: Text, at: Text, passed: Bool }
+
+// Sends a check of both components at the offset `at`. The first `failures` of them fail.
+fn send(client: TestClient, at: Int, failures: Int = 0, dated: Int? = none) {
+  go_to(april + at)
+  checks = List.filled_by(2, index => {
+    Sent { component: "c{index}", at: stamp(april + (dated else at)), passed: index >= failures }
+  })
+
+  expect client.post("/checks", json.object().put("checks", checks).finish()).body
+    == `{"accepted":2,"refused":[]}`
+}
+
+fn expect_outage(began: Int, at: Int, seconds: Text) {
+  expect status_at(april + at) == "down" and figures("shop").json_at("seconds") == seconds
+  incidents = operator().get("/products/shop/incidents")
+  expect incidents.int_at("items.size") == 1
+  expect incidents.text_at("items.0.began_at") == stamp(april + began)
+}
+
+test "a busy probe's failure counts after the server has been off" {
+  with_server(() => {
+    open_shop(fresh_seconds: 30)
+    paris = probe("paris")
+    for at in 0..900 { send(paris, at) }
+    kill()
+    go_to(april + 1860)
+    start([])
+    send(paris, at: 1870, failures: 1)
+    expect_outage(began: 1870, at: 1880, counts(up: 929, down: 10, unknown: 941))
+  })
+}
+
+test "a busy probe's failure counts after it has been silent for over an hour" {
+  with_server(() => {
+    open_shop(fresh_seconds: 3600)
+    paris = probe("paris")
+    for at in 0..=4500 by 5 { send(paris, at) }
+    send(paris, at: 9200, failures: 1)
+    expect_outage(began: 9200, at: 9210, counts(up: 8100, down: 10, unknown: 1100))
+  })
+}
