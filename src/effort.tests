@@ -1,0 +1,50 @@
+// Other writes wait for a batch, and one that works for too long is refused. So however long the
+// past is, these tests give a check only a little CPU time. A test's CPU time is a count of steps,
+// so it's the same on every machine.
+import tasks
+import ./health { Freshness, Policy }
+import ./history { ReportedCheck }
+import ./seconds { timestamp, Second }
+import ./state { Component, State }
+
+fn with_api(fresh_seconds: Freshness) -> State {
+  var state = State {}
+  policy = Policy { quorum: 1, fresh_seconds }
+  state.components.insert("api", Component { policy, created: 0 })
+  state
+}
+
+// Saves a location's checks as if they had come in on time. They're in order.
+fn report(edit state: State, location: Str, times: [Second], passed: Bool) {
+  for several in times.chunks_by(at => at / 600) {
+    checks = several.map(at => ReportedCheck { component: "api", at: timestamp(at), passed })
+    expect history.record(edit state, location, checks, several[several.size - 1]).is_empty()
+  }
+}
+
+// The test fails if this takes over a millisecond, which is about what it takes to drop 300 checks.
+fn report_quickly(state: State, location: Str, at: Second, passed: Bool, now: Second) {
+  refused = tasks.isolated(limits: tasks.Limits { cpu: :total(1ms) }, () => {
+    var after = copy state
+    check = ReportedCheck { component: "api", at: timestamp(at), passed }
+    history.record(edit after, location, [check], now)
+  })
+
+  expect refused.is_empty()
+}
+
+type Spacing = Int where 1 <= it <= 10
+type Minutes = Int where 0 <= it <= 90
+
+test "a check after a break is quick, however many came before the break" (
+  fresh_seconds: Freshness,
+  spacing: Spacing,
+  busy: Minutes,
+  silent: Minutes,
+  passed: Bool,
+) {
+  var state = with_api(fresh_seconds)
+  report(edit state, "paris", List.filled_by(busy * 60 / spacing, turn => turn * spacing), true)
+  now = (busy + silent) * 60
+  report_quickly(state, "paris", now, passed, now)
+}
