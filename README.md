@@ -181,11 +181,13 @@ Trusted: the store library, and that probes tell the truth. Operators issue the 
 
 ## Size
 
-The data is held in memory as well as on disk. A location's old checks of a component are dropped
-when it sends another, so one that stops leaves its last 75 minutes at most. Each change in a
-component's health is kept for good. A month's report on 100 components took 0.2 s with 100,000
-changes, and 2 s with a million, when the server used about 50 MB. A report or a status also goes
-back to when the product was last up, which is its whole life if it never was.
+The data is held in memory as well as on disk. Each check that a location sends drops up to 20 of
+its old checks of that component, so one that stops leaves about its last 75 minutes. Each change in
+a component's health is kept for good.
+
+A month's report on 100 components took 0.2 s with 100,000 changes, and 2 s with a million, when the
+server used about 50 MB. A report or a status also goes back to when the product was last up, which
+is its whole life if it never was.
 
 If the month has an allowance, a status or a page of incidents also goes back to the month's start,
 so it can take as long as the month's report. With a million changes and 1,000 windows of 100

@@ -14,6 +14,10 @@ import ./state { max_delay, State }
 // How many seconds fast a probe's clock may be.
 const max_clock_lead = 10
 
+// How many old checks each new one may drop. After a break there can be millions, which is too many
+// for one batch. This is more than even an early failure adds, so they still go in the end.
+const max_forgotten = 2 * max_clock_lead
+
 // `component` can be any text, so that a misspelled one is refused like any other that's unknown.
 pub data ReportedCheck { component: Text, at: time.Timestamp, passed: Bool }
 
@@ -42,6 +46,7 @@ pub fn record(
   for index, check in checks {
     invariant every _, from in earliest { from >= cutoff }
     invariant state.present(now) == (old state).present(now)
+    invariant keeps_checks(old state, state)
     invariant every earlier in checks[..index] {
       if is_acceptable(old state, earlier, now) { is_saved(state.checks, location, earlier) }
     }
@@ -57,22 +62,19 @@ pub fn record(
     save_check(edit state.checks, check.component, location, check.passed, dated, at)
     state.newest_check = max(state.newest_check, at)
     earliest[check.component] = min(at, earliest.get(check.component) else at)
-  }
-
-  for name, from in earliest {
-    // Nothing that has been forgotten so far could still matter.
-    invariant keeps_checks(old state, state)
-
-    component = state.components.get(name) else panic("checks of unknown components are refused")
-    judge_again(edit state, name, component.policy, from)
 
     // Operators see the latest check however old it is, and an early pass hasn't replaced it yet.
-    stale_before = state.settled() - component.policy.fresh_seconds
-    latest = latest_check(state, name, location, now)?.at else now
-    forget_checks(edit state, name, location, min(stale_before, latest))
+    stale_before = state.settled() - policy_of(state, check.component).fresh_seconds
+    latest = latest_check(state, check.component, location, now)?.at else now
+    forget_checks(edit state, check.component, location, min(stale_before, latest))
   }
 
+  for name, from in earliest { judge_again(edit state, name, policy_of(state, name), from) }
   refused
+}
+
+fn policy_of(state: State, component: Str) -> Policy {
+  state.components.get(component)?.policy else panic("checks of unknown components are refused")
 }
 
 type SavedChecks = store.Table<(Text, Text, Second), Bool>
@@ -222,6 +224,7 @@ fn add_changes(edit history: History, component: Str, changes: [Change], from: S
   }
 }
 
+// Drops the oldest few of a location's checks that are from before the second `before`.
 fn forget_checks(edit state: State, component: Str, location: Str, before: Second) {
   claim every key: (Text, Text, Second) {
     if key.0 != component or key.2 >= before {
@@ -231,7 +234,7 @@ fn forget_checks(edit state: State, component: Str, location: Str, before: Secon
 
   // A proof can't follow `.before(…)` on keys that have three parts, so the loop stops itself.
   var stale = List<Second>()
-  for row in state.checks.all().under((component, location)) {
+  for row in state.checks.all().under((component, location)).limit(max_forgotten) {
     invariant every earlier in stale { earlier < before }
 
     (_, _, at) = row.key()

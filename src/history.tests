@@ -49,6 +49,19 @@ test "old checks are forgotten, but not one that the latest check allowed could 
   expect condition_at(state, "api", 100).health is :down
 }
 
+test "the checks from before a break are all forgotten in the end, even by a fast probe" {
+  var state = with_api(quorum: 1)
+  for at in 0..900 { _ = report(edit state, "paris", at, true, now: at) }
+
+  // Each of these is saved for 11 seconds.
+  for turn in 0..50 {
+    now = 2000 + turn * 11
+    _ = report(edit state, "paris", now + 10, false, now)
+  }
+
+  expect state.checks.size() == 50 * 11
+}
+
 test "at every freshness, the latest check allowed can agree with one in its last fresh second" {
   passed = each(true, false)
   for fresh_seconds in 1..=3600 {
