@@ -2,7 +2,10 @@
 // the same batches on 1,000 components to the built server. Offsets are from the start of April.
 import json { Json }
 import server/scenarios { TestClient, kill, start }
-import ./scene { add_component, describe_product, go_to, operator, probe, stamp, with_server }
+import ./scene {
+  add_component, describe_product, go_to, holder_of, issue_probe_key, operator, probe, stamp,
+  with_server,
+}
 import ./shop { april, counts, figures, status_at }
 
 with scenarios
@@ -53,5 +56,27 @@ test "a busy probe's failure counts after it has been silent for over an hour" {
     for at in 0..=4500 by 5 { send(paris, at) }
     send(paris, at: 9200, failures: 1)
     expect_outage(began: 9200, at: 9210, counts(up: 8100, down: 10, unknown: 1100))
+  })
+}
+
+test "a new location's failure counts after many others have gone, and theirs are still shown" {
+  with_server(() => {
+    open_shop(fresh_seconds: 30)
+    for at in 0..375 {
+      key = issue_probe_key("host-{at}")
+      send(holder_of(key), at)
+      _ = operator().delete("/keys/{key.text_at("id")}")
+    }
+
+    paris = probe("paris")
+    send(paris, at: 500, failures: 2)
+    expect_outage(began: 500, at: 510, counts(up: 404, down: 10, unknown: 96))
+
+    kill()
+    start([])
+    send(paris, at: each(520, 86_400), failures: 2)
+    shown = operator().get("/components/c0")
+    expect shown.int_at("latest_checks.size") == 376
+    expect shown.text_at("latest_checks.0.at") == stamp(april)
   })
 }
