@@ -48,3 +48,22 @@ test "a check after a break is quick, however many came before the break" (
   now = (busy + silent) * 60
   report_quickly(state, "paris", now, passed, now)
 }
+
+type Gone = Int where 0 <= it <= 1000
+type Lateness = Int where 0 <= it <= 900
+
+test "a check is quick, however many locations had gone stale by its date" (
+  fresh_seconds: Freshness,
+  gone: Gone,
+  silent: Minutes,
+  lateness: Lateness,
+  passed: Bool,
+) {
+  var state = with_api(fresh_seconds)
+  for turn in 0..gone {
+    report(edit state, "host-{turn}", [turn * fresh_seconds], true)
+  }
+
+  at = gone * fresh_seconds + silent * 60
+  report_quickly(state, each("paris", "host-0"), at, passed, now: at + lateness)
+}
