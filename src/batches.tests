@@ -59,6 +59,20 @@ test "a busy probe's failure counts after it has been silent for over an hour" {
   })
 }
 
+test "the checks from before a restart still vote, to their last fresh second" {
+  with_server(() => {
+    open_shop(fresh_seconds: 30)
+    (paris, oslo) = (probe("paris"), probe("oslo"))
+    send(paris, at: 0)
+    send(paris, at: 10, failures: 1)
+    kill()
+    start([])
+    send(oslo, at: each(39, 900), dated: 39)
+    go_to(april + 1000)
+    expect figures("shop").json_at("seconds") == counts(up: 39, down: 30, unknown: 931)
+  })
+}
+
 test "a new location's failure counts after many others have gone, and theirs are still shown" {
   with_server(() => {
     open_shop(fresh_seconds: 30)

@@ -5,11 +5,12 @@
 part proofs/history
 
 import time
+import server/rules
 import server/store
 import ./health { Change, Check, Checks, Condition, Policy }
 import ./past { keeps_history }
 import ./seconds { end_of_time, second_of, Second }
-import ./state { max_delay, State }
+import ./state { database, max_delay, State }
 
 // How many seconds fast a probe's clock may be.
 const max_clock_lead = 10
@@ -35,6 +36,7 @@ pub fn record(
   spec cutoff = (old state).present(now) - max_delay
   claim keeps_history(old state.history, state.history, cutoff)
   claim if has_true_dates(old state.history) { has_true_dates(state.history) }
+  claim if has_last_checks(old state) { has_last_checks(state) }
 
   // No check is forgotten while it can still matter, whether it was saved before or has just come.
   claim keeps_checks(old state, state)
@@ -47,6 +49,7 @@ pub fn record(
     invariant every _, from in earliest { from >= cutoff }
     invariant state.present(now) == (old state).present(now)
     invariant keeps_checks(old state, state)
+    invariant if has_last_checks(old state) { has_last_checks(state) }
     invariant every earlier in checks[..index] {
       if is_acceptable(old state, earlier, now) { is_saved(state.checks, location, earlier) }
     }
@@ -60,6 +63,7 @@ pub fn record(
     dated = second_of(check.at)
     at = min(dated, now)
     save_check(edit state.checks, check.component, location, check.passed, dated, at)
+    copy_last_check(edit state, check.component, location)
     state.newest_check = max(state.newest_check, at)
     earliest[check.component] = min(at, earliest.get(check.component) else at)
 
@@ -95,6 +99,12 @@ fn save_check(
   claim every key: (Text, Text, Second) {
     if (old saved).row(key) is some(had_passed) {
       saved.row(key) is some(stands) and (had_passed or not stands)
+    }
+  }
+
+  claim every key: (Text, Text, Second) {
+    if key.0 != component or key.1 != location or not (made <= key.2 <= dated) {
+      saved.row(key) == (old saved).row(key)
     }
   }
 
@@ -140,6 +150,15 @@ pub spec fn keeps_checks(before: State, after: State) -> Bool {
   }
 }
 
+// Whether no check is dated after the one that's kept as its location's last.
+pub spec fn has_last_checks(state: State) -> Bool {
+  every key: (Text, Text, Second) {
+    if state.checks.row(key) is not none {
+      state.last_checks.row((key.0, key.1)) is some(last) and key.2 <= last.at
+    }
+  }
+}
+
 // Whether every outage in every component's history has the right first second.
 pub spec fn has_true_dates(history: History) -> Bool {
   every component: Text { is_dated(history, component) }
@@ -160,7 +179,11 @@ fn judge_again(edit state: State, component: Str, policy: Policy, from: Second) 
   claim keeps_history(old state.history, state.history, from)
   claim if has_true_dates(old state.history) { has_true_dates(state.history) }
 
-  checks = locations(state, component).map(place => checks_from(state, component, place, from))
+  fresh = last_checks_after(state, component, from - policy.fresh_seconds)
+  checks: List<Checks> = fresh.map((((_, location), last)) => {
+    if last.at <= from { [last] } else { checks_from(state, component, location, from) }
+  })
+
   before = condition_at(state, component, from - 1)
   changes = health.changes(checks, policy, before, from)
   spec was = state.history
@@ -227,7 +250,7 @@ fn add_changes(edit history: History, component: Str, changes: [Change], from: S
 // Drops the oldest few of a location's checks that are from before the second `before`.
 fn forget_checks(edit state: State, component: Str, location: Str, before: Second) {
   claim every key: (Text, Text, Second) {
-    if key.0 != component or key.2 >= before {
+    if key.0 != component or key.2 >= before or state.checks.row(key) is not none {
       state.checks.row(key) == (old state.checks).row(key)
     }
   }
@@ -252,6 +275,46 @@ pub fn locations(state: State, component: Str) -> List<Text> {
     rest = state.checks.all().under(component).after((component, found.last() else ""))
     [(_, location, _)] = rest.limit(1).keys() else return found
     found.push(location)
+  }
+}
+
+// Lists the locations that have a check of a component that's dated after `second`, each with its
+// last one.
+fn last_checks_after(state: State, component: Str, second: Second) -> List<((Text, Text), Check)> {
+  claim if has_last_checks(state) {
+    every key: (Text, Text, Second) {
+      if state.checks.row(key) is not none and key.0 == component and key.2 > second {
+        any ((_, location), _) in result { location == key.1 }
+      }
+    }
+  }
+
+  state.last_checks.all_by(it => it.dated).under(component).after((component, second)).to_list()
+}
+
+fn copy_last_check(edit state: State, component: Str, location: Str) {
+  claim state.last_checks.differs_only_at(old state.last_checks, (component, location))
+  claim every at: Second {
+    if state.checks.row((component, location, at)) is not none {
+      state.last_checks.row((component, location)) is some(last) and at <= last.at
+    }
+  }
+
+  newest_first = state.checks.all().under((component, location)).reversed()
+  [((_, _, at), passed)] = newest_first.limit(1).to_list() else return
+  state.last_checks.put((component, location), Check { at, passed })
+}
+
+// Fills in `last_checks`, which isn't saved. The server calls this before it takes any checks.
+pub fn restore_last_checks() {
+  // All of the components at once could be too much for one change.
+  for component in database.state().components.all().keys() {
+    database.change(rules.no_caller(), (state, tx) => {
+      tx.allow_when_full()
+      for location in locations(state, component) {
+        copy_last_check(edit state, component, location)
+      }
+    })
   }
 }
 

@@ -9,6 +9,7 @@ import server/saved_state
 import ./access
 import ./checks
 import ./components
+import ./history
 import ./keys
 import ./maintenance
 import ./products
@@ -35,6 +36,7 @@ fn main() {
   // Check the settings first, since opening the data may upgrade it, and that can't be undone.
   http_config.validate(host)
   with saved_state.Store = database.open() {
+    history.restore_last_checks()
     cores.each(config.core_count(port), _ => {
       http.serve(
         host,

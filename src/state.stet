@@ -3,8 +3,8 @@ import error
 import json { Json }
 import server/saved_state { Tx }
 import server/store
-import ./health { Condition, Policy }
-import ./history { has_true_dates, keeps_checks }
+import ./health { Check, Condition, Policy }
+import ./history { has_last_checks, has_true_dates, keeps_checks }
 import ./past
 import ./seconds { end_of_time, Second }
 import ./timeline { announced_for }
@@ -192,6 +192,12 @@ KeyIndexes is store.Indexes<Text, IssuedKey> {
   fn add_keys(edit self, _id: Text, key: IssuedKey) { @hash.add_unique(key.hash) }
 }
 
+pub data LastCheckIndexes { dated: store.Index<(Text, Second)> }
+
+LastCheckIndexes is store.Indexes<(Text, Text), Check> {
+  fn add_keys(edit self, key: (Text, Text), check: Check) { @dated.add((key.0, check.at)) }
+}
+
 pub type State {
   pub keys: store.Table<Text, IssuedKey, store.InMemory, KeyIndexes> = store.Table(),     // by id
   pub components: store.Table<Text, Component> = store.Table(),                           // by name
@@ -200,6 +206,11 @@ pub type State {
 
   // Whether each recent check passed, by component, location and time.
   pub checks: store.Table<(Text, Text, Second), Bool> = store.Table(),
+
+  // A copy of each location's last check, by component and location, so that those that have gone
+  // stale can be passed over. It's filled in from `checks` at each start.
+  pub last_checks: store.Table<(Text, Text), Check, store.Unsaved, LastCheckIndexes> =
+    store.Table(),
 
   // Each change in a component's condition, by component and time.
   pub history: store.Table<(Text, Second), Condition> = store.Table(),
@@ -235,7 +246,17 @@ pub State is saved_state.Stored {
 
   fn rules(before: State, after: State, edit tx: Tx) {
     // A new table won't compile until it's listed here. Give it a rule, or write `name: _`.
-    State { keys: _, components, products, windows, checks: _, history, newest_check } = after
+    State {
+      keys: _,
+      components,
+      products,
+      windows,
+      checks: _,
+      last_checks: _,
+      history,
+      newest_check,
+    } = after
+
     now = tx.now.seconds()
     present = after.present(now)
 
@@ -275,6 +296,7 @@ pub State is saved_state.Stored {
     // These are proved of every route, and never run.
     if not tx.skips_proof {
       proved require if has_true_dates(before.history) { has_true_dates(history) }
+      proved require if has_last_checks(before) { has_last_checks(after) }
       proved require keeps_checks(before, after)
       proved require past.is_kept(before, after, max(now, before.newest_check) - max_delay)
     }

@@ -41,7 +41,10 @@ pub fn save_past(created: Second, fresh_seconds: Freshness, batches: [Batch]) {
     // It's quicker to save several at once.
     for run in batches.chunks_by(batch => copy batch.location) {
       for several in run.chunks(20) {
-        database.change(rules.no_caller(), (state, _) => record(edit state, several))
+        database.change(
+          rules.no_caller(),
+          (state, tx) => record(edit state, several, tx.now.seconds()),
+        )
       }
     }
 
@@ -49,13 +52,14 @@ pub fn save_past(created: Second, fresh_seconds: Freshness, batches: [Batch]) {
   }
 }
 
-fn record(edit state: State, batches: [Batch]) {
+fn record(edit state: State, batches: [Batch], created: Second) {
   checks = batches.flat_map(batch => List.filled_by(component_count, index => {
     ReportedCheck { component: name_of(index), at: timestamp(batch.at), passed: batch.passed }
   }))
 
   last = batches[batches.size - 1]
-  refused = history.record(edit state, last.location, checks, now: last.at)
+  now = max(created, last.at)  // The rules refuse a change that's dated behind the clock.
+  refused = history.record(edit state, last.location, checks, now)
   if not refused.is_empty() { panic("checks were refused") }
 }
 
