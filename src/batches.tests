@@ -94,3 +94,16 @@ test "a new location's failure counts after many others have gone, and theirs ar
     expect shown.text_at("latest_checks.0.at") == stamp(april)
   })
 }
+
+test "a failure that's 11 minutes late counts among 59 other locations' passes" {
+  with_server(() => {
+    open_shop(fresh_seconds: 3600)
+    probes = List.filled_by(60, place => probe("p{place}"))
+    for turn in 0..20 {
+      for place in 0..59 { send(probes[place], at: 30 + place / 2 + 30 * turn) }
+    }
+
+    send(probes[59], at: 660, failures: 1, dated: 10)
+    expect_outage(began: 10, at: 670, counts(down: 660, unknown: 10))
+  })
+}
