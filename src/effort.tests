@@ -15,9 +15,10 @@ fn with_api(fresh_seconds: Freshness) -> State {
 }
 
 // Saves a location's checks as if they had come in on time. They're in order.
-fn report(edit state: State, location: Str, times: [Second], passed: Bool) {
+fn report(edit state: State, location: Str, times: [Second], passed: fn(Second) -> Bool) {
   for several in times.chunks_by(at => at / 600) {
-    checks = several.map(at => ReportedCheck { component: "api", at: timestamp(at), passed })
+    checks =
+      several.map(at => ReportedCheck { component: "api", at: timestamp(at), passed: passed(at) })
     expect history.record(edit state, location, checks, several[several.size - 1]).is_empty()
   }
 }
@@ -44,7 +45,12 @@ test "a check after a break is quick, however many came before the break" (
   passed: Bool,
 ) {
   var state = with_api(fresh_seconds)
-  report(edit state, "paris", List.filled_by(busy * 60 / spacing, turn => turn * spacing), true)
+  report(
+    edit state,
+    "paris",
+    List.filled_by(busy * 60 / spacing, turn => turn * spacing),
+    _ => true,
+  )
   now = (busy + silent) * 60
   report_quickly(state, "paris", now, passed, now)
 }
@@ -61,9 +67,29 @@ test "a check is quick, however many locations had gone stale by its date" (
 ) {
   var state = with_api(fresh_seconds)
   for turn in 0..gone {
-    report(edit state, "host-{turn}", [turn * fresh_seconds], true)
+    report(edit state, "host-{turn}", [turn * fresh_seconds], _ => true)
   }
 
   at = gone * fresh_seconds + silent * 60
   report_quickly(state, each("paris", "host-0"), at, passed, now: at + lateness)
+}
+
+type Others = Int where 0 <= it <= 4
+
+// This is how a probe catches up after it has been cut off, and it may send hundreds of batches.
+test "a late check that only repeats its location's last result is quick, whatever has come since" (
+  fresh_seconds: Freshness,
+  spacing: Spacing,
+  others: Others,
+  lateness: Lateness,
+  flaps: Bool,
+) {
+  var state = with_api(fresh_seconds)
+  report(edit state, "paris", [0], _ => true)
+  since = List.filled_by(lateness + 1, offset => spacing + offset)
+  for other in 0..others {
+    report(edit state, "host-{other}", since, at => not flaps or at % 2 == 0)
+  }
+
+  report_quickly(state, "paris", at: spacing, passed: true, now: spacing + lateness)
 }

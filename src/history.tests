@@ -142,6 +142,35 @@ test "the history is that of every accepted check, whatever the clock does" (
   expect saved == health.changes(all_checks, policy, Condition {}, from: 0)
 }
 
+// A batch that's sent `pause` seconds after the last. Each check is dated `tick` - 10 seconds
+// ahead.
+data Dated { tick: Tick, passed: Bool }
+data Batch { place: Place, pause: Tick, checks: List<Dated> }
+type Brief = Int where 1 <= it <= 12
+
+test "each batch leaves the history that judging every check afresh would" (
+  batches: List<Batch>,
+  fresh_seconds: Brief,
+) {
+  policy = Policy { quorum: each(1, 2), fresh_seconds }
+  var state = with_api(policy.quorum, fresh_seconds), now = 10
+  for batch in batches {
+    now += batch.pause / 4
+    checks = batch.checks.map(one => {
+      ReportedCheck { component: "api", at: timestamp(now + one.tick - 10), passed: one.passed }
+    })
+
+    expect record(edit state, batch.place.name, checks, now).is_empty()
+    all_checks: List<Checks> = Place.all.map(place => {
+      own = state.checks.all().under(("api", place.name)).to_list()
+      own.map((((_, _, at), passed)) => Check { at, passed })
+    })
+
+    saved = state.history.all().to_list().map((((_, at), condition)) => Change { at, condition })
+    expect saved == health.changes(all_checks, policy, Condition {}, from: 0)
+  }
+}
+
 // A check that's dated `tick`, and sent when the server's clock says `clock`. A tick is a second.
 data Timed { place: Place, tick: Tick, clock: Tick, passed: Bool }
 
