@@ -5,10 +5,20 @@ import server/rules
 import server/verbs { Verbs }
 import ./access
 import ./history { RefusedCheck, ReportedCheck }
-import ./state { database }
+import ./state { database, max_delay }
 
 pub fn add_routes(edit router: http.Router<Text>) {
-  router.with(http.Options { max_body: 262_144 }, group => group.write("POST /checks", receive))
+  // A late batch can rewrite 15 minutes of each of its components' history, and may have to wait
+  // for other probes' too. With a time limit, `cpu` only bounds each stretch of work, and not the
+  // total.
+  options = http.Options {
+    max_body: 262_144,
+    cpu: 10s,
+    memory: 1 << 30,
+    time_limit: Duration.from_seconds(max_delay),
+  }
+
+  router.with(options, group => group.write("POST /checks", receive))
 }
 
 type Batch = List<ReportedCheck> where it.size <= 1000, "can have at most 1000 checks"

@@ -168,21 +168,23 @@ proof fn beginnings_are_true(history: [Change], before: Condition, from: Int, se
   if second >= from { beginnings_are_true(history, before, from, second - 1) }
 }
 
-// Returns each change in a component's condition from the second `from` on, given its condition
-// just before. That includes those still to come if no more checks arrive, so silence turns into
-// unknown time without anything having to run.
+// Returns each change in a component's condition from the second `from` up to but not including
+// `to`, given its condition just before. That includes those still to come if no more checks
+// arrive, so silence turns into unknown time without anything having to run.
 pub fn changes(
   locations: [Checks],
   policy: Policy,
   before: Condition,
   from: Second,
+  to: Second = end_of_time,
 ) -> List<Change> {
-  claim every second in from..end_of_time {
+  require from < to <= end_of_time
+  claim every second in from..to {
     recorded_at(result, before, second).health == health_at(locations, policy, second)
   }
 
   // Silence never counts as up.
-  claim every second in from..end_of_time {
+  claim every second in from..to {
     if recorded_at(result, before, second).health is :up {
       any checks in locations {
         any check in checks {
@@ -198,17 +200,17 @@ pub fn changes(
     beginnings_are_true(result, before, from, second)
   }
 
-  claim every change in result { from <= change.at }
+  claim every change in result { from <= change.at < to }
   claim every i in 1..result.size { result[i - 1].at < result[i].at }
 
   var found = List<Change>(), condition = before, second = from
-  while second < end_of_time {
+  while second < to {
     // What's been recorded is right so far, and says that the last condition lasts for good.
     invariant every earlier in from..second {
       recorded_at(found, before, earlier).health == health_at(locations, policy, earlier)
     }
 
-    invariant every change in found { from <= change.at < second }
+    invariant every change in found { from <= change.at < min(second, to) }
     invariant dates_outages(found, before, from, min(second, end_of_time))
     invariant every later in second - 1..end_of_time {
       recorded_at(found, before, later) == condition
@@ -225,4 +227,56 @@ pub fn changes(
   }
 
   found
+}
+
+// Follows the changes that were `found` from the second `from` on with some that were saved for
+// `later`. Those keep their health, but the outage that they're in may now be another.
+pub fn carry_on(found: [Change], later: [Change], before: Condition, from: Second) -> List<Change> {
+  spec resumes = later.first()?.at else end_of_time
+
+  proved require dates_outages(found, before, from, end_of_time)
+  proved require every change in found { from <= change.at < resumes }
+  proved require every i in 1..found.size { found[i - 1].at < found[i].at }
+  proved require every i in 1..later.size { later[i - 1].at < later[i].at }
+  proved require from < resumes
+  claim every second in from..resumes {
+    recorded_at(result, before, second) == recorded_at(found, before, second)
+  }
+
+  claim every second in resumes..end_of_time {
+    recorded_at(result, before, second).health == recorded_at(later, before, second).health
+  }
+
+  claim dates_outages(result, before, from, end_of_time)
+  claim every change in result { from <= change.at }
+  claim every i in 1..result.size { result[i - 1].at < result[i].at }
+
+  var all = copy found, condition = found.last()?.condition else before
+  for done, saved in later {
+    invariant every change in all {
+      from <= change.at and (done == later.size or change.at < later[done].at)
+    }
+
+    invariant condition == (all.last()?.condition else before)
+    invariant dates_outages(all, before, from, end_of_time)
+    invariant every second in from..resumes {
+      recorded_at(all, before, second) == recorded_at(found, before, second)
+    }
+
+    invariant if done > 0 {
+      condition.health == later[done - 1].condition.health
+        and every second in resumes..end_of_time {
+          recorded_at(all, before, second).health
+            == recorded_at(later[..done], before, second).health
+        }
+    }
+
+    next = condition.followed_by(saved.condition.health, saved.at)
+    if next != condition {
+      condition = next
+      all.push(Change { at: saved.at, condition })
+    }
+  }
+
+  all
 }

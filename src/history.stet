@@ -44,9 +44,9 @@ pub fn record(
     if is_acceptable(old state, check, now) { is_saved(state.checks, location, check) }
   }
 
-  var refused = List<RefusedCheck>(), earliest = Map<Text, Second>()
+  var refused = List<RefusedCheck>(), reopened = Map<Text, Span>()
   for index, check in checks {
-    invariant every _, from in earliest { from >= cutoff }
+    invariant every _, span in reopened { span.from >= cutoff }
     invariant state.present(now) == (old state).present(now)
     invariant keeps_checks(old state, state)
     invariant if has_last_checks(old state) { has_last_checks(state) }
@@ -62,10 +62,13 @@ pub fn record(
     // A check was made no later than it arrived.
     dated = second_of(check.at)
     at = min(dated, now)
+    if seconds_reached(state, check, location, at) is some(span) {
+      reopened[check.component] = span.joined(reopened.get(check.component) else span)
+    }
+
     save_check(edit state.checks, check.component, location, check.passed, dated, at)
     copy_last_check(edit state, check.component, location)
     state.newest_check = max(state.newest_check, at)
-    earliest[check.component] = min(at, earliest.get(check.component) else at)
 
     // Operators see the latest check however old it is, and an early pass hasn't replaced it yet.
     stale_before = state.settled() - policy_of(state, check.component).fresh_seconds
@@ -73,12 +76,39 @@ pub fn record(
     forget_checks(edit state, check.component, location, min(stale_before, latest))
   }
 
-  for name, from in earliest { judge_again(edit state, name, policy_of(state, name), from) }
+  for name, span in reopened { judge_again(edit state, name, span) }
   refused
 }
 
 fn policy_of(state: State, component: Str) -> Policy {
   state.components.get(component)?.policy else panic("checks of unknown components are refused")
+}
+
+// The seconds from `from` up to but not including `to`.
+data Span { from: Second, to: Second } where from < to
+
+fn Span.joined(self, other: Span) -> Span {
+  Span { from: min(@from, other.from), to: max(@to, other.to) }
+}
+
+// The seconds in which saving a check could change its location's vote, if there are any. It lasts
+// until it's stale or the next one is made, and adds nothing while the one before says the same.
+fn seconds_reached(state: State, check: ReportedCheck, location: Str, made: Second) -> Span? {
+  claim if result is some(span) { span.from >= made }
+
+  (component, dated) = (check.component, second_of(check.at))
+  fresh_seconds = policy_of(state, component).fresh_seconds
+  later = state.checks.all().under((component, location)).after((component, location, dated))
+  to = min(dated + fresh_seconds, later.limit(1).keys().first()?.2 else end_of_time)
+
+  var from = made
+  if made == dated
+      and latest_check(state, component, location, dated) is some(previous)
+      and previous.passed == check.passed {
+    from = max(made, previous.at + fresh_seconds)
+  }
+
+  if from < to { Span { from, to } } else { none }
 }
 
 type SavedChecks = store.Table<(Text, Text, Second), Bool>
@@ -174,22 +204,36 @@ spec fn is_dated(history: History, component: Str) -> Bool {
   }
 }
 
-// Replaces a component's history from the second `from` on.
-fn judge_again(edit state: State, component: Str, policy: Policy, from: Second) {
-  claim keeps_history(old state.history, state.history, from)
+// Judges a component's health again in the seconds of `span`, and brings its history up to date.
+fn judge_again(edit state: State, component: Str, span: Span) {
+  claim keeps_history(old state.history, state.history, span.from)
   claim if has_true_dates(old state.history) { has_true_dates(state.history) }
 
+  (from, to, policy) = (span.from, span.to, policy_of(state, component))
   fresh = last_checks_after(state, component, from - policy.fresh_seconds)
   checks: List<Checks> = fresh.map((((_, location), last)) => {
-    if last.at <= from { [last] } else { checks_from(state, component, location, from) }
+    if last.at <= from { [last] } else { checks_in(state, component, location, span) }
   })
 
   before = condition_at(state, component, from - 1)
-  changes = health.changes(checks, policy, before, from)
+  found = health.changes(checks, policy, before, from, to)
+  if found == saved_changes(state, component, from, to) { return }
+
+  later = [Change { at: to, condition: condition_at(state, component, to) }]
+    + saved_changes(state, component, to + 1, end_of_time)
+  changes = health.carry_on(found, later, before, from)
   spec was = state.history
   remove_from(edit state.history, component, from)
   add_changes(edit state.history, component, changes, from)
   proof keeps_true_dates(was, state.history, component, changes, from)
+}
+
+fn saved_changes(state: State, component: Str, from: Second, to: Second) -> List<Change> {
+  claim every change in result { from <= change.at }
+  claim every i in 1..result.size { result[i - 1].at < result[i].at }
+
+  rows = state.history.all().under(component).from((component, from)).before((component, to))
+  rows.to_list().map((((_, at), condition)) => Change { at, condition })
 }
 
 fn remove_from(edit history: History, component: Str, from: Second) {
@@ -325,11 +369,17 @@ pub fn latest_check(state: State, component: Str, location: Str, second: Second)
   Check { at, passed }
 }
 
-// A location's checks of a component that bear on the seconds from `from` on.
-fn checks_from(state: State, component: Str, location: Str, from: Second) -> Checks {
-  start = latest_check(state, component, location, from)?.at else from
-  rows = state.checks.all().under((component, location)).from((component, location, start))
-  rows.to_list().map((((_, _, at), passed)) => Check { at, passed })
+// A location's checks of a component that bear on the seconds of `span`.
+fn checks_in(state: State, component: Str, location: Str, span: Span) -> Checks {
+  made = state.checks.all().under((component, location)).before((component, location, span.to))
+  var found = List<Check>()
+  for row in made.reversed() {
+    (_, _, at) = row.key()
+    found.push(Check { at, passed: row.value() })
+    if at <= span.from { break }
+  }
+
+  found.reversed()
 }
 
 pub type History = store.Table<(Text, Second), Condition>

@@ -35,7 +35,9 @@ fn main() {
 
   // Check the settings first, since opening the data may upgrade it, and that can't be undone.
   http_config.validate(host)
-  with saved_state.Store = database.open() {
+
+  // A late batch can rewrite 900,000 changes of condition, which is over the usual limit.
+  with saved_state.Store = database.open(saved_state.Options { max_change_bytes: 256 << 20 }) {
     history.restore_last_checks()
     cores.each(config.core_count(port), _ => {
       http.serve(
