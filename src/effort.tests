@@ -93,3 +93,14 @@ test "a late check that only repeats its location's last result is quick, whatev
 
   report_quickly(state, "paris", at: spacing, passed: true, now: spacing + lateness)
 }
+
+type Voters = Int where 0 <= it <= 250
+
+test "a check that's on time is quick, even if each other location goes stale in its own second" (
+  voters: Voters,
+  passed: Bool,
+) {
+  var state = with_api(fresh_seconds: 3600)
+  for turn in 0..voters { report(edit state, "host-{turn}", [turn], at => at % 2 == 0) }
+  report_quickly(state, "paris", at: voters + each(0, 10), passed, now: voters)
+}
