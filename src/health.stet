@@ -34,8 +34,9 @@ spec fn health_at(locations: [Checks], policy: Policy, second: Int) -> Health {
   if saying(locations, true, policy, second) >= policy.quorum { :up } else { :unknown }
 }
 
-// `passed` is none for a location that's silent. The vote stands until the second `until`.
-data Vote { passed: Bool?, until: Second }
+// `passed` is none for a location that's silent. The vote stands until the second `until`, and the
+// location is then silent until its `next_check`.
+data Vote { passed: Bool?, until: Second, next_check: Second }
 
 fn vote(checks: Checks, policy: Policy, second: Second) -> Vote {
   require second < end_of_time
@@ -45,18 +46,29 @@ fn vote(checks: Checks, policy: Policy, second: Second) -> Vote {
       and says(checks, false, policy, later) == (result.passed == false)
   }
 
+  claim result.until <= result.next_check
+  claim every later in result.until..result.next_check {
+    not says(checks, true, policy, later) and not says(checks, false, policy, later)
+  }
+
   made = checks.partition_point(check => check.at <= second)
   next_check = checks.get(made)?.at else end_of_time
   if checks.get(made - 1) is some(latest) and second < latest.at + policy.fresh_seconds {
-    Vote { passed: latest.passed, until: min(latest.at + policy.fresh_seconds, next_check) }
+    Vote {
+      passed: latest.passed,
+      until: min(latest.at + policy.fresh_seconds, next_check),
+      next_check,
+    }
   } else {
-    Vote { passed: none, until: next_check }
+    Vote { passed: none, until: next_check, next_check }
   }
 }
 
-// The verdict stands until the second `until`, when a check is made or goes stale.
+// The verdict stands until the second `until`, when a check is made or one that it needs goes
+// stale.
 data Verdict { health: Health, until: Second }
 
+// It needs the first votes on each side, so it stands longest if the newest come first.
 fn judge(locations: [Checks], policy: Policy, second: Second) -> Verdict {
   require second < end_of_time
   claim second < result.until
@@ -65,14 +77,20 @@ fn judge(locations: [Checks], policy: Policy, second: Second) -> Verdict {
   var passing = 0, failing = 0, until = end_of_time
   for done, checks in locations {
     invariant every later in second..until {
-      passing == saying(locations[..done], true, policy, later)
-        and failing == saying(locations[..done], false, policy, later)
+      passing == min(saying(locations[..done], true, policy, later), policy.quorum)
+        and failing == min(saying(locations[..done], false, policy, later), policy.quorum)
     }
 
     cast = vote(checks, policy, second)
-    if cast.passed == true { passing += 1 }
-    if cast.passed == false { failing += 1 }
-    until = min(until, cast.until)
+    if cast.passed == true and passing < policy.quorum {
+      passing += 1
+      until = min(until, cast.until)
+    } else if cast.passed == false and failing < policy.quorum {
+      failing += 1
+      until = min(until, cast.until)
+    } else {
+      until = min(until, cast.next_check)
+    }
   }
 
   health: Health = if failing >= policy.quorum {

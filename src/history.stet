@@ -211,10 +211,11 @@ fn judge_again(edit state: State, component: Str, span: Span) {
 
   (from, to, policy) = (span.from, span.to, policy_of(state, component))
   fresh = last_checks_after(state, component, from - policy.fresh_seconds)
-  checks: List<Checks> = fresh.map((((_, location), last)) => {
+  var checks: List<Checks> = fresh.map((((_, location), last)) => {
     if last.at <= from { [last] } else { checks_in(state, component, location, span) }
   })
 
+  checks.reverse()  // It's quickest to judge the newest first.
   before = condition_at(state, component, from - 1)
   found = health.changes(checks, policy, before, from, to)
   if found == saved_changes(state, component, from, to) { return }
@@ -323,7 +324,7 @@ pub fn locations(state: State, component: Str) -> List<Text> {
 }
 
 // Lists the locations that have a check of a component that's dated after `second`, each with its
-// last one.
+// last one, oldest first.
 fn last_checks_after(state: State, component: Str, second: Second) -> List<((Text, Text), Check)> {
   claim if has_last_checks(state) {
     every key: (Text, Text, Second) {
