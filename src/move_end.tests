@@ -1,4 +1,5 @@
 // Moving the end of a maintenance window. Offsets are in seconds from the start of April.
+import json
 import tasks
 import server/scenarios { Reply, TestClient, anonymous, kill, start }
 import ./scene {
@@ -259,5 +260,71 @@ test "a window that was saved before there were moves counts as it did, and can 
     maintenance = ends - 100
     expect seconds_by_600()
       == counts(up: 600 - down - maintenance, down: down, maintenance: maintenance)
+  })
+}
+
+// A list of stretches, each of which is (announced, starts, ends).
+fn stretches(offsets: List<(Int, Int, Int)>) -> Text {
+  items = offsets.map(((announced, starts, ends)) => {
+    stretch = json.object().put("announced_at", stamp(april + announced))
+    stretch.put("starts_at", stamp(april + starts)).put("ends_at", stamp(april + ends)).finish()
+  })
+
+  "[{items.join(",")}]"
+}
+
+fn expect_listed(added: Text) {
+  ann = holder_of(issue_customer_key("ann", ["shop"]))
+  expect operator().get("/maintenance").json_at("items.0.added") == added
+  expect ann.get("/products/shop/maintenance").json_at("items.0.added") == added
+}
+
+test "a customer can see that part of a window was only announced during the outage" {
+  with_server(() => {
+    paris = open_api()
+    set_terms("shop")
+    announced = plan_maintenance(["api"], april + 100, april + 200)
+    expect announced.json_at("added") == "[]"
+    expect_listed("[]")
+
+    report_at(april + 120, paris, false)
+    moved = move(announced.text_at("id"), at: 150, to: 300)
+    report_at(april + 280, paris, true)
+    expect moved.text_at("announced_at") == stamp(april)
+    expect moved.json_at("added") == stretches([(150, 200, 300)])
+    expect_listed(stretches([(150, 200, 300)]))
+    expect seconds_by_600() == counts(up: 400, down: 80, maintenance: 120)
+  })
+}
+
+test "making a window shorter cuts what was added, and canceling it doesn't" {
+  with_server(() => {
+    (_, id) = open_shop()
+    _ = move(id, at: 10, to: 500)
+    _ = move(id, at: 20, to: 400)
+    twice = stretches([(10, 200, 400), (30, 400, 450)])
+    expect move(id, at: 30, to: 450).json_at("added") == twice
+    expect move(id, at: 35, to: 450).json_at("added") == twice
+    expect move(id, at: 40, to: 150).json_at("added") == "[]"
+    put_back = stretches([(50, 150, 200)])
+    expect move(id, at: 50, to: 200).json_at("added") == put_back
+
+    go_to(april + 160)
+    expect operator().post("/maintenance/{id}/cancel", "").json_at("added") == put_back
+    kill()
+    start([])
+    expect_listed(put_back)
+  })
+}
+
+// The last version that didn't show `added` saved this. It has a window from 100 to 200, whose end
+// was moved to 500, 400 and 450, a second apart.
+const before_added: [u8] = embed "testdata/before_added.state"
+
+test "a window that was moved by an earlier version shows what was added" {
+  with_saved_files([("data/state.1", before_added)], () => {
+    first_move = 1_799_311_704 - april  // 2027-01-07T08:48:24Z
+    expect operator().get("/maintenance").json_at("items.0.added")
+      == stretches([(first_move, 200, 400), (first_move + 2, 400, 450)])
   })
 }
