@@ -24,8 +24,35 @@ const specs: List<Spec> = [
 
 data Seen { component: Text, place: Text, at: Int, passed: Bool }
 
-// `seconds` has when each of the window's seconds was announced, from `starts` on.
-data Announced { id: Text, components: List<Text>, at: Int, starts: Int, seconds: List<Int> }
+// Two moves can be made in one second, so they're numbered.
+data Move { number: Int, at: Int }
+
+// `seconds` has when each of the window's seconds was announced, from `starts` on. `moves` has the
+// move that added each, if any did, and keeps the seconds that were canceled.
+data Announced {
+  id: Text,
+  components: List<Text>,
+  at: Int,
+  starts: Int,
+  seconds: List<Int>,
+  moves: List<Move?>,
+}
+
+data Stretch is Json { announced_at: Text, starts_at: Text, ends_at: Text }
+
+fn Announced.added(self) -> Text {
+  var added = List<Stretch>(), starts = @starts
+  for run in @moves.chunks_by(move => move?.number) {
+    if run[0] is some(move) {
+      (starts_at, ends_at) = (stamp(starts), stamp(starts + run.size))
+      added.push(Stretch { announced_at: stamp(move.at), starts_at, ends_at })
+    }
+
+    starts += run.size
+  }
+
+  json.encode(added)
+}
 
 fn Announced.ends(self) -> Int { @starts + @seconds.size }
 
@@ -235,6 +262,17 @@ fn Model.compare_revisions(self) {
   }
 }
 
+// Whichever windows a list has, it says when each of their seconds was announced.
+fn Model.compare_windows(self, path: Str) {
+  listed = operator().get(path)
+  for index in 0..listed.int_at("items.size") {
+    id = listed.text_at("items.{index}.id")
+    window = @windows.first_where(window => window.id == id) else panic("none")
+    expect listed.text_at("items.{index}.announced_at") == stamp(window.at)
+    expect listed.json_at("items.{index}.added") == window.added()
+  }
+}
+
 fn began_at(counted: [Counted]) -> Text {
   json.encode(counted[counted.size - 1].began.map(began => stamp(began)))
 }
@@ -246,6 +284,7 @@ fn Model.compare(self, now: Int) {
   expect status.text_at("status") == shop[shop.size - 1].word.name
   expect status.json_at("outage_began_at") == began_at(shop)
   @compare_revisions()
+  for path in ["/maintenance", "/products/shop/maintenance"] { @compare_windows(path) }
   for month in begun {
     @compare_figures(shop, month, now)
     compare_incidents("/products/shop", shop, month, now)
@@ -287,7 +326,7 @@ fn Model.describe(edit self, edit rng: random.Rng, now: Int) {
 }
 
 // Tries to move the end of one of the last few windows, even if it's over.
-fn Model.move_window(edit self, edit rng: random.Rng, now: Int) {
+fn Model.move_window(edit self, edit rng: random.Rng, step: Int, now: Int) {
   edit window = @windows.get(@windows.size - 1 - rng.below(3)) else return
   ends = window.ends() + 10 * (rng.below(16) - 5)
   reply = move_end(operator(), window.id, ends)
@@ -299,6 +338,9 @@ fn Model.move_window(edit self, edit rng: random.Rng, now: Int) {
     expect reply.status() == 200 and reply.text_at("ends_at") == stamp(ends)
     window.seconds.truncate(ends - window.starts)
     window.seconds.grow_to(ends - window.starts, now)
+    window.moves.truncate(ends - window.starts)
+    window.moves.grow_to(ends - window.starts, Move { number: step, at: now })
+    expect reply.json_at("added") == window.added()
   }
 }
 
@@ -362,13 +404,15 @@ test "the server agrees with a model that counts each second" (seed: u32) with s
           ends = starts + 10 + 10 * rng.below(20)
           id = plan_maintenance(components, starts, ends).text_at("id")
           seconds = List.filled(ends - starts, now)
-          model.windows.push(Announced { id, components, at: now, starts, seconds })
+          moves = List<Move?>.filled(ends - starts, none)
+          model.windows.push(Announced { id, components, at: now, starts, seconds, moves })
         }
         4 => if edit model.windows.last_where(window => not window.is_over(now)) is some(window) {
-          expect operator().post("/maintenance/{window.id}/cancel", "").status() == 200
+          canceled = operator().post("/maintenance/{window.id}/cancel", "")
+          expect canceled.status() == 200 and canceled.json_at("added") == window.added()
           window.seconds.truncate(max(now - window.starts, 0))
         }
-        5..=8 => model.move_window(edit rng, now)
+        5..=8 => model.move_window(edit rng, step, now)
         else => {
           place = rng.below(3)
           model.send_checks(edit rng, probes[place], places[place], now)
