@@ -1,12 +1,7 @@
 # Notes
 
 ## Open questions
-- Should moving a window's end later excuse an outage that has already begun, as when the work
-  overruns? It doesn't, because of rule 5. The move succeeds, but the added time only counts once
-  that outage is over.
-- Does the time that a move adds need a product's notice? It does, because of rule 11. Otherwise a
-  one-second window that was announced in good time could be stretched to any length with no
-  warning. The added seconds count from when the notice has passed since the move.
+None.
 
 ## Rules that must always hold
 1. Every second is counted once, as exactly one of up, down, maintenance or unknown.
@@ -29,6 +24,8 @@
 12. A product with no terms has just the figures that it had before products could have terms.
 13. Moving a window's end never changes what a second that has already passed counts as.
 14. A window whose end was never moved counts just as it did before ends could be moved.
+15. A window's `added` has just those of its seconds that a move announced, each with the time of
+    that move.
 
 ## Other rules
 - Names of components, products, locations and customers are 1 to 64 lowercase letters, digits,
@@ -74,6 +71,7 @@
   has seen a failure, but before enough agree, is in time if the product's notice has passed by then.
 - The time that a move adds to a window is announced by that move, though `announced_at` stays as it
   was. That goes for time that was taken off and put back, too. The rest keeps its announcement.
+- Each move has its own stretch in `added`, even if the one before it was made in the same second.
 - A second that a move added counts for a product only if the move came at least the notice before
   that second, and the window gave that notice too. A move never changes `is_short_notice`.
 - A move is refused for its body first, then an unknown id, a clock that's behind, a window that's

@@ -20,6 +20,8 @@ pub fn add_routes(edit router: http.Router<Text>) {
   router.read("GET /products/:name/maintenance", list_for_product)
 }
 
+data AddedView { announced_at: time.Timestamp, starts_at: time.Timestamp, ends_at: time.Timestamp }
+
 data WindowView {
   id: Text,
   components: Names,
@@ -28,6 +30,7 @@ data WindowView {
   starts_at: time.Timestamp,
   ends_at: time.Timestamp,
   canceled_at: time.Timestamp?,
+  added: List<AddedView>,
   is_short_notice: Bool?? = none,  // left out, except in a product's list
 }
 
@@ -42,6 +45,11 @@ fn view(id: Str, window: Window) -> WindowView {
     starts_at: timestamp(window.starts),
     ends_at: timestamp(window.ends),
     canceled_at: window.canceled.map(second => timestamp(second)),
+    added: window.added().map(stretch => AddedView {
+      announced_at: timestamp(stretch.announced),
+      starts_at: timestamp(stretch.starts),
+      ends_at: timestamp(stretch.ends),
+    }),
   }
 }
 

@@ -152,6 +152,13 @@ test "nor does setting it back by a second, though the move is accepted" {
   })
 }
 
+// What a reply becomes when the one window in it that ends at `from` is moved for the first time.
+fn once_moved(shown: Str, at: Int, from: Int, to: Int) -> Text {
+  added = stretches(if to > from { [(at, from, to)] } else { [] })
+  between = `","canceled_at":null,"added":`
+  shown.replace("{stamp(april + from)}{between}[]", "{stamp(april + to)}{between}{added}")
+}
+
 test "a moved window keeps its place in the lists, however far off its end is" {
   with_server(() => {
     _ = open_shop()
@@ -161,7 +168,7 @@ test "a moved window keeps its place in the lists, however far off its end is" {
     before = operator().get(path).body
     ends = each(april + 101, 253_402_300_799)  // the last second of the year 9999
     expect move_end(operator(), id, ends).status() == 200
-    expect operator().get(path).body == before.replace(stamp(april + 250), stamp(ends))
+    expect operator().get(path).body == once_moved(before, at: 0, from: 250, to: ends - april)
   })
 }
 
@@ -250,7 +257,7 @@ test "a window that was saved before there were moves counts as it did, and can 
     (ends, down) = each((200, 80), (150, 130), (300, 0))
     if ends != 200 {
       expect move(saved.text_at("items.0.id"), at: 10, to: ends).body
-        == saved.json_at("items.0").replace(stamp(april + 200), stamp(april + ends))
+        == once_moved(saved.json_at("items.0"), at: 10, from: 200, to: ends)
     }
 
     report_at(april + 120, paris, false)

@@ -138,6 +138,29 @@ pub fn Window.with_end(self, ends: Second, now: Second) -> Window {
   Window { ..self, ends, extensions: kept + [Extension { announced: now, starts: added_from }] }
 }
 
+// The seconds from `starts` up to but not including `ends`, which one move added to a window.
+pub data Added { announced: Second, starts: Second, ends: Second }
+
+// What moves have added and not taken off again, oldest first. Canceling makes no difference.
+pub fn Window.added(self) -> List<Added> {
+  // Each second is shown with the announcement that it's counted by.
+  claim every stretch in result {
+    every second in stretch.starts..stretch.ends {
+      announced_for(self, second) == stretch.announced
+    }
+  }
+
+  claim every second in @starts..@ends {
+    announced_for(self, second) == @announced
+      or any stretch in result { stretch.starts <= second < stretch.ends }
+  }
+
+  List.filled_by(@extensions.size, index => {
+    Extension { announced, starts } = @extensions[index]
+    Added { announced, starts, ends: @extensions.get(index + 1)?.starts else @ends }
+  })
+}
+
 // Whether this component was one of the product's during the window, or when it was canceled.
 pub fn Window.concerns(self, product: Product, component: Name) -> Bool {
   // Nobody reads about work that was over, or called off, before the component was theirs.
