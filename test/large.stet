@@ -17,9 +17,9 @@ pub const component_count = 1000
 // As long as a name can be.
 pub fn name_of(index: Int) -> Name { index.zero_pad(64) }
 
-data StoppedClock { second: Second }
+pub data StoppedClock { second: Second }
 
-StoppedClock is Clock {
+pub StoppedClock is Clock {
   fn now(self) -> Moment { Moment.from_seconds(@second) }
   forward monotonic, monotonic_micros
 }
