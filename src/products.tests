@@ -1,4 +1,4 @@
-import server/scenarios { move_clock, wait }
+import server/scenarios { count_writes_containing, move_clock, wait }
 import ./scene {
   add_component, describe_product, go_to, holder_of, issue_customer_key, now, operator, stamp,
   with_server,
@@ -150,5 +150,29 @@ test "a term that isn't a whole number of seconds, up to 31 days, is refused" {
     }
 
     expect operator().get("/products/shop").body == before.body
+  })
+}
+
+// A description that's sent `pause` seconds after the last.
+type Pause = Int where 0 <= it <= 2
+data Described { pause: Pause, needs_all: Bool }
+type Descriptions = List<Described> where it.size <= 12
+
+// Otherwise each revision would cost more than the last, until one was too much for the server.
+test "describing a product never saves an earlier description again" (descriptions: Descriptions) {
+  with_server(() => {
+    var at = now(), writes = Map<Text, Int>()  // of each description's own component
+    for turn, described in descriptions {
+      at += described.pause
+      go_to(at)
+      name = "part-{turn}-of-shop"
+      _ = add_component(name)
+      needs = if described.needs_all { `"all"` } else { `"any"` }
+      expect describe_product("shop", [name], needs).status() is 200 | 201
+      expect writes.all((earlier, count) => count_writes_containing(earlier) == count)
+
+      writes[name] = count_writes_containing(name)
+      expect writes[name] >= 2  // as a component, and in the description
+    }
   })
 }
