@@ -5,7 +5,8 @@ import error
 import server/auth
 import server/config
 import server/http
-import ./state { database, Holder, Product, State }
+import ./seconds { Second }
+import ./state { database, Description, Holder, Product, Revision, State }
 
 // A route that takes an `http.Staff` is for operators only.
 pub const operator_role = 1
@@ -54,10 +55,10 @@ spec fn is_granted(state: State, caller: http.SignedIn<Text>, product_name: Str)
 // Another customer's product gets 404, as if it didn't exist.
 pub fn product(state: State, caller: http.SignedIn<Text>, name: Str) -> Product {
   claim succeeds == (is_granted(state, caller, name) and state.products.row(name) is not none)
-  claim if succeeds { state.products.row(name) == result }
+  claim if succeeds { state.has_product(name, result) }
 
   if not viewer(state, caller).may_see(name) { fail error.not_found() }
-  error.found(state.products.get(name))
+  error.found(state.product(name))
 }
 
 type Outcome = found(Product) | refused(error.Error)
@@ -66,7 +67,7 @@ fn outcome_of(state: State, caller: http.SignedIn<Text>, name: Str) -> Outcome {
   :found(product(state, caller, name) catch refusal { return :refused(refusal) })
 }
 
-// Adding, changing or removing a product that isn't the caller's makes no difference to what they
+// Adding, revising or removing a product that isn't the caller's makes no difference to what they
 // get for any name, not even to a refusal. Nothing calls this: it's here to be proved.
 pub fn hidden_product_changes_nothing(
   edit state: State,
@@ -74,6 +75,8 @@ pub fn hidden_product_changes_nothing(
   asked: Str,
   hidden: Str,
   other: Product?,
+  since: Second,
+  description: Description?,
 ) -> ProofOnly<Bool> fails nothing {
   claim if not is_granted(old state, caller, hidden) { result }
 
@@ -84,6 +87,33 @@ pub fn hidden_product_changes_nothing(
     state.products.remove(hidden)
   }
 
+  if description is some(changed) {
+    state.revisions.put((hidden, since), changed)
+  } else {
+    state.revisions.remove((hidden, since))
+  }
+
   after = outcome_of(state, caller, asked)
+  if asked != hidden and before is :found(was) and after is :found(found) {
+    prove every revision: Revision {
+      state.has_revision(asked, revision) == (old state).has_revision(asked, revision)
+    }
+
+    proof same_order(was, found, 0)
+  }
+
   proof_only(identical(before, after))
+}
+
+// Products that have the same revisions have them in the same order.
+proof fn same_order(one: Product, other: Product, done: Int) {
+  require every revision: Revision { one.revisions.has(revision) == other.revisions.has(revision) }
+  require 0 <= done <= min(one.revisions.size, other.revisions.size)
+  require every i in 0..done { one.revisions[i] == other.revisions[i] }
+  decreases one.revisions.size - done
+  claim one == other
+
+  if done < one.revisions.size { prove other.revisions.has(one.revisions[done]) }
+  if done < other.revisions.size { prove one.revisions.has(other.revisions[done]) }
+  if done < one.revisions.size { same_order(one, other, done + 1) }
 }

@@ -2,7 +2,7 @@
 // differently. Only claims use this.
 import ./history { History }
 import ./seconds { Second }
-import ./state { revision_in_force, Product, State, Window }
+import ./state { Revision, revision_in_force, Product, State, Window }
 import ./timeline {
   announced_for, began_at, covers, first_announced, health_at, part_at, parts_at, seconds_with,
   status_at, terms_of, allowance_left, unlimited_status_at,
@@ -15,9 +15,14 @@ pub spec fn is_kept(before: State, after: State, cutoff: Int) -> Bool {
     and (every id: Text {
       keeps_window(before.windows.row(id), after.windows.row(id), cutoff)
     })
-    and every name: Text {
-      if before.products.row(name) is some(was) and was.created() < cutoff {
-        after.products.row(name) is some(product) and keeps_product(was, product, cutoff)
+    and every name: Text { keeps_revisions(before, after, name, cutoff) }
+}
+
+spec fn keeps_revisions(before: State, after: State, name: Str, cutoff: Int) -> Bool {
+  (if before.products.row(name) is some(first) { after.products.row(name) == first })
+    and every since: Second {
+      if since < cutoff {
+        after.revisions.row((name, since)) == before.revisions.row((name, since))
       }
     }
 }
@@ -48,6 +53,49 @@ spec fn keeps_window(before: Window?, after: Window?, cutoff: Int) -> Bool {
 pub spec fn keeps_product(before: Product, after: Product, cutoff: Int) -> Bool {
   after.created() == before.created() and every second in before.created()..cutoff {
     revision_in_force(after, second) == revision_in_force(before, second)
+  }
+}
+
+// A product that's looked up in each state has the same past in both.
+pub proof fn same_revisions(
+  before: State,
+  after: State,
+  name: Text,
+  was: Product,
+  product: Product,
+  cutoff: Int,
+) {
+  require is_kept(before, after, cutoff), was.created() < cutoff
+  require before.has_product(name, was), after.has_product(name, product)
+  claim keeps_product(was, product, cutoff)
+
+  prove keeps_revisions(before, after, name, cutoff)
+  prove every revision: Revision {
+    if revision.since < cutoff {
+      product.revisions.has(revision) == was.revisions.has(revision)
+    }
+  }
+
+  prove product.revisions.has(was.revisions[0]) and product.created() <= was.created()
+  prove was.revisions.has(product.revisions[0])
+  prove every second in was.created()..cutoff {
+    revision_in_force(product, second) == revision_in_force(was, second)
+  } by {
+    newest_is_in_force(was, second)
+    newest_is_in_force(product, second)
+    prove product.revisions.has(revision_in_force(was, second))
+    prove was.revisions.has(revision_in_force(product, second))
+  }
+}
+
+proof fn newest_is_in_force(product: Product, second: Int) {
+  spec in_force = revision_in_force(product, second)
+
+  require product.created() <= second
+
+  claim product.revisions.has(in_force) and in_force.since <= second
+  claim every revision in product.revisions {
+    if revision.since <= second { revision.since < in_force.since or revision == in_force }
   }
 }
 

@@ -10,7 +10,8 @@ import ./past
 import ./paging { Page, PageSize, WantedPage }
 import ./seconds { second_of, timestamp, Second }
 import ./state {
-  database, Definition, Name, Names, Needs, Product, Revision, Target, Terms, TermSeconds,
+  database, Definition, Description, Name, Names, Needs, Product, Revision, State, Target, Terms,
+  TermSeconds,
 }
 
 pub fn add_routes(edit router: http.Router<Text>) {
@@ -44,7 +45,7 @@ fn view(name: Str, revision: Revision) -> ProductView {
   }
 }
 
-data Description is Json {
+data NewDescription is Json {
   components: Names,
   needs: Needs,
   target_percent: Target,
@@ -53,7 +54,7 @@ data Description is Json {
 }
 
 // Adds a product, or revises it from this second on.
-fn describe(operator: Staff<Text>, request: Request, name: Name, new: Description) -> Response {
+fn describe(operator: Staff<Text>, request: Request, name: Name, new: NewDescription) -> Response {
   if new.needs is :at_least(count) and count > new.components.size {
     fail error.with_field(error.bad_request("is more than there are components"), "needs")
   }
@@ -61,42 +62,44 @@ fn describe(operator: Staff<Text>, request: Request, name: Name, new: Descriptio
   database.write(request, operator, (state, tx) => {
     components.check_exist(state, new.components)
     state.check_clock(tx.now.seconds())
-    definition = Definition { components: new.components, needs: new.needs }
+    definition = Frozen.of(Definition { components: new.components, needs: new.needs })
     terms = Terms { notice: new.notice_seconds else 0, allowance: new.allowance_seconds }
-    revision = Revision { since: tx.now.seconds(), definition, target: new.target_percent, terms }
-    existing = state.products.get(name)
-    product = if existing is some(found) {
-      revised(found, revision)
-    } else {
-      Product { revisions: [revision] }
-    }
-
-    state.products.put(name, product)
-    http.json_of(if existing is none { 201 } else { 200 }, view(name, product.latest()))
+    description = Description { definition, target: new.target_percent, terms }
+    status: u16 = if state.products.has(name) { 200 } else { 201 }
+    http.json_of(status, view(name, save(edit state, name, description, tx.now.seconds())))
   })
 }
 
-fn revised(product: Product, revision: Revision) -> Product {
-  claim if succeeds and product.created() < revision.since {
-    past.keeps_product(product, result, revision.since)
+// Returns the revision that's then the latest.
+fn save(edit state: State, name: Str, description: Description, now: Second) -> Revision {
+  claim past.is_kept(old state, state, now)
+  claim if succeeds { result == description.as_of(result.since) }
+  claim if succeeds and (old state).products.row(name) is not none {
+    state.has_revision(name, result)
   }
 
-  latest = product.latest()
-  is_repeat = revision == Revision { ..latest, since: revision.since }
-  if is_repeat { return product }
-  if latest.since > revision.since {
+  revision = description.as_of(now)
+  latest = state.latest_revision(name) else {
+    state.products.insert(name, Product { revisions: [revision] })
+    return revision
+  }
+
+  if latest == description.as_of(latest.since) { return latest }
+  if latest.since > now {
     fail error.conflict("The server's clock is behind the last revision.", code: "clock_behind")
   }
 
   // One from earlier in this second hasn't counted yet, and is replaced.
-  Product { revisions: product.revisions_before(revision.since) + [revision] }
+  state.revisions.put((name, now), description)
+  revision
 }
 
 fn list(caller: SignedIn<Text>, request: Request, wanted: WantedPage) -> Page<ProductView> {
   database.read(request, state => {
     viewer = access.viewer(state, caller)
-    page = state.products.all().page(wanted.from, wanted.limit, (name, product) => {
-      if viewer.may_see(name) { some(view(name, product.latest())) } else { none }
+    page = state.products.all().page(wanted.from, wanted.limit, (name, _) => {
+      if not viewer.may_see(name) { return none }
+      state.latest_revision(name).map(latest => view(name, latest))
     })
 
     Page { items: page.items, next: page.next }

@@ -1,7 +1,7 @@
-import server/scenarios { count_writes_containing, move_clock, wait }
+import server/scenarios { count_writes_containing, kill, move_clock, start, wait }
 import ./scene {
   add_component, describe_product, go_to, holder_of, issue_customer_key, now, operator, stamp,
-  with_server,
+  with_saved_files, with_server,
 }
 
 with scenarios
@@ -173,6 +173,35 @@ test "describing a product never saves an earlier description again" (descriptio
 
       writes[name] = count_writes_containing(name)
       expect writes[name] >= 2  // as a component, and in the description
+    }
+  })
+}
+
+// The last version that kept a product's revisions together saved this. shop needed api from
+// 08:48:24, both from the next second, and db from the one after.
+const before_added: [u8] = embed "testdata/before_added.state"
+
+test "a product that an earlier version saved can be revised, even in its last revision's second" {
+  with_saved_files([("data/state.1", before_added)], () => {
+    last = 1_799_311_706  // 2027-01-07T08:48:26Z
+    go_to(last - 1)
+    expect describe_product("shop", ["db"], `"all"`).text_at("revised_at") == stamp(last)
+    expect describe_product("shop", ["db", "api"], `"any"`).text_at("error") == "clock_behind"
+
+    pause = each(0, 1)
+    go_to(last + pause)
+    revised = describe_product("shop", ["db", "api"], `"any"`)
+    expect revised.status() == 200 and revised.text_at("revised_at") == stamp(last + pause)
+    kill()
+    start([])
+
+    expect operator().get("/products").json_at("items") == "[{revised.body}]"
+    listed = operator().get("/products/shop/revisions")
+    kept = [`["db"]`, `["api","db"]`, `["api"]`].last_items(2 + pause)
+    expect listed.json_at("items.0") == revised.body
+      and listed.int_at("items.size") == 1 + kept.size
+    for index, components in kept {
+      expect listed.json_at("items.{index + 1}.components") == components
     }
   })
 }

@@ -148,6 +148,8 @@ pub proof fn final_figures_stay(
   before: State,
   after: State,
   name: Text,
+  was: Product,
+  product: Product,
   month: time.YearMonth,
   now: Second,
   later: Second,
@@ -155,20 +157,21 @@ pub proof fn final_figures_stay(
   spec settled = before.newest_check - max_delay
 
   require before.newest_check <= after.newest_check, past.is_kept(before, after, settled)
+  require before.has_product(name, was)
 
-  claim if before.products.row(name) is some(was) {
+  claim after.products.row(name) is not none
+  claim if after.has_product(name, product) {
     if month_figures(before, was, month, now) returns shown {
       if shown.is_final {
-        after.products.row(name) is some(product)
-          and if month_figures(after, product, month, later) returns again { again == shown }
+        if month_figures(after, product, month, later) returns again { again == shown }
       }
     }
   }
 
-  was = before.products.row(name) else return
-  product = after.products.row(name) else return
+  if not after.has_product(name, product) { return }
   if period_of(before, was, month, now) returns period {
     if period.end <= settled {
+      past.same_revisions(before, after, name, was, product, settled)
       past.same_counts(before, after, was, product, settled, period.from, period.from, period.to)
     }
   }

@@ -3,9 +3,13 @@
 
 const now = 10_000
 
+fn description() -> Description {
+  definition = Frozen.of(Definition { components: ["api"], needs: :all })
+  Description { definition, target: 99, terms: Terms {} }
+}
+
 fn revised_at(times: List<Second>) -> Product {
-  definition = Definition { components: ["api"], needs: :all }
-  Product { revisions: times.map(since => Revision { since, definition, target: 99 }) }
+  Product { revisions: times.map(since => description().as_of(since)) }
 }
 
 fn announced_at(second: Second) -> Window {
@@ -17,6 +21,7 @@ fn sample() -> State {
   policy = Policy { quorum: 1, fresh_seconds: 60 }
   state.components.insert("api", Component { policy, created: 0 })
   state.products.insert("shop", revised_at([0]))
+  state.revisions.insert(("shop", 5), description())
   state.windows.insert("w", announced_at(0))
   state.history.insert(("api", 0), Condition { health: :down, outage_began: 0 })
   state
@@ -42,7 +47,10 @@ test "history is final once it's too late for checks" {
 }
 
 test "a product is never removed, and its past is never revised" {
-  expect is_allowed(state => state.products.put("shop", revised_at([0, now])))
+  expect is_allowed(state => state.revisions.put(("shop", now), description()))
+  expect not is_allowed(state => state.revisions.put(("shop", now - 1), description()))
+  expect not is_allowed(state => state.revisions.remove(("shop", 5)))
+  expect is_allowed(state => state.products.put("blog", revised_at([now])))
   expect not is_allowed(state => state.products.put("shop", revised_at([0, now - 1])))
   expect not is_allowed(state => state.products.put("shop", revised_at([now])))
   expect not is_allowed(state => state.products.put("blog", revised_at([now - 1])))
@@ -101,7 +109,7 @@ test "a clock that's behind the newest check doesn't reopen the past" {
     state.newest_check = now + 1
     match each(0..4) {
       0 => _ = state.windows.update("w", it => it.canceled = now)
-      1 => state.products.put("shop", revised_at([0, now]))
+      1 => state.revisions.put(("shop", now), description())
       2 => state.windows.put("w", announced_at(0).with_end(now + 90, now))
       else => state.history.put(("api", now - 900), Condition { health: :up })
     }

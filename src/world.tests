@@ -16,7 +16,7 @@ pub fn three_components() -> State {
 }
 
 pub fn revision(since: Second, needs: Needs, components: Names) -> Revision {
-  Revision { since, definition: Definition { components, needs }, target: 99 }
+  Revision { since, definition: Frozen.of(Definition { components, needs }), target: 99 }
 }
 
 pub fn needing(needs: Needs, components: Names) -> Product {

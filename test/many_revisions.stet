@@ -1,4 +1,5 @@
 // The largest product can be revised for the 10,000th time, and its revisions can all be read.
+import io
 import json { Json }
 import time
 import web
@@ -6,7 +7,7 @@ import server/rules
 import server/saved_state
 import /src/health { Policy }
 import /src/seconds { timestamp, Second }
-import /src/state { database, Component, Definition, Names, Needs, Product, Revision }
+import /src/state { database, Component, Definition, Description, Names, Needs, Product, Terms }
 import ./built
 import ./large { StoppedClock }
 
@@ -19,17 +20,25 @@ fn needs_at(turn: Int) -> Needs {
   if turn % 2 == 0 { :all } else { :any }
 }
 
-fn save_revisions(components: Names, created: Second) {
-  revisions = List.filled_by(earlier, turn => {
-    definition = Definition { components, needs: needs_at(turn) }
-    Revision { since: created + turn, definition, target: 99 }
+// The first `together` are saved in one row, as earlier versions saved them all.
+fn save_revisions(components: Names, created: Second, together: Size) {
+  descriptions = List.filled_by(earlier, turn => {
+    definition = Frozen.of(Definition { components, needs: needs_at(turn) })
+    Description { definition, target: 99, terms: Terms {} }
   })
 
+  io.remove_tree("data")
   with Clock = StoppedClock { second: created }, saved_state.Store = database.open() {
-    database.change(rules.no_caller(), (state, _) => {
+    database.change(rules.no_caller(), (state, tx) => {
       component = Component { policy: Policy { quorum: 1, fresh_seconds: 60 }, created }
       for name in components { state.components.insert(name, component) }
+      revisions = List.filled_by(together, turn => descriptions[turn].as_of(created + turn))
       state.products.insert("shop", Product { revisions })
+
+      now = state.present(tx.now.seconds())  // It's `created`, but a proof doesn't know that.
+      for turn in together..earlier {
+        state.revisions.insert(("shop", now + turn), descriptions[turn])
+      }
     })
 
     database.close()
@@ -37,9 +46,13 @@ fn save_revisions(components: Names, created: Second) {
 }
 
 fn main() {
+  for together in [1, earlier] { revise(together) }
+}
+
+fn revise(together: Size) {
   components: Names = List.filled_by(100, index => large.name_of(index))
   created = Clock.now().seconds() - earlier
-  save_revisions(components, created)
+  save_revisions(components, created, together)
 
   server = built.start()
   operator = built.operator()
