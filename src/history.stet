@@ -94,6 +94,7 @@ fn Span.joined(self, other: Span) -> Span {
 // The seconds in which saving a check could change its location's vote, if there are any. It lasts
 // until it's stale or the next one is made, and adds nothing while the one before says the same.
 fn seconds_reached(state: State, check: ReportedCheck, location: Str, made: Second) -> Span? {
+  require made <= second_of(check.at)
   claim if result is some(span) { span.from >= made }
 
   (component, dated) = (check.component, second_of(check.at))
@@ -101,11 +102,11 @@ fn seconds_reached(state: State, check: ReportedCheck, location: Str, made: Seco
   later = state.checks.all().under((component, location)).after((component, location, dated))
   to = min(dated + fresh_seconds, later.limit(1).keys().first()?.2 else end_of_time)
 
-  var from = made
-  if made == dated
-      and latest_check(state, component, location, dated) is some(previous)
-      and previous.passed == check.passed {
-    from = max(made, previous.at + fresh_seconds)
+  var from = if check.passed { dated } else { made }
+  if latest_check(state, component, location, dated) is some(previous)
+      and previous.passed == check.passed
+      and previous.at <= from {
+    from = max(from, previous.at + fresh_seconds)
   }
 
   if from < to { Span { from, to } } else { none }
