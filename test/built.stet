@@ -29,7 +29,10 @@ pub fn stop(take server: exec.Child) {
 
 fn client(token: Str) -> web.Client {
   url = settings.url("URL") else panic("URL isn't set")
-  web.Client { site: web.site(url), auth: web.bearer_from_secret(Text(token), url) }
+  auth = web.bearer_from_secret(Text(token), url)
+
+  // The largest requests take seconds in a development build, and longer on a busy machine.
+  web.Client { site: web.site(url), auth, timeout: 2m }
 }
 
 pub fn operator() -> web.Client { client(operator_token) }
