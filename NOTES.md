@@ -26,6 +26,10 @@ None.
 14. A window whose end was never moved counts just as it did before ends could be moved.
 15. A window's `added` has just those of its seconds that a move announced, each with the time of
     that move.
+16. With up to 1,000 components, 100 locations still reporting and 3,000 checks a second in all, a
+    valid batch is accepted whole, even if it's late, follows a break, or comes after many locations
+    have gone.
+17. Operators see each location's latest check, however old it is.
 
 ## Other rules
 - Names of components, products, locations and customers are 1 to 64 lowercase letters, digits,
@@ -37,6 +41,8 @@ None.
   a probe whose clock is fast can lengthen an outage by that much.
 - A check of an unknown component, however it's spelled, is refused by itself. But a batch gets 400
   if a field is missing or of the wrong type, or a time isn't RFC 3339.
+- A batch may have to wait for others. It counts as arriving when its turn comes, so a check can
+  become too late while it waits.
 - If a location reports both results for one second, the failure stands.
 - A component's latest checks are those as of the clock. If that's set back by over 15 minutes, a
   location's check from then may be gone. No figure depends on it.

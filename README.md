@@ -99,7 +99,7 @@ NOTES.md has the finer points.
 ## What's proved and what's tested
 
 The proofs are about calls that return, so they don't say that a request finishes within the
-server's limits. A large batch of late checks may not (REVIEWS.md).
+server's limits. "Size", below, has those.
 
 "Now" and "the past" go by the server's clock, which only counts as behind if a newer check is
 saved. So if it's set back, maintenance can be announced, moved or canceled as far back as the
@@ -111,8 +111,10 @@ its `next` and its error code, is only tested.
 
 Proved:
 - A component is down, up or unknown by the quorum rule at every second, and never up without a
-  fresh passing check (src/health.stet). Finding the checks to judge, and updating the saved history
-  when one arrives, are only tested.
+  fresh passing check (src/health.stet). Passing over the locations that have gone stale misses none
+  that's fresh, if their index was complete at the start (src/history.stet). Building that index,
+  reading each location's checks, choosing which seconds to judge again, and updating the saved
+  history are only tested.
 - Each check of a known component that's neither too late nor too early is saved under its date.
   While a saved check can still change an answer, no route forgets it or turns it from a failure
   into a pass (src/history.stet, src/state.stet). That an early failure is saved from its arrival
@@ -151,13 +153,18 @@ Proved:
   (src/state.stet). So a move can't excuse a product's outage that has begun, or a second that comes
   before the notice has passed (src/late_moves.stet). That leaves out the allowance: making one
   window shorter leaves more for another, which may then excuse more of that outage.
+- Each second in a window's `added` has the announcement that it's counted by, and the window's other
+  seconds are counted by its own (src/state.stet). That it's one stretch for each move, in order and
+  within the window, is only tested.
 - A window whose end was never moved counts by its own announcement, start and end alone
   (src/timeline.stet). That one saved by an earlier version opens as unmoved is only tested.
 - A window concerns a product if it covers one of its components at some second, and never if it was
   over or canceled before that component joined (src/state.stet). That a customer's list has just
   those windows, and none from after the component left, is only tested.
 - A page of revisions has only the product's own, newest first, and following the pages reaches each
-  one once (src/products.stet). Those are the revisions that its seconds are counted by.
+  one once (src/products.stet). Those are all that are saved for it, and the ones that its seconds
+  are counted by (src/state.stet). Finding just the latest, for the list of products or to tell
+  whether a description is a repeat, is only tested.
 - Looking a product up by name succeeds just for operators and for customers whose key names it. Its
   answer, even a refusal, doesn't depend on any other customer's product (src/access.stet). That the
   routes use it, and that the rest of each reply gives nothing away, are only tested.
@@ -174,6 +181,9 @@ Only tested:
 - That the history is that of every accepted check, whatever the clock does, that a location's
   latest check is remembered however old it is, and that checks are safe to repeat, even early ones
   (src/history.tests).
+- That a check takes little work after a break, after many locations have gone, or when it's late
+  but repeats its location's last result (src/effort.tests). That the built server accepts the
+  largest batches, and a product's 10,000th revision (test/ and slow/).
 - That a month does become final, and that its replies stay the same through other requests,
   restarts and a clock that's set back (src/reports.tests, src/final.tests).
 - Who may call what, and that a customer's replies are the same whatever happens to other customers'
@@ -204,9 +214,41 @@ all.
 
 Each move that makes a window longer is kept with it, and costs a report about as much as another
 window would. For a window of 100 components, a month's report took 0.13 s with 1,000 such moves,
-and 11 s with 10,000. The last of those moves took 2 ms.
+and 11 s with 10,000. The last of those moves took 2 ms. Each such move also adds 110 bytes to the
+window's replies. Once one is over 1 MB, a request that repeats its `idempotency-key` gets 409
+`already_done`, and not that reply again.
 
-A batch of checks on 1,000 components from one of 10 locations took 0.06 s, and 0.4 s if it was 14
-minutes late. Other writes wait for it.
+A product can have any number of revisions that fit in memory, at 10 KB each for 100 components with
+the longest names. The 100,000th took 2 ms to save. But a report that passed all of those took 13 s,
+and one that takes over 30 s gets 504, so that's a limit of about 200,000 in a month. The largest
+page of revisions, which is 1,000 of 100 components each, is 7 MB and took 0.06 s.
 
-The largest page of revisions, which is 1,000 of 100 components each, is 7 MB and took 0.06 s.
+### Batches
+
+Other writes wait for a batch, but reads don't. These each had one check of 1,000 components.
+
+| The batch | Took |
+|-|-|
+| After a break, with 900,000 old checks to drop | 0.1 s |
+| After 375 locations had gone stale | 0.05 s |
+| On time, from one of 100 locations | 0.13 s, or 0.3 s for failures that are 10 s early |
+| Late, from one of 100, and repeating its location's last results | 0.14 s |
+| 11 minutes late, from a 60th location | 1 s |
+| 14 minutes late, from a 100th, at 3,000 checks a second | 1.8 s |
+| 14 minutes late, when every component had flapped each second since | 3.3 s |
+| From a new location, while 600 others still had a vote | 0.6 s, or 2.2 s if 8 minutes late |
+
+A location costs a batch nothing once its last check was stale by the batch's date. Until then it
+does, even if its key was revoked. But each one that has ever reported 1,000 components keeps about
+150 KB besides its checks, and adds 5 ms to the server's start.
+
+A batch is refused if the server's memory is three quarters full (507), or if it hasn't been saved
+within 15 minutes. By the last row's rate, one alone would take that long with some 100,000
+locations that all had a vote. Batches also wait for each other, so a probe has to be patient. When
+96 new locations each sent a late one at once, the last was accepted after 51 s. Any other write
+gives up after 30 s with 503, and can be sent again.
+
+The script in slow/ takes five minutes, so `stet test` leaves it out. To run it:
+
+    stet build && stet build slow/late_among_many.stet -o tmp/slow
+    cd tmp && PROGRAM=$PWD/main PORT=8081 URL=http://127.0.0.1:8081 ./slow
