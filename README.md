@@ -153,9 +153,9 @@ Proved:
   (src/state.stet). So a move can't excuse a product's outage that has begun, or a second that comes
   before the notice has passed (src/late_moves.stet). That leaves out the allowance: making one
   window shorter leaves more for another, which may then excuse more of that outage.
-- Each second in a window's `added` has the announcement that it's counted by, and the window's other
-  seconds are counted by its own (src/state.stet). That it's one stretch for each move, in order and
-  within the window, is only tested.
+- Each second in a window's `added` has the announcement that it's counted by, and the window's
+  other seconds are counted by its own (src/state.stet). That it's one stretch for each move, in
+  order and within the window, is only tested.
 - A window whose end was never moved counts by its own announcement, start and end alone
   (src/timeline.stet). That one saved by an earlier version opens as unmoved is only tested.
 - A window concerns a product if it covers one of its components at some second, and never if it was
@@ -225,7 +225,7 @@ page of revisions, which is 1,000 of 100 components each, is 7 MB and took 0.06 
 
 ### Batches
 
-Other writes wait for a batch, but reads don't. These each had one check of 1,000 components.
+Other writes wait for a batch, but reads don't. These had one check for each of 1,000 components.
 
 | The batch | Took |
 |-|-|

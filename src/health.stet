@@ -276,11 +276,6 @@ pub fn carry_on(found: [Change], later: [Change], before: Condition, from: Secon
     }
 
     invariant condition == (all.last()?.condition else before)
-    invariant dates_outages(all, before, from, end_of_time)
-    invariant every second in from..resumes {
-      recorded_at(all, before, second) == recorded_at(found, before, second)
-    }
-
     invariant if done > 0 {
       condition.health == later[done - 1].condition.health
         and every second in resumes..end_of_time {

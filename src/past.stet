@@ -69,7 +69,6 @@ pub proof fn same_revisions(
   require before.has_product(name, was), after.has_product(name, product)
   claim keeps_product(was, product, cutoff)
 
-  prove keeps_revisions(before, after, name, cutoff)
   prove every revision: Revision {
     if revision.since < cutoff {
       product.revisions.has(revision) == was.revisions.has(revision)
@@ -77,14 +76,11 @@ pub proof fn same_revisions(
   }
 
   prove product.revisions.has(was.revisions[0]) and product.created() <= was.created()
-  prove was.revisions.has(product.revisions[0])
   prove every second in was.created()..cutoff {
     revision_in_force(product, second) == revision_in_force(was, second)
   } by {
     newest_is_in_force(was, second)
     newest_is_in_force(product, second)
-    prove product.revisions.has(revision_in_force(was, second))
-    prove was.revisions.has(revision_in_force(product, second))
   }
 }
 
