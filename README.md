@@ -248,7 +248,7 @@ locations that all had a vote. Batches also wait for each other, so a probe has 
 96 new locations each sent a late one at once, the last was accepted after 51 s. Any other write
 gives up after 30 s with 503, and can be sent again.
 
-The script in slow/ takes five minutes, so `stet test` leaves it out. To run it:
+The scripts in slow/ take up to five minutes, so `stet test` leaves them out. To run one:
 
     stet build && stet build slow/late_among_many.stet -o tmp/slow
     cd tmp && PROGRAM=$PWD/main PORT=8081 URL=http://127.0.0.1:8081 ./slow
