@@ -1,9 +1,10 @@
 import tasks
-import server/scenarios { wait }
+import server/scenarios { kill, start, wait }
 import ./scene {
   add_component, go_to, holder_of, issue_probe_key, now, operator, probe, report, stamp,
   with_server,
 }
+import ./shop { april, counts, counts_at, expect_incident, open_shop, report_at, status_at }
 
 with scenarios
 
@@ -131,5 +132,64 @@ test "whatever fails while probes report at once, each acknowledged check counts
     }
 
     expect operator().get("/components/api").text_at("outage_began_at") == stamp(at)
+  })
+}
+
+test "a batch that can't be read, or is too long, is refused whole" {
+  with_server(() => {
+    paris = open_shop()
+    go_to(april + 10)
+    failure = json.encode(Sent { component: "api", at: stamp(april + 10) })
+    no_result = json.object().put("component", "api").put("at", stamp(april + 10)).finish()
+    no_time = json.encode(Sent { component: "api", at: "yesterday" })
+    for rest in [List.filled(1, no_result), [no_time], List.filled(1000, failure)] {
+      expect paris.post("/checks", "\{\"checks\":[{failure},{rest.join(",")}]}").status() == 400
+    }
+
+    expect counts_at(april + 20) == counts(up: 20)
+    expect operator().get("/products/shop/incidents").json_at("items") == "[]"
+  })
+}
+
+test "a check's time may have an offset and a fraction" {
+  with_server(() => {
+    paris = open_shop()
+    go_to(april + 60)
+    checks = [Sent { component: "api", at: "2027-04-01T02:00:10.9+02:00" }]
+    expect paris.post("/checks", json.object().put("checks", checks).finish()).int_at("accepted")
+      == 1
+    expect counts_at(april + 100) == counts(up: 10, down: 90)
+    expect operator().get("/components/api").json_at("latest_checks")
+      == `[{"location":"paris","at":"2027-04-01T00:00:10Z","passed":false}]`
+  })
+}
+
+test "a revoked key's failure keeps its vote, until a new key for that location replaces it" {
+  with_server(() => {
+    paris = open_shop()
+    issued = issue_probe_key("oslo")
+    report_at(april + 10, holder_of(issued), false)
+    go_to(april + 20)
+    expect operator().delete("/keys/{issued.text_at("id")}").status() == 204
+    report_at(april + 30, paris, true)
+    expect status_at(april + 40) == "down"
+
+    go_to(april + 50)
+    report_at(april + 50, probe("oslo"), true)
+    expect counts_at(april + 100) == counts(up: 60, down: 40)
+    expect_incident("/products/shop", began: april + 10, ended: april + 50, counts(down: 40))
+  })
+}
+
+test "a failure that's sent again once the clock is set back counts from its new arrival" {
+  with_server(() => {
+    paris = open_shop()
+    report_at(april + 120, paris, false)
+    kill()
+    go_to(april + 115)
+    start([])
+    expect report(paris, "api", false, at: april + 120).int_at("accepted") == 1
+    expect counts_at(april + 200) == counts(up: 115, down: 85)
+    expect_incident("/products/shop", began: april + 115, ended: none, counts(down: 85))
   })
 }

@@ -1,8 +1,9 @@
 import server/scenarios { count_writes_containing, kill, move_clock, start, wait }
 import ./scene {
   add_component, describe_product, go_to, holder_of, issue_customer_key, now, operator, stamp,
-  with_saved_files, with_server,
+  plan_maintenance, report, with_saved_files, with_server,
 }
+import ./shop { april, counts, counts_at, expect_incident, open_shop }
 
 with scenarios
 
@@ -93,6 +94,27 @@ test "a customer sees that a component was dropped and put back" {
 
     _ = describe_product("blog", ["db"], `"all"`)
     expect holder_of(issue_customer_key("bo", ["blog"])).get(path).status() == 404
+  })
+}
+
+test "a component's outage is a product's only while the product needs it" {
+  with_server(() => {
+    paris = open_shop()
+    _ = add_component("db", fresh_seconds: 3600)
+    _ = report(paris, "db", true)
+    go_to(april + 50)
+    _ = describe_product("shop", ["api", "db"], `"all"`)
+    go_to(april + 100)
+    _ = report(paris, "db", false)
+    go_to(april + 150)
+    _ = describe_product("shop", ["api"], `"all"`)
+    go_to(april + 200)
+    _ = describe_product("blog", ["db"], `"all"`)
+
+    expect counts_at(april + 600) == counts(up: 550, down: 50)
+    expect_incident("/products/shop", began: april + 100, ended: april + 150, counts(down: 50))
+    expect_incident("/components/db", began: april + 100, ended: none, counts(down: 500))
+    expect_incident("/products/blog", began: april + 200, ended: none, counts(down: 400))
   })
 }
 
@@ -203,5 +225,33 @@ test "a product that an earlier version saved can be revised, even in its last r
     for index, components in kept {
       expect listed.json_at("items.{index + 1}.components") == components
     }
+  })
+}
+
+// The first version that gave a revision its own row saved this, on top of before_added. It revised
+// shop and added blog at 10:02:08, revised blog a second later, and took a check at 10:02:11.
+const before_catalog: [u8] = embed "testdata/before_catalog.state"
+
+test "revisions that two earlier versions saved are one history, and their cursors still work" {
+  with_saved_files([("data/state.1", before_catalog)], () => {
+    checked = 1_799_316_131  // 2027-01-07T10:02:11Z
+    go_to(checked - 1)
+    expect describe_product("shop", ["db"], `"all"`).text_at("error") == "clock_behind"
+    go_to(checked)
+    expect describe_product("shop", ["db"], `"all"`).status() == 200
+
+    shop = operator().get("/products/shop/revisions")
+    expect shop.int_at("items.size") == 5 and shop.int_at("items.1.notice_seconds") == 5
+    for index, time in ["10:02:11", "10:02:08", "08:48:26", "08:48:25", "08:48:24"] {
+      expect shop.text_at("items.{index}.revised_at") == "2027-01-07T{time}Z"
+    }
+
+    blog = operator().get("/products/blog/revisions")
+    expect blog.int_at("items.size") == 2 and blog.int_at("items.0.allowance_seconds") == 7
+    expect blog.json_at("items.1.components") == `["api"]`
+    expect operator().get("/products?limit=1").body
+      == "\{\"items\":[{blog.json_at("items.0")}],\"next\":\"jsE0W2Jsb2c\"}"
+    expect operator().get("/products?from=jsE0W2Jsb2c").json_at("items")
+      == "[{shop.json_at("items.0")}]"
   })
 }

@@ -1,7 +1,7 @@
 // Helpers for the scenes in which products such as shop need one component, api.
 import json
 import server/scenarios { Reply, TestClient }
-import ./scene { add_component, describe_product, go_to, operator, probe, report }
+import ./scene { add_component, describe_product, go_to, operator, probe, report, stamp }
 
 pub const april = 1_806_537_600  // 2027-04-01T00:00:00Z
 pub const may = april + 30 * 86_400
@@ -21,6 +21,13 @@ pub fn set_terms(product: Str, notice: Str? = none, allowance: Str? = none) {
     | 201
 }
 
+// Adds api, which passes as April begins, and shop. Returns the probe.
+pub fn open_shop(notice: Str? = none, allowance: Str? = none) -> TestClient {
+  paris = open_api()
+  set_terms("shop", notice, allowance)
+  paris
+}
+
 pub fn report_at(second: Int, client: TestClient, passed: Bool) {
   go_to(second)
   expect report(client, "api", passed).int_at("accepted") == 1
@@ -38,4 +45,19 @@ pub fn counts(up: Int = 0, down: Int = 0, maintenance: Int = 0, unknown: Int = 0
 pub fn status_at(second: Int) -> Text {
   go_to(second)
   operator().get("/products/shop/status").text_at("status")
+}
+
+// A product's counts for the month, as of this second.
+pub fn counts_at(second: Int, product: Str = "shop") -> Text {
+  go_to(second)
+  figures(product).json_at("seconds")
+}
+
+// Expects a product or a component to have just one incident this month.
+pub fn expect_incident(path: Str, began: Int, ended: Int?, seconds: Text) {
+  listed = operator().get("{path}/incidents")
+  expect listed.int_at("items.size") == 1
+  expect listed.text_at("items.0.began_at") == stamp(began)
+  expect listed.json_at("items.0.ended_at") == json.encode(ended.map(second => stamp(second)))
+  expect listed.json_at("items.0.seconds") == seconds
 }
