@@ -105,7 +105,7 @@ server's limits. "Size", below, has those.
 saved. So if it's set back, maintenance can be announced, moved or canceled as far back as the
 newest check. That changes seconds that have really passed, but never a final month.
 
-src/timeline.stet says what each second of a product is, straight from the saved data. The monthly
+src/proofs/timeline.stet says what each second of a product is, straight from the saved data. The monthly
 figures and the incidents are proved against that. Turning any answer into a reply, with its dates,
 its `next` and its error code, is only tested.
 
@@ -124,13 +124,13 @@ Proved:
 - Given the saved history, windows and revisions, a month's four counts are exactly how many of its
   seconds were up, down, maintenance and unknown by the rules above. So no second is counted twice,
   and none is up unless the history has enough components up in it (src/replay.stet,
-  src/reports.stet). Which seconds are in the month is only tested.
+  src/routes/reports.stet). Which seconds are in the month is only tested.
 - A month never has more maintenance than the allowance that it began with, and its figures show
-  exactly what's spent and what remains (src/reports.stet). Only windows that gave the month's
-  notice can make a second maintenance (src/timeline.stet). That the terms it began with are never
+  exactly what's spent and what remains (src/routes/reports.stet). Only windows that gave the month's
+  notice can make a second maintenance (src/proofs/timeline.stet). That the terms it began with are never
   replaced is checked on every write.
 - A second that's down stays down if all the maintenance in it was announced once the product's
-  outage had begun (src/timeline.stet).
+  outage had begun (src/proofs/timeline.stet).
 - No second is maintenance while the failing components alone would leave too few. Once an outage is
   declared, its probes going silent can't excuse a second that would have spent the budget
   (src/status.stet). That leaves out the allowance, and silence that keeps an outage from being
@@ -139,30 +139,30 @@ Proved:
   lost. The remaining budget is exactly how many more can be lost with the target still met, if the
   month has no more maintenance. A window that's still to come will shrink it (src/uptime.stet).
 - Each incident has its true times and seconds, and no outage is left out. If a month's incidents
-  fit on one page, they add up to the `down` in its figures (src/incidents.stet, src/reports.stet).
+  fit on one page, they add up to the `down` in its figures (src/incidents.stet, src/routes/reports.stet).
 - No route changes what a second counts as, once it's over 15 minutes older than the clock or the
-  newest check (src/past.stet). A month's final figures are the same whenever they're shown again,
-  whatever the clock says (src/reports.stet). Its incidents can still change, since an open outage
+  newest check (src/proofs/past.stet). A month's final figures are the same whenever they're shown again,
+  whatever the clock says (src/routes/reports.stet). Its incidents can still change, since an open outage
   gets its end later.
 - Maintenance can only be announced, canceled or have its end moved, and only as of now. No route
   changes a component (src/state.stet).
 - A move succeeds just when the window isn't over, the clock isn't behind, and the new end is after
   both the start and the current second. It changes no product's status or outage in the current
-  second or an earlier one (src/maintenance.stet, src/past.stet).
+  second or an earlier one (src/routes/maintenance.stet, src/proofs/past.stet).
 - The time that a move adds is announced by that move, and the rest keeps its announcement
   (src/state.stet). So a move can't excuse a product's outage that has begun, or a second that comes
-  before the notice has passed (src/late_moves.stet). That leaves out the allowance: making one
+  before the notice has passed (src/proofs/late_moves.stet). That leaves out the allowance: making one
   window shorter leaves more for another, which may then excuse more of that outage.
 - Each second in a window's `added` has the announcement that it's counted by, and the window's
   other seconds are counted by its own (src/state.stet). That it's one stretch for each move, in
   order and within the window, is only tested.
 - A window whose end was never moved counts by its own announcement, start and end alone
-  (src/timeline.stet). That one saved by an earlier version opens as unmoved is only tested.
+  (src/proofs/timeline.stet). That one saved by an earlier version opens as unmoved is only tested.
 - A window concerns a product if it covers one of its components at some second, and never if it was
   over or canceled before that component joined (src/state.stet). That a customer's list has just
   those windows, and none from after the component left, is only tested.
 - A page of revisions has only the product's own, newest first, and following the pages reaches each
-  one once (src/products.stet). Those are all that are saved for it, and the ones that its seconds
+  one once (src/routes/products.stet). Those are all that are saved for it, and the ones that its seconds
   are counted by (src/state.stet). Finding just the latest, for the list of products or to tell
   whether a description is a repeat, is only tested.
 - Looking a product up by name succeeds just for operators and for customers whose key names it. Its
@@ -185,7 +185,7 @@ Only tested:
   but repeats its location's last result (src/effort.tests). That the built server accepts the
   largest batches, and a product's 10,000th revision (test/ and slow/).
 - That a month does become final, and that its replies stay the same through other requests,
-  restarts and a clock that's set back (src/reports.tests, src/final.tests).
+  restarts and a clock that's set back (src/routes/reports.tests, src/final.tests).
 - Who may call what, and that a customer's replies are the same whatever happens to other customers'
   products (src/access.tests). How long a reply takes isn't compared, and a window's note is shown
   to every customer whose components it covers.

@@ -8,7 +8,7 @@ import time
 import server/rules
 import server/store
 import ./health { Change, Check, Checks, Condition, Policy }
-import ./past { keeps_history }
+import ./proofs/past { keeps_history }
 import ./seconds { end_of_time, second_of, Second }
 import ./state { database, max_delay, State }
 

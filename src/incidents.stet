@@ -2,7 +2,7 @@
 import ./replay { Tally }
 import ./seconds { Second }
 import ./state { Product, State }
-import ./timeline { began_at, health_at, seconds_with }
+import ./proofs/timeline { began_at, health_at, seconds_with }
 
 // `ended` is the first second that was up again. `seconds` only counts those in the period that was
 // asked for, so a month's incidents add up to its downtime.

@@ -7,13 +7,13 @@ import server/config
 import server/http
 import server/saved_state
 import ./access
-import ./checks
-import ./components
+import ./routes/checks
+import ./routes/components
 import ./history
-import ./keys
-import ./maintenance
-import ./products
-import ./reports
+import ./routes/keys
+import ./routes/maintenance
+import ./routes/products
+import ./routes/reports
 import ./state { database }
 
 fn add_routes(edit router: http.Router<Text>) {

@@ -7,7 +7,7 @@ import ./history
 import ./seconds { end_of_time, Second }
 import ./state { Definition, Product, State, Window }
 import ./status { Part, Plan, Status }
-import ./timeline {
+import ./proofs/timeline {
   announced_for, began_at, covers, definition_at, health_at, part_at, parts_at, seconds_with,
   status_at, terms_of, unlimited_status_at,
 }

@@ -5,9 +5,9 @@ import server/saved_state { Tx }
 import server/store
 import ./health { Check, Condition, Policy }
 import ./history { has_last_checks, has_true_dates, keeps_checks }
-import ./past
+import ./proofs/past
 import ./seconds { end_of_time, Second }
-import ./timeline { announced_for }
+import ./proofs/timeline { announced_for }
 
 // Names appear in paths, and have one spelling each.
 pub type Name = Text where is_name(it), "must be 1 to 64 lowercase letters, digits, - or _"

@@ -3,9 +3,9 @@ import json { Json }
 import server/http { Request, Response, SignedIn }
 import server/rules
 import server/verbs { Verbs }
-import ./access
-import ./history { RefusedCheck, ReportedCheck }
-import ./state { database, max_delay }
+import ../access
+import ../history { RefusedCheck, ReportedCheck }
+import ../state { database, max_delay }
 
 pub fn add_routes(edit router: http.Router<Text>) {
   // A late batch can rewrite 15 minutes of each of its components' history, and may have to wait

@@ -1,9 +1,9 @@
 import server/scenarios { count_writes_containing, kill, move_clock, start, wait }
-import ./scene {
+import ../scene {
   add_component, describe_product, go_to, holder_of, issue_customer_key, now, operator, stamp,
   plan_maintenance, report, with_saved_files, with_server,
 }
-import ./shop { april, counts, counts_at, expect_incident, open_shop }
+import ../shop { april, counts, counts_at, expect_incident, open_shop }
 
 with scenarios
 
@@ -201,7 +201,7 @@ test "describing a product never saves an earlier description again" (descriptio
 
 // The last version that kept a product's revisions together saved this. shop needed api from
 // 08:48:24, both from the next second, and db from the one after.
-const before_added: [u8] = embed "testdata/before_added.state"
+const before_added: [u8] = embed "../testdata/before_added.state"
 
 test "a product that an earlier version saved can be revised, even in its last revision's second" {
   with_saved_files([("data/state.1", before_added)], () => {
@@ -230,7 +230,7 @@ test "a product that an earlier version saved can be revised, even in its last r
 
 // The first version that gave a revision its own row saved this, on top of before_added. It revised
 // shop and added blog at 10:02:08, revised blog a second later, and took a check at 10:02:11.
-const before_catalog: [u8] = embed "testdata/before_catalog.state"
+const before_catalog: [u8] = embed "../testdata/before_catalog.state"
 
 test "revisions that two earlier versions saved are one history, and their cursors still work" {
   with_saved_files([("data/state.1", before_catalog)], () => {

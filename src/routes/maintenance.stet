@@ -4,13 +4,13 @@ import json { Json }
 import time
 import server/http { Created, Reply, Request, Response, SignedIn, Staff }
 import server/verbs { Verbs }
-import ./access
+import ../access
 import ./components
-import ./late_moves
+import ../proofs/late_moves
 import ./paging { Page, WantedPage }
-import ./past
-import ./seconds { month_bounds, month_of, second_of, timestamp, Second }
-import ./state { database, Names, Note, Product, State, Window }
+import ../proofs/past
+import ../seconds { month_bounds, month_of, second_of, timestamp, Second }
+import ../state { database, Names, Note, Product, State, Window }
 
 pub fn add_routes(edit router: http.Router<Text>) {
   router.write("POST /maintenance", announce)

@@ -4,16 +4,16 @@ import json { Json }
 import time
 import server/http { Request, SignedIn, Staff }
 import server/verbs { Verbs }
-import ./access
-import ./incidents
-import ./past
+import ../access
+import ../incidents
+import ../proofs/past
 import ./paging { Page, PageSize }
-import ./replay { Tally }
-import ./seconds { month_bounds, second_of, timestamp, Second }
-import ./state { Name, database, max_delay, Percent, Product, revision_in_force, State, Target }
-import ./status { Status }
-import ./timeline
-import ./uptime { Budget }
+import ../replay { Tally }
+import ../seconds { month_bounds, second_of, timestamp, Second }
+import ../state { Name, database, max_delay, Percent, Product, revision_in_force, State, Target }
+import ../status { Status }
+import ../proofs/timeline
+import ../uptime { Budget }
 
 pub fn add_routes(edit router: http.Router<Text>) {
   router.read("GET /products/:name/status", show_status)

@@ -1,13 +1,12 @@
 // What it means for a change to leave the past alone, and why no second of it then counts
 // differently. Only claims use this.
-import ./history { History }
-import ./seconds { Second }
-import ./state { Revision, revision_in_force, Product, State, Window }
+import ../history { History }
+import ../seconds { Second }
+import ../state { Revision, revision_in_force, Product, State, Window }
+import ../status { Status }
 import ./timeline {
-  announced_for, began_at, covers, first_announced, health_at, part_at, parts_at, seconds_with,
-  status_at, terms_of, allowance_left, unlimited_status_at,
+  announced_for, began_at, part_at, parts_at, seconds_with, status_at, terms_of, allowance_left,
 }
-import ./status { Status }
 
 // Whether all that bears on the seconds before `cutoff` is the same in both states.
 pub spec fn is_kept(before: State, after: State, cutoff: Int) -> Bool {

@@ -4,12 +4,12 @@ import json { Json }
 import time
 import server/http { Request, Response, SignedIn, Staff }
 import server/verbs { Verbs }
-import ./access
+import ../access
 import ./components
-import ./past
+import ../proofs/past
 import ./paging { Page, PageSize, WantedPage }
-import ./seconds { second_of, timestamp, Second }
-import ./state {
+import ../seconds { second_of, timestamp, Second }
+import ../state {
   database, Definition, Description, Name, Names, Needs, Product, Revision, State, Target, Terms,
   TermSeconds,
 }

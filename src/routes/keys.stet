@@ -7,8 +7,8 @@ import server/auth
 import server/http { Created, Reply, Request, Response, Staff }
 import server/verbs { Verbs }
 import ./paging { Page, WantedPage }
-import ./seconds { timestamp }
-import ./state { database, Holder, IssuedKey }
+import ../seconds { timestamp }
+import ../state { database, Holder, IssuedKey }
 
 pub fn add_routes(edit router: http.Router<Text>) {
   router.write("POST /keys", issue)

@@ -4,11 +4,11 @@ import json { Json }
 import time
 import server/http { Created, Reply, Request, Response, Staff }
 import server/verbs { Verbs }
-import ./health { Freshness, Health, Policy, Quorum }
-import ./history
+import ../health { Freshness, Health, Policy, Quorum }
+import ../history
 import ./paging { Page, WantedPage }
-import ./seconds { timestamp, Second }
-import ./state { database, Component, Name, State }
+import ../seconds { timestamp, Second }
+import ../state { database, Component, Name, State }
 
 pub fn add_routes(edit router: http.Router<Text>) {
   router.write("POST /components", create)
