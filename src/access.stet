@@ -5,8 +5,10 @@ import error
 import server/auth
 import server/config
 import server/http
+import ./keys { Holder }
+import ./products { Description, Product, Revision }
 import ./seconds { Second }
-import ./state { database, Description, Holder, Product, Revision, State }
+import ./state { database, State }
 
 // A route that takes an `http.Staff` is for operators only.
 pub const operator_role = 1

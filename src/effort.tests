@@ -4,8 +4,9 @@
 import tasks
 import ./health { Freshness, Policy }
 import ./history { ReportedCheck }
+import ./products { Component }
 import ./seconds { timestamp, Second }
-import ./state { Component, State }
+import ./state { State }
 
 fn with_api(fresh_seconds: Freshness) -> State {
   var state = State {}

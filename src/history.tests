@@ -1,5 +1,5 @@
+import ./products { Component }
 import ./seconds { timestamp }
-import ./state { Component }
 
 fn with_api(quorum: health.Quorum, fresh_seconds: health.Freshness = 60) -> State {
   var state = State {}

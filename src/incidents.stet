@@ -1,8 +1,9 @@
 // Finds the outages in a product's past.
+import ./products { Product }
+import ./proofs/timeline { began_at, health_at, seconds_with }
 import ./replay { Tally }
 import ./seconds { Second }
-import ./state { Product, State }
-import ./proofs/timeline { began_at, health_at, seconds_with }
+import ./state { State }
 
 // `ended` is the first second that was up again. `seconds` only counts those in the period that was
 // asked for, so a month's incidents add up to its downtime.

@@ -7,9 +7,9 @@ import server/config
 import server/http
 import server/saved_state
 import ./access
+import ./history
 import ./routes/checks
 import ./routes/components
-import ./history
 import ./routes/keys
 import ./routes/maintenance
 import ./routes/products

@@ -4,13 +4,15 @@ part proofs/replay
 
 import ./health { Condition }
 import ./history
-import ./seconds { end_of_time, Second }
-import ./state { Definition, Product, State, Window }
-import ./status { Part, Plan, Status }
+import ./products { Definition, Product }
 import ./proofs/timeline {
   announced_for, began_at, covers, definition_at, health_at, part_at, parts_at, seconds_with,
   status_at, terms_of, unlimited_status_at,
 }
+import ./seconds { end_of_time, Second }
+import ./state { State }
+import ./status { Part, Plan, Status }
+import ./windows { Window }
 
 // Seconds that all count alike, from `from` up to but not including `to`.
 pub data Stretch { from: Second, to: Second, status: Status, outage_began: Second? }

@@ -1,6 +1,9 @@
 // These tests break each rule in `State.rules` on purpose. The routes never do, so nothing else
 // would notice if a rule were weakened.
 
+import ./health { Policy }
+import ./products { Definition, Terms }
+
 const now = 10_000
 
 fn description() -> Description {

@@ -1,7 +1,7 @@
 // The figures that customers are owed. Maintenance is left out of them, unknown time counts against
 // us as downtime does, and rounding is never in our favor.
+import ./products { Percent, Target, Terms }
 import ./replay { Tally }
-import ./state { Percent, Target, Terms }
 
 // 100%, in a Percent's units.
 const whole = 1_000_000

@@ -1,8 +1,11 @@
 // Helpers that build a State directly, with no server.
 import ./health { Policy }
 import ./history { ReportedCheck }
+import ./names { Names }
+import ./products { Component, Definition, Needs, Product, Revision }
 import ./seconds { timestamp, Second }
-import ./state { Component, Definition, Names, Needs, Product, Revision, State, Window }
+import ./state { State }
+import ./windows { Window }
 
 // Has components a, b and c. One location decides for each, and its checks are fresh for an hour.
 pub fn three_components() -> State {

@@ -8,8 +8,10 @@ import server/rules
 import server/saved_state
 import /src/health { Freshness, Policy }
 import /src/history { ReportedCheck }
+import /src/names { Name }
+import /src/products { Component }
 import /src/seconds { timestamp, Second }
-import /src/state { database, Component, Name, State }
+import /src/state { database, State }
 import ./built { Check }
 
 pub const component_count = 1000

@@ -6,8 +6,10 @@ import web
 import server/rules
 import server/saved_state
 import /src/health { Policy }
+import /src/names { Names }
+import /src/products { Component, Definition, Description, Needs, Product, Terms }
 import /src/seconds { timestamp, Second }
-import /src/state { database, Component, Definition, Description, Names, Needs, Product, Terms }
+import /src/state { database }
 import ./built
 import ./large { StoppedClock }
 

@@ -3,7 +3,7 @@ import exec
 import json { Json }
 import time
 import web
-import ./built { Check, start }
+import ./built { start, Check }
 
 data Status is Json { status: Text }
 data Component is Json { outage_began_at: time.Timestamp? }

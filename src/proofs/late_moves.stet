@@ -1,8 +1,10 @@
 // What it means for a move of a window's end to excuse nothing that it came too late for, and why
 // none does. Only claims use this.
+import ../products { Product }
 import ../seconds { Second }
-import ../state { Product, State, Window }
+import ../state { State }
 import ../status { came_in_time, is_failing }
+import ../windows { Window }
 import ./timeline { announced_for, began_at, parts_at, unlimited_status_at }
 
 // Whether news at `now` is too late for a second. It is if the product's outage had begun, or if

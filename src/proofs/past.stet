@@ -1,11 +1,13 @@
 // What it means for a change to leave the past alone, and why no second of it then counts
 // differently. Only claims use this.
 import ../history { History }
+import ../products { revision_in_force, Product, Revision }
 import ../seconds { Second }
-import ../state { Revision, revision_in_force, Product, State, Window }
+import ../state { State }
 import ../status { Status }
+import ../windows { Window }
 import ./timeline {
-  announced_for, began_at, part_at, parts_at, seconds_with, status_at, terms_of, allowance_left,
+  allowance_left, announced_for, began_at, part_at, parts_at, seconds_with, status_at, terms_of,
 }
 
 // Whether all that bears on the seconds before `cutoff` is the same in both states.

@@ -1,10 +1,12 @@
 // What each second of a product counts as, read straight from the saved data. This is the meaning
 // that the reports are proved to have. Only claims use it, so it's slow and plain.
 import ../health { outage_at, Health }
-import ../status { came_in_time, is_failing, Part, Status }
-import ../seconds { Second }
 import ../history { saved_at }
-import ../state { revision_in_force, Definition, Product, State, Terms, Window }
+import ../products { revision_in_force, Definition, Product, Terms }
+import ../seconds { Second }
+import ../state { State }
+import ../status { came_in_time, is_failing, Part, Status }
+import ../windows { Window }
 
 // When one of a window's seconds was announced, which is later if a move of its end added it.
 pub spec fn announced_for(window: Window, second: Int) -> Second {

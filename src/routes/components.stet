@@ -6,9 +6,11 @@ import server/http { Created, Reply, Request, Response, Staff }
 import server/verbs { Verbs }
 import ../health { Freshness, Health, Policy, Quorum }
 import ../history
-import ./paging { Page, WantedPage }
+import ../names { Name }
+import ../products { Component }
 import ../seconds { timestamp, Second }
-import ../state { database, Component, Name, State }
+import ../state { database, State }
+import ./paging { Page, WantedPage }
 
 pub fn add_routes(edit router: http.Router<Text>) {
   router.write("POST /components", create)

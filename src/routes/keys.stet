@@ -6,9 +6,10 @@ import time
 import server/auth
 import server/http { Created, Reply, Request, Response, Staff }
 import server/verbs { Verbs }
-import ./paging { Page, WantedPage }
+import ../keys { Holder, IssuedKey }
 import ../seconds { timestamp }
-import ../state { database, Holder, IssuedKey }
+import ../state { database }
+import ./paging { Page, WantedPage }
 
 pub fn add_routes(edit router: http.Router<Text>) {
   router.write("POST /keys", issue)

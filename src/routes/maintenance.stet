@@ -5,12 +5,15 @@ import time
 import server/http { Created, Reply, Request, Response, SignedIn, Staff }
 import server/verbs { Verbs }
 import ../access
-import ./components
+import ../names { Names }
+import ../products { Product }
 import ../proofs/late_moves
-import ./paging { Page, WantedPage }
 import ../proofs/past
 import ../seconds { month_bounds, month_of, second_of, timestamp, Second }
-import ../state { database, Names, Note, Product, State, Window }
+import ../state { database, State }
+import ../windows { Note, Window }
+import ./components
+import ./paging { Page, WantedPage }
 
 pub fn add_routes(edit router: http.Router<Text>) {
   router.write("POST /maintenance", announce)

@@ -5,14 +5,13 @@ import time
 import server/http { Request, Response, SignedIn, Staff }
 import server/verbs { Verbs }
 import ../access
-import ./components
+import ../names { Name, Names }
+import ../products { Definition, Description, Needs, Product, Revision, Target, TermSeconds, Terms }
 import ../proofs/past
-import ./paging { Page, PageSize, WantedPage }
 import ../seconds { second_of, timestamp, Second }
-import ../state {
-  database, Definition, Description, Name, Names, Needs, Product, Revision, State, Target, Terms,
-  TermSeconds,
-}
+import ../state { database, State }
+import ./components
+import ./paging { Page, PageSize, WantedPage }
 
 pub fn add_routes(edit router: http.Router<Text>) {
   router.write("PUT /products/:name", describe)

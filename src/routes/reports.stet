@@ -6,14 +6,16 @@ import server/http { Request, SignedIn, Staff }
 import server/verbs { Verbs }
 import ../access
 import ../incidents
+import ../names { Name }
+import ../products { revision_in_force, Percent, Product, Target }
 import ../proofs/past
-import ./paging { Page, PageSize }
+import ../proofs/timeline
 import ../replay { Tally }
 import ../seconds { month_bounds, second_of, timestamp, Second }
-import ../state { Name, database, max_delay, Percent, Product, revision_in_force, State, Target }
+import ../state { database, max_delay, State }
 import ../status { Status }
-import ../proofs/timeline
 import ../uptime { Budget }
+import ./paging { Page, PageSize }
 
 pub fn add_routes(edit router: http.Router<Text>) {
   router.read("GET /products/:name/status", show_status)

@@ -1,0 +1,106 @@
+// Maintenance windows, and the time that moves add to them.
+import server/store
+import ./names { Name, Names }
+import ./products { revision_in_force, Product }
+import ./proofs/timeline { announced_for }
+import ./seconds { Second }
+
+pub type Note = Text where it.size <= 2000
+
+// Time that was added to a window by moving its end. It runs from the second `starts` until the
+// next extension does, or the window ends.
+pub data Extension { announced: Second, starts: Second }
+
+pub type Extensions = List<Extension>
+  where every i in 1..it.size { it[i - 1].starts < it[i].starts }
+
+// Announced maintenance, from the second `starts` up to but not including `ends`.
+pub data Window {
+  components: Names,
+  note: Note,
+  announced: Second,
+  starts: Second,
+  ends: Second,
+  canceled: Second? = none,
+  extensions: Extensions = [],
+} where announced <= starts < ends
+
+// When it really ends. That's before `starts` if it was canceled ahead of time.
+pub fn Window.until(self) -> Second { @canceled else @ends }
+
+pub fn Window.gave_notice(self, notice: Int) -> Bool { @starts - @announced >= notice }
+
+// Any time that this adds is announced `now`, so that it can't excuse an outage that has begun.
+pub fn Window.with_end(self, ends: Second, now: Second) -> Window {
+  require @starts < ends
+  claim result == Window { ..self, ends, extensions: result.extensions }
+  claim every second in @starts..ends {
+    announced_for(result, second) == if second < @ends { announced_for(self, second) } else { now }
+  }
+
+  added_from = min(@ends, ends)
+  kept = @extensions[..@extensions.partition_point(extension => extension.starts < added_from)]
+  if ends <= @ends { return Window { ..self, ends, extensions: kept } }
+  Window { ..self, ends, extensions: kept + [Extension { announced: now, starts: added_from }] }
+}
+
+// The seconds from `starts` up to but not including `ends`, which one move added to a window.
+pub data Added { announced: Second, starts: Second, ends: Second }
+
+// What moves have added and not taken off again, oldest first. Canceling makes no difference.
+pub fn Window.added(self) -> List<Added> {
+  // Each second is shown with the announcement that it's counted by.
+  claim every stretch in result {
+    every second in stretch.starts..stretch.ends {
+      announced_for(self, second) == stretch.announced
+    }
+  }
+
+  claim every second in @starts..@ends {
+    announced_for(self, second) == @announced
+      or any stretch in result { stretch.starts <= second < stretch.ends }
+  }
+
+  List.filled_by(@extensions.size, index => {
+    Extension { announced, starts } = @extensions[index]
+    Added { announced, starts, ends: @extensions.get(index + 1)?.starts else @ends }
+  })
+}
+
+// Whether this component was one of the product's during the window, or when it was canceled.
+pub fn Window.concerns(self, product: Product, component: Name) -> Bool {
+  // Nobody reads about work that was over, or called off, before the component was theirs.
+  claim if result {
+    any revision in product.revisions {
+      revision.definition.components.has(component) and revision.since <= (@canceled else @ends)
+    }
+  }
+
+  // It's never hidden from a product whose seconds it could excuse.
+  claim every second in max(@starts, product.created())..(@canceled else @ends) {
+    if revision_in_force(product, second).definition.components.has(component) { result }
+  }
+
+  last = @canceled else (@ends - 1)
+  first = min(@starts, last)
+  from = max(product.revisions.partition_point(revision => revision.since <= first) - 1, 0)
+  to = product.revisions.partition_point(revision => revision.since <= last)
+  in_force = product.revisions[from..to]
+  prove every second in max(first, product.created())..=last {
+    any revision in in_force { revision == revision_in_force(product, second) }
+  } by {
+    index = product.revisions.partition_point(revision => revision.since <= second) - 1
+    prove product.revisions[index] == revision_in_force(product, second)
+    prove from <= index < to
+  }
+
+  in_force.any(revision => revision.definition.components.has(component))
+}
+
+// A proof can't follow a range of an index that has several keys for a row, so this isn't by
+// component too.
+pub data WindowIndexes { ending: store.Index<Second> }
+
+pub WindowIndexes is store.Indexes<Text, Window> {
+  fn add_keys(edit self, _id: Text, window: Window) { @ending.add(window.until()) }
+}
