@@ -1,4 +1,6 @@
 // Components, and the products that are made of them. A product is a list of revisions.
+part proofs/products
+
 import ./health { Policy }
 import ./names { Name, Names }
 import ./seconds { Second }
@@ -32,22 +34,14 @@ pub type TermSeconds = Int where 0 <= it <= 2_678_400
 // `allowance`, there's no limit.
 pub data Terms { notice: TermSeconds = 0, allowance: TermSeconds? = none }
 
-// What a product is from the second `since` until its next revision. The definition is shared,
-// since looking a product up would otherwise copy every name that it has ever had.
-pub data Revision {
-  since: Second,
-  definition: Frozen<Definition>,
-  target: Target,
-  terms: Terms = Terms {},
-}
-
-// A revision as it's saved, under its `since`.
+// The definition is shared, since looking a product up would otherwise copy every name that it has
+// ever had.
 pub data Description { definition: Frozen<Definition>, target: Target, terms: Terms }
 
-pub fn Description.as_of(self, since: Second) -> Revision {
-  Revision { since, definition: @definition, target: @target, terms: @terms }
-}
+// What a product is from the second `since` until its next revision.
+pub data Revision { since: Second, description: Description }
 
+// All of a product's revisions, oldest first.
 pub data Product { revisions: List<Revision> }
   where revisions.size >= 1,
     every i in 1..revisions.size { revisions[i - 1].since < revisions[i].since }
@@ -55,13 +49,6 @@ pub data Product { revisions: List<Revision> }
 pub fn Product.created(self) -> Second { @revisions[0].since }
 
 pub fn Product.latest(self) -> Revision { @revisions[@revisions.size - 1] }
-
-pub fn Product.revisions_before(self, second: Second) -> List<Revision> {
-  claim result.size <= @revisions.size and result == @revisions[..result.size]
-  claim every i in 0..@revisions.size { (i < result.size) == (@revisions[i].since < second) }
-
-  @revisions[..@revisions.partition_point(revision => revision.since < second)]
-}
 
 pub spec fn revision_in_force(product: Product, second: Int) -> Revision {
   product.revisions.last_where(revision => revision.since <= second) else product.revisions[0]
@@ -76,7 +63,9 @@ pub fn Product.revision_at(self, second: Second) -> Revision {
 
 // A month keeps the terms that it began with. Here and elsewhere, `month_start` is the first second
 // of a month in which the product existed.
-pub fn Product.terms(self, month_start: Second) -> Terms { @revision_at(month_start).terms }
+pub fn Product.terms(self, month_start: Second) -> Terms {
+  @revision_at(month_start).description.terms
+}
 
 // When the first revision after `second` takes over.
 pub fn Product.next_revision(self, second: Second) -> Second {
@@ -90,5 +79,6 @@ pub fn Product.next_revision(self, second: Second) -> Second {
 // A component's outages are those of a product that needs it alone.
 pub fn Component.as_product(self, name: Name) -> Product {
   definition = Frozen.of(Definition { components: [name], needs: :all })
-  Product { revisions: [Revision { since: @created, definition, target: 100 }] }
+  description = Description { definition, target: 100, terms: Terms {} }
+  Product { revisions: [Revision { since: @created, description }] }
 }

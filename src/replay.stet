@@ -79,7 +79,7 @@ fn before_any_outage(state: State, product: Product, from: Second) -> Second {
 fn was_up(state: State, product: Product, second: Second) -> Bool {
   claim result == (health_at(state, product, second) is :up)
 
-  definition = product.revision_at(second).definition
+  definition = product.revision_at(second).description.definition
   parts = definition.components.map(name => {
     Part { condition: history.condition_at(state, name, second), announced: none }
   })
@@ -151,7 +151,7 @@ fn Replay.advance(
 
   from = @second
   if from >= @revision_ends {
-    @follow(state, product.revision_at(from).definition)
+    @follow(state, product.revision_at(from).description.definition)
     @revision_ends = product.next_revision(from)
   }
 

@@ -2,10 +2,11 @@
 import error
 import server/saved_state { Tx }
 import server/store
+import ./catalog { Catalog }
 import ./health { Check, Condition }
 import ./history { has_last_checks, has_true_dates, keeps_checks }
 import ./keys { IssuedKey, KeyIndexes }
-import ./products { Component, Description, Product, Revision }
+import ./products { Component }
 import ./proofs/past
 import ./seconds { Second }
 import ./windows { Window, WindowIndexes }
@@ -21,17 +22,12 @@ LastCheckIndexes is store.Indexes<(Text, Text), Check> {
 
 pub type State {
   // by id
-  pub keys: store.Table<Text, IssuedKey, store.InMemory, KeyIndexes> = store.Table(),
-  pub components: store.Table<Text, Component> = store.Table(),  // by name
-  // by id
-  pub windows: store.Table<Text, Window, store.InMemory, WindowIndexes> = store.Table(),
+  pub keys: store.Table<Text, IssuedKey, store.InMemory, KeyIndexes> = store.Table(),     // by id
+  pub components: store.Table<Text, Component> = store.Table(),                           // by name
+  pub windows: store.Table<Text, Window, store.InMemory, WindowIndexes> = store.Table(),  // by id
 
-  // Each product as it was first described, by name. One that an earlier version saved also has the
-  // revisions that it had by then. Use `product` to read one.
-  pub products: store.Table<Text, Product> = store.Table(),
-
-  // Each later description, by product and time.
-  pub revisions: store.Table<(Text, Second), Description> = store.Table(),
+  // Each product's revisions.
+  pub catalog: Catalog = Catalog.new(),
 
   // Whether each recent check passed, by component, location and time.
   pub checks: store.Table<(Text, Text, Second), Bool> = store.Table(),
@@ -48,69 +44,7 @@ pub type State {
   pub newest_check: Second = 0,
 }
 
-pub State is store.Tables
-
-// Whether this is one of the named product's revisions. A later description from the same second
-// replaces one that's in `products`.
-pub spec fn State.has_revision(self, name: Str, revision: Revision) -> Bool {
-  if @revisions.row((name, revision.since)) is some(description) {
-    return revision == description.as_of(revision.since)
-  }
-
-  @products.row(name) is some(first) and first.revisions.has(revision) and every at: Second {
-    if at < revision.since { @revisions.row((name, at)) is none }
-  }
-}
-
-// Whether the product has all of the named one's revisions, and no others.
-pub spec fn State.has_product(self, name: Str, product: Product) -> Bool {
-  @products.row(name) is not none and every revision: Revision {
-    product.revisions.has(revision) == @has_revision(name, revision)
-  }
-}
-
-pub fn State.product(self, name: Str) -> Product? {
-  claim if result is some(product) {
-    @has_product(name, product)
-  } else {
-    @products.row(name) is none
-  }
-
-  first = try @products.get(name)
-  later = @later_revisions(name)
-  next = later.first() else return first
-  earlier = first.revisions_before(next.since)
-  prove every revision in earlier { @has_revision(name, revision) }
-  prove every revision in later { @has_revision(name, revision) }
-  prove every revision: Revision {
-    if @has_revision(name, revision) { earlier.has(revision) or later.has(revision) }
-  }
-
-  Product { revisions: earlier + later }
-}
-
-fn State.later_revisions(self, name: Str) -> List<Revision> {
-  claim every i in 1..result.size { result[i - 1].since < result[i].since }
-  claim every revision in result {
-    @revisions.row((name, revision.since)) is some(description)
-      and revision == description.as_of(revision.since)
-  }
-
-  claim every since: Second {
-    if @revisions.row((name, since)) is some(description) { result.has(description.as_of(since)) }
-  }
-
-  rows = @revisions.all().under(name).to_list()
-  rows.map((((_, since), description)) => description.as_of(since))
-}
-
-// A product's current description, without reading the others.
-pub fn State.latest_revision(self, name: Str) -> Revision? {
-  first = try @products.read(name, product => product.latest())
-  [((_, since), description)] =
-    @revisions.all().under(name).reversed().limit(1).to_list() else return first
-  description.as_of(since)
-}
+pub State is store.Tables { catalog as store.flat }
 
 // The time is at least this, even if the clock says `now` because it has been set back.
 pub fn State.present(self, now: Second) -> Second { max(now, @newest_check) }
@@ -140,8 +74,7 @@ pub State is saved_state.Stored {
     State {
       keys: _,
       components,
-      products,
-      revisions,
+      catalog,
       windows,
       checks: _,
       last_checks: _,
@@ -159,11 +92,11 @@ pub State is saved_state.Stored {
     kept_components = tx.keeps_rule("a component is never changed or removed", are_components_fixed)
     proved require kept_components
 
-    is_past_kept = products.all_changes(before.products, (_, old_product, new_product) => {
-      old_product is none and new_product is some(product) and product.created() >= present
-    }) and revisions.all_changes(before.revisions, ((_, since), _, _) => since >= present)
-
-    tx.guard_rule("a product is never removed, and its past is never revised", is_past_kept)
+    kept_products = tx.keeps_rule(
+      "a product is never removed, and its past is never revised",
+      catalog.only_changed_from(before.catalog, present),
+    )
+    proved require kept_products
 
     are_windows_honest = windows.all_changes(before.windows, (_, old_window, new_window) => {
       window = new_window else return false

@@ -1,42 +1,8 @@
 // These tests break each rule in `State.rules` on purpose. The routes never do, so nothing else
 // would notice if a rule were weakened.
 
-import ./health { Policy }
-import ./products { Definition, Terms }
-
-const now = 10_000
-
-fn description() -> Description {
-  definition = Frozen.of(Definition { components: ["api"], needs: :all })
-  Description { definition, target: 99, terms: Terms {} }
-}
-
-fn revised_at(times: List<Second>) -> Product {
-  Product { revisions: times.map(since => description().as_of(since)) }
-}
-
-fn announced_at(second: Second) -> Window {
-  Window { components: ["api"], note: "", announced: second, starts: second, ends: now + 60 }
-}
-
-fn sample() -> State {
-  var state = State {}
-  policy = Policy { quorum: 1, fresh_seconds: 60 }
-  state.components.insert("api", Component { policy, created: 0 })
-  state.products.insert("shop", revised_at([0]))
-  state.revisions.insert(("shop", 5), description())
-  state.windows.insert("w", announced_at(0))
-  state.history.insert(("api", 0), Condition { health: :down, outage_began: 0 })
-  state
-}
-
-fn is_allowed(make_edit: fn(edit State)) -> Bool {
-  before = sample()
-  var after = copy before, tx = saved_state.fake_tx("olga", Moment.from_seconds(now))
-  make_edit(edit after)
-  saved_state.run_rules(before, after, edit tx)
-  tx.broken_rule is none
-}
+import ./edits { announced_at, is_allowed, now, sample }
+import ./world { revision }
 
 test "a component is never changed or removed" {
   expect not is_allowed(state => state.components.remove("api"))
@@ -47,17 +13,6 @@ test "history is final once it's too late for checks" {
   expect is_allowed(state => state.history.put(("api", now - 900), Condition { health: :up }))
   expect not is_allowed(state => state.history.put(("api", now - 901), Condition { health: :up }))
   expect not is_allowed(state => state.history.remove(("api", 0)))
-}
-
-test "a product is never removed, and its past is never revised" {
-  expect is_allowed(state => state.revisions.put(("shop", now), description()))
-  expect not is_allowed(state => state.revisions.put(("shop", now - 1), description()))
-  expect not is_allowed(state => state.revisions.remove(("shop", 5)))
-  expect is_allowed(state => state.products.put("blog", revised_at([now])))
-  expect not is_allowed(state => state.products.put("shop", revised_at([0, now - 1])))
-  expect not is_allowed(state => state.products.put("shop", revised_at([now])))
-  expect not is_allowed(state => state.products.put("blog", revised_at([now - 1])))
-  expect not is_allowed(state => state.products.remove("shop"))
 }
 
 test "maintenance is only announced, moved or canceled as of now" {
@@ -112,7 +67,7 @@ test "a clock that's behind the newest check doesn't reopen the past" {
     state.newest_check = now + 1
     match each(0..4) {
       0 => _ = state.windows.update("w", it => it.canceled = now)
-      1 => state.revisions.put(("shop", now), description())
+      1 => state.catalog.add("shop", revision(now, :all, ["api"]))
       2 => state.windows.put("w", announced_at(0).with_end(now + 90, now))
       else => state.history.put(("api", now - 900), Condition { health: :up })
     }

@@ -72,13 +72,16 @@ pub fn Window.concerns(self, product: Product, component: Name) -> Bool {
   // Nobody reads about work that was over, or called off, before the component was theirs.
   claim if result {
     any revision in product.revisions {
-      revision.definition.components.has(component) and revision.since <= (@canceled else @ends)
+      revision.description.definition.components.has(component)
+        and revision.since <= (@canceled else @ends)
     }
   }
 
   // It's never hidden from a product whose seconds it could excuse.
   claim every second in max(@starts, product.created())..(@canceled else @ends) {
-    if revision_in_force(product, second).definition.components.has(component) { result }
+    if revision_in_force(product, second).description.definition.components.has(component) {
+      result
+    }
   }
 
   last = @canceled else (@ends - 1)
@@ -94,7 +97,7 @@ pub fn Window.concerns(self, product: Product, component: Name) -> Bool {
     prove from <= index < to
   }
 
-  in_force.any(revision => revision.definition.components.has(component))
+  in_force.any(revision => revision.description.definition.components.has(component))
 }
 
 // A proof can't follow a range of an index that has several keys for a row, so this isn't by

@@ -2,7 +2,7 @@
 import ./health { Policy }
 import ./history { ReportedCheck }
 import ./names { Names }
-import ./products { Component, Definition, Needs, Product, Revision }
+import ./products { Component, Definition, Description, Needs, Product, Revision, Terms }
 import ./seconds { timestamp, Second }
 import ./state { State }
 import ./windows { Window }
@@ -19,7 +19,8 @@ pub fn three_components() -> State {
 }
 
 pub fn revision(since: Second, needs: Needs, components: Names) -> Revision {
-  Revision { since, definition: Frozen.of(Definition { components, needs }), target: 99 }
+  definition = Frozen.of(Definition { components, needs })
+  Revision { since, description: Description { definition, target: 99, terms: Terms {} } }
 }
 
 pub fn needing(needs: Needs, components: Names) -> Product {

@@ -34,10 +34,11 @@ pub data Batch { location: Text, at: Second, passed: Bool = true }
 pub fn save_past(created: Second, fresh_seconds: Freshness, batches: [Batch]) {
   io.remove_tree("data")
   with Clock = StoppedClock { second: created }, saved_state.Store = database.open() {
-    database.change(rules.no_caller(), (state, _) => {
-      component = Component { policy: Policy { quorum: 1, fresh_seconds }, created }
+    database.change(rules.no_caller(), (state, tx) => {
+      now = state.present(tx.now.seconds())  // It's `created`, but a proof doesn't know that.
+      component = Component { policy: Policy { quorum: 1, fresh_seconds }, created: now }
       for index in 0..component_count { state.components.insert(name_of(index), component) }
-      state.products.insert("shop", component.as_product(name_of(0)))
+      state.catalog.add_whole("shop", component.as_product(name_of(0)))
     })
 
     // It's quicker to save several at once.

@@ -7,7 +7,7 @@ import server/rules
 import server/saved_state
 import /src/health { Policy }
 import /src/names { Names }
-import /src/products { Component, Definition, Description, Needs, Product, Terms }
+import /src/products { Component, Definition, Description, Needs, Product, Revision, Terms }
 import /src/seconds { timestamp, Second }
 import /src/state { database }
 import ./built
@@ -34,12 +34,15 @@ fn save_revisions(components: Names, created: Second, together: Size) {
     database.change(rules.no_caller(), (state, tx) => {
       component = Component { policy: Policy { quorum: 1, fresh_seconds: 60 }, created }
       for name in components { state.components.insert(name, component) }
-      revisions = List.filled_by(together, turn => descriptions[turn].as_of(created + turn))
-      state.products.insert("shop", Product { revisions })
 
       now = state.present(tx.now.seconds())  // It's `created`, but a proof doesn't know that.
+      revisions = List.filled_by(together, turn => {
+        Revision { since: now + turn, description: descriptions[turn] }
+      })
+
+      state.catalog.add_whole("shop", Product { revisions })
       for turn in together..earlier {
-        state.revisions.insert(("shop", now + turn), descriptions[turn])
+        state.catalog.add("shop", Revision { since: now + turn, description: descriptions[turn] })
       }
     })
 

@@ -1,5 +1,6 @@
 // What it means for a change to leave the past alone, and why no second of it then counts
 // differently. Only claims use this.
+import ../catalog { Catalog }
 import ../history { History }
 import ../products { revision_in_force, Product, Revision }
 import ../seconds { Second }
@@ -16,16 +17,15 @@ pub spec fn is_kept(before: State, after: State, cutoff: Int) -> Bool {
     and (every id: Text {
       keeps_window(before.windows.row(id), after.windows.row(id), cutoff)
     })
-    and every name: Text { keeps_revisions(before, after, name, cutoff) }
+    and every name: Text { keeps_revisions(before.catalog, after.catalog, name, cutoff) }
 }
 
-spec fn keeps_revisions(before: State, after: State, name: Str, cutoff: Int) -> Bool {
-  (if before.products.row(name) is some(first) { after.products.row(name) == first })
-    and every since: Second {
-      if since < cutoff {
-        after.revisions.row((name, since)) == before.revisions.row((name, since))
-      }
+spec fn keeps_revisions(before: Catalog, after: Catalog, name: Str, cutoff: Int) -> Bool {
+  (if before.has(name) { after.has(name) }) and every revision: Revision {
+    if revision.since < cutoff {
+      after.has_revision(name, revision) == before.has_revision(name, revision)
     }
+  }
 }
 
 pub spec fn keeps_history(before: History, after: History, cutoff: Int) -> Bool {
@@ -67,7 +67,7 @@ pub proof fn same_revisions(
   cutoff: Int,
 ) {
   require is_kept(before, after, cutoff), was.created() < cutoff
-  require before.has_product(name, was), after.has_product(name, product)
+  require before.catalog.has_product(name, was), after.catalog.has_product(name, product)
   claim keeps_product(was, product, cutoff)
 
   prove every revision: Revision {
@@ -80,19 +80,8 @@ pub proof fn same_revisions(
   prove every second in was.created()..cutoff {
     revision_in_force(product, second) == revision_in_force(was, second)
   } by {
-    newest_is_in_force(was, second)
-    newest_is_in_force(product, second)
-  }
-}
-
-proof fn newest_is_in_force(product: Product, second: Int) {
-  spec in_force = revision_in_force(product, second)
-
-  require product.created() <= second
-
-  claim product.revisions.has(in_force) and in_force.since <= second
-  claim every revision in product.revisions {
-    if revision.since <= second { revision.since < in_force.since or revision == in_force }
+    products.newest_is_in_force(was, second)
+    products.newest_is_in_force(product, second)
   }
 }
 

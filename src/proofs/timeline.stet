@@ -92,7 +92,7 @@ pub spec fn part_at(state: State, component: Str, notice: Int, second: Int) -> P
 
 pub spec fn definition_at(product: Product, second: Int) -> Definition {
   opaque
-  revision_in_force(product, second).definition
+  revision_in_force(product, second).description.definition
 }
 
 pub spec fn parts_at(state: State, product: Product, notice: Int, second: Int) -> List<Part> {
@@ -143,7 +143,7 @@ pub spec fn began_at(state: State, product: Product, second: Int) -> Int? {
 
 pub spec fn terms_of(product: Product, month_start: Int) -> Terms {
   opaque
-  revision_in_force(product, month_start).terms
+  revision_in_force(product, month_start).description.terms
 }
 
 // What a second is by the terms of the month that starts at `month_start`.
@@ -351,7 +351,7 @@ pub proof fn maintenance_is_what_was_spent(
 ) {
   require month_start <= to
   decreases to - month_start
-  claim if revision_in_force(product, month_start).terms.allowance is some(total) {
+  claim if revision_in_force(product, month_start).description.terms.allowance is some(total) {
     allowance_left(state, product, month_start, to)
       == total - seconds_with(state, product, month_start, :maintenance, month_start, to)
   }
@@ -392,7 +392,7 @@ pub proof fn short_notice_excuses_nothing(
   month_start: Int,
   second: Int,
 ) {
-  spec notice = revision_in_force(product, month_start).terms.notice
+  spec notice = revision_in_force(product, month_start).description.terms.notice
   spec components = definition_at(product, second).components
   claim if status_at(state, product, month_start, second) is :maintenance {
     components.count(name => had_notice(state, product, name, notice, second))

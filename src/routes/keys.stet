@@ -27,7 +27,7 @@ fn issue(operator: Staff<Text>, request: Request, holder: Holder) -> Response {
   token = auth.new_token()
   response = database.write(request, operator, (state, tx) => {
     if holder is :customer(customer)
-        and not customer.products.all(name => state.products.has(name)) {
+        and not customer.products.all(name => state.catalog.has(name)) {
       fail error.with_field(error.bad_request("names one that doesn't exist"), "products")
     }
 

@@ -33,13 +33,14 @@ data ProductView {
 ProductView is Json { writes_null = true }
 
 fn view(name: Str, revision: Revision) -> ProductView {
+  Description { definition, target, terms } = revision.description
   ProductView {
     name,
-    components: revision.definition.components,
-    needs: revision.definition.needs,
-    target_percent: revision.target,
-    notice_seconds: revision.terms.notice,
-    allowance_seconds: revision.terms.allowance,
+    components: definition.components,
+    needs: definition.needs,
+    target_percent: target,
+    notice_seconds: terms.notice,
+    allowance_seconds: terms.allowance,
     revised_at: timestamp(revision.since),
   }
 }
@@ -64,7 +65,7 @@ fn describe(operator: Staff<Text>, request: Request, name: Name, new: NewDescrip
     definition = Frozen.of(Definition { components: new.components, needs: new.needs })
     terms = Terms { notice: new.notice_seconds else 0, allowance: new.allowance_seconds }
     description = Description { definition, target: new.target_percent, terms }
-    status: u16 = if state.products.has(name) { 200 } else { 201 }
+    status: u16 = if state.catalog.has(name) { 200 } else { 201 }
     http.json_of(status, view(name, save(edit state, name, description, tx.now.seconds())))
   })
 }
@@ -72,33 +73,28 @@ fn describe(operator: Staff<Text>, request: Request, name: Name, new: NewDescrip
 // Returns the revision that's then the latest.
 fn save(edit state: State, name: Str, description: Description, now: Second) -> Revision {
   claim past.is_kept(old state, state, now)
-  claim if succeeds { result == description.as_of(result.since) }
-  claim if succeeds and (old state).products.row(name) is not none {
-    state.has_revision(name, result)
-  }
+  claim if succeeds { result.description == description }
+  claim if succeeds and (old state).catalog.has(name) { state.catalog.has_revision(name, result) }
 
-  revision = description.as_of(now)
-  latest = state.latest_revision(name) else {
-    state.products.insert(name, Product { revisions: [revision] })
-    return revision
-  }
-
-  if latest == description.as_of(latest.since) { return latest }
-  if latest.since > now {
-    fail error.conflict("The server's clock is behind the last revision.", code: "clock_behind")
+  if state.catalog.latest(name) is some(latest) {
+    if latest.description == description { return latest }
+    if latest.since > now {
+      fail error.conflict("The server's clock is behind the last revision.", code: "clock_behind")
+    }
   }
 
   // One from earlier in this second hasn't counted yet, and is replaced.
-  state.revisions.put((name, now), description)
+  revision = Revision { since: now, description }
+  state.catalog.add(name, revision)
   revision
 }
 
 fn list(caller: SignedIn<Text>, request: Request, wanted: WantedPage) -> Page<ProductView> {
   database.read(request, state => {
     viewer = access.viewer(state, caller)
-    page = state.products.all().page(wanted.from, wanted.limit, (name, _) => {
+    page = state.catalog.page(wanted.from, wanted.limit, name => {
       if not viewer.may_see(name) { return none }
-      state.latest_revision(name).map(latest => view(name, latest))
+      state.catalog.latest(name).map(latest => view(name, latest))
     })
 
     Page { items: page.items, next: page.next }

@@ -92,8 +92,9 @@ fn month_figures(
     if period_of(state, product, month, now) returns period {
       result.seconds.counts(state, product, period.from, period.from, period.to)
         and result.availability_percent == uptime.availability(result.seconds)
-        and result.target_percent == revision_in_force(product, period.from).target
-        and result.notice_seconds == revision_in_force(product, period.from).terms.notice
+        and result.target_percent == revision_in_force(product, period.from).description.target
+        and result.notice_seconds
+          == revision_in_force(product, period.from).description.terms.notice
         and result.budget
           == uptime.budget(result.target_percent, result.seconds, period.end - period.to)
     }
@@ -110,7 +111,7 @@ fn month_figures(
   // A month never has more maintenance than the allowance that it began with.
   claim if succeeds {
     if period_of(state, product, month, now) returns period {
-      if revision_in_force(product, period.from).terms.allowance is some(total) {
+      if revision_in_force(product, period.from).description.terms.allowance is some(total) {
         result.seconds.maintenance <= total
           and result.allowance is some(shown)
           and shown.total_seconds == total
@@ -128,7 +129,7 @@ fn month_figures(
   proof timeline.maintenance_is_what_was_spent(state, product, period.from, period.to)
 
   // A month keeps the target that it began with, so a bad one can't be rescued by lowering it.
-  target = product.revision_at(period.from).target
+  target = product.revision_at(period.from).description.target
   terms = product.terms(period.from)
   Availability {
     month: period.month,
@@ -159,10 +160,10 @@ pub proof fn final_figures_stay(
   spec settled = before.newest_check - max_delay
 
   require before.newest_check <= after.newest_check, past.is_kept(before, after, settled)
-  require before.has_product(name, was)
+  require before.catalog.has_product(name, was)
 
-  claim after.products.row(name) is not none
-  claim if after.has_product(name, product) {
+  claim after.catalog.has(name)
+  claim if after.catalog.has_product(name, product) {
     if month_figures(before, was, month, now) returns shown {
       if shown.is_final {
         if month_figures(after, product, month, later) returns again { again == shown }
@@ -170,7 +171,7 @@ pub proof fn final_figures_stay(
     }
   }
 
-  if not after.has_product(name, product) { return }
+  if not after.catalog.has_product(name, product) { return }
   if period_of(before, was, month, now) returns period {
     if period.end <= settled {
       past.same_revisions(before, after, name, was, product, settled)
