@@ -3,7 +3,7 @@
 // so it's the same on every machine.
 import tasks
 import ./health { Freshness, Policy }
-import ./history { ReportedCheck }
+import ./intake { ReportedCheck }
 import ./products { Component }
 import ./seconds { timestamp, Second }
 import ./state { State }
@@ -20,7 +20,7 @@ fn report(edit state: State, location: Str, times: [Second], passed: fn(Second) 
   for several in times.chunks_by(at => at / 600) {
     checks =
       several.map(at => ReportedCheck { component: "api", at: timestamp(at), passed: passed(at) })
-    expect history.record(edit state, location, checks, several[several.size - 1]).is_empty()
+    expect intake.record(edit state, location, checks, several[several.size - 1]).is_empty()
   }
 }
 
@@ -29,7 +29,7 @@ fn report_quickly(state: State, location: Str, at: Second, passed: Bool, now: Se
   refused = tasks.isolated(limits: tasks.Limits { cpu: :total(1ms) }, () => {
     var after = copy state
     check = ReportedCheck { component: "api", at: timestamp(at), passed }
-    history.record(edit after, location, [check], now)
+    intake.record(edit after, location, [check], now)
   })
 
   expect refused.is_empty()

@@ -7,13 +7,13 @@ import server/config
 import server/http
 import server/saved_state
 import ./access
-import ./history
 import ./routes/checks
 import ./routes/components
 import ./routes/keys
 import ./routes/maintenance
 import ./routes/products
 import ./routes/reports
+import ./saved_checks
 import ./state { database }
 
 fn add_routes(edit router: http.Router<Text>) {
@@ -38,7 +38,7 @@ fn main() {
 
   // A late batch can rewrite 900,000 changes of condition, which is over the usual limit.
   with saved_state.Store = database.open(saved_state.Options { max_change_bytes: 256 << 20 }) {
-    history.restore_last_checks()
+    saved_checks.restore_last_checks()
     cores.each(config.core_count(port), _ => {
       http.serve(
         host,

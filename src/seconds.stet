@@ -22,3 +22,10 @@ pub fn month_of(second: Second) -> time.YearMonth {
 pub fn month_bounds(month: time.YearMonth) -> (Second, Second) {
   (month.first_day().start_of_day().seconds(), (month.last_day().start_of_day() + 24h).seconds())
 }
+
+// The seconds from `from` up to but not including `to`.
+pub data Span { from: Second, to: Second } where from < to
+
+pub fn Span.joined(self, other: Span) -> Span {
+  Span { from: min(@from, other.from), to: max(@to, other.to) }
+}

@@ -3,22 +3,17 @@ import error
 import server/saved_state { Tx }
 import server/store
 import ./catalog { Catalog }
-import ./health { Check, Condition }
-import ./history { has_last_checks, has_true_dates, keeps_checks }
+import ./health { Check, Policy }
+import ./history { has_true_dates, History }
 import ./keys { IssuedKey, KeyIndexes }
 import ./products { Component }
 import ./proofs/past
+import ./saved_checks { has_last_checks, keeps_checks, LastCheckIndexes, SavedChecks }
 import ./seconds { Second }
 import ./windows { Window, WindowIndexes }
 
 // How many seconds late a check may arrive. History that's older than this is final.
 pub const max_delay = 900
-
-pub data LastCheckIndexes { dated: store.Index<(Text, Second)> }
-
-LastCheckIndexes is store.Indexes<(Text, Text), Check> {
-  fn add_keys(edit self, key: (Text, Text), check: Check) { @dated.add((key.0, check.at)) }
-}
 
 pub type State {
   // by id
@@ -29,8 +24,8 @@ pub type State {
   // Each product's revisions.
   pub catalog: Catalog = Catalog.new(),
 
-  // Whether each recent check passed, by component, location and time.
-  pub checks: store.Table<(Text, Text, Second), Bool> = store.Table(),
+  // Whether each recent check passed, by component, location and date.
+  pub checks: SavedChecks = store.Table(),
 
   // A copy of each location's last check, by component and location, so that those that have gone
   // stale can be passed over. It's filled in from `checks` at each start.
@@ -38,13 +33,17 @@ pub type State {
     store.Table(),
 
   // Each change in a component's condition, by component and time.
-  pub history: store.Table<(Text, Second), Condition> = store.Table(),
+  pub history: History = store.Table(),
 
   // When the newest check was made. It can't run ahead unless a probe's clock and ours both do.
   pub newest_check: Second = 0,
 }
 
 pub State is store.Tables { catalog as store.flat }
+
+pub fn State.policy_of(self, component: Str) -> Policy {
+  @components.get(component)?.policy else panic("checks of unknown components are refused")
+}
 
 // The time is at least this, even if the clock says `now` because it has been set back.
 pub fn State.present(self, now: Second) -> Second { max(now, @newest_check) }

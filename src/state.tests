@@ -2,6 +2,7 @@
 // would notice if a rule were weakened.
 
 import ./edits { announced_at, is_allowed, now, sample }
+import ./health { Condition }
 import ./world { revision }
 
 test "a component is never changed or removed" {

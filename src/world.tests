@@ -1,6 +1,6 @@
 // Helpers that build a State directly, with no server.
 import ./health { Policy }
-import ./history { ReportedCheck }
+import ./intake { ReportedCheck }
 import ./names { Names }
 import ./products { Component, Definition, Description, Needs, Product, Revision, Terms }
 import ./seconds { timestamp, Second }
@@ -31,7 +31,7 @@ pub fn needing(needs: Needs, components: Names) -> Product {
 pub fn flip_at(edit state: State, component: Str, times: List<Second>) {
   for turn, at in [0] + times {
     check = ReportedCheck { component, at: timestamp(at), passed: turn % 2 == 0 }
-    expect history.record(edit state, "paris", [check], now: at).is_empty()
+    expect intake.record(edit state, "paris", [check], now: at).is_empty()
   }
 }
 

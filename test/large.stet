@@ -7,7 +7,7 @@ import web
 import server/rules
 import server/saved_state
 import /src/health { Freshness, Policy }
-import /src/history { ReportedCheck }
+import /src/intake { ReportedCheck }
 import /src/names { Name }
 import /src/products { Component }
 import /src/seconds { timestamp, Second }
@@ -62,7 +62,7 @@ fn record(edit state: State, batches: [Batch], created: Second) {
 
   last = batches[batches.size - 1]
   now = max(created, last.at)  // The rules refuse a change that's dated behind the clock.
-  refused = history.record(edit state, last.location, checks, now)
+  refused = intake.record(edit state, last.location, checks, now)
   if not refused.is_empty() { panic("checks were refused") }
 }
 

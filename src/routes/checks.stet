@@ -4,7 +4,7 @@ import server/http { Request, Response, SignedIn }
 import server/rules
 import server/verbs { Verbs }
 import ../access
-import ../history { RefusedCheck, ReportedCheck }
+import ../intake { RefusedCheck, ReportedCheck }
 import ../state { database, max_delay }
 
 pub fn add_routes(edit router: http.Router<Text>) {
@@ -30,7 +30,7 @@ fn receive(caller: SignedIn<Text>, request: Request, new: NewChecks) -> Response
   // A check is safe to repeat as it is, and a day of probes' idempotency keys would fill memory.
   database.write(request, rules.caller(caller).ignore_idempotency_key(), (state, tx) => {
     location = access.probe_location(state, caller)
-    refused = history.record(edit state, location, new.checks, tx.now.seconds())
+    refused = intake.record(edit state, location, new.checks, tx.now.seconds())
     http.json_of(200, Receipt { accepted: new.checks.size - refused.size, refused })
   })
 }

@@ -8,6 +8,7 @@ import ../health { Freshness, Health, Policy, Quorum }
 import ../history
 import ../names { Name }
 import ../products { Component }
+import ../saved_checks
 import ../seconds { timestamp, Second }
 import ../state { database, State }
 import ./paging { Page, WantedPage }
@@ -41,8 +42,8 @@ ComponentView is Json { writes_null = true }
 
 fn view(state: State, name: Str, component: Component, now: Second) -> ComponentView {
   condition = history.condition_at(state, name, now)
-  latest_checks = history.locations(state, name).filter_map(location => {
-    check = try history.latest_check(state, name, location, now)
+  latest_checks = saved_checks.locations(state, name).filter_map(location => {
+    check = try saved_checks.latest_check(state, name, location, now)
     CheckView { location, at: timestamp(check.at), passed: check.passed }
   })
 

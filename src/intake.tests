@@ -1,3 +1,5 @@
+import ./health { Change, Check, Checks, Condition, Policy }
+import ./history { condition_at }
 import ./products { Component }
 import ./seconds { timestamp }
 
@@ -31,6 +33,12 @@ test "with the clock set back, a check can be 15 minutes older than the newest, 
   expect report(edit state, "paris", 100, true, now: 99) == :too_late  // It would count from 99.
   expect report(edit state, "paris", 100, true, now: 100) is none
   expect condition_at(state, "api", 1000).outage_began == 1000
+}
+
+test "a failure that's sent again with the clock set back counts from the earlier second" {
+  var state = with_api(quorum: 1)
+  for now in [120, 115] { expect report(edit state, "paris", 120, false, now) is none }
+  expect condition_at(state, "api", 115) == Condition { health: :down, outage_began: 115 }
 }
 
 test "a late check moves an outage's beginning, even past a silence" {
@@ -88,7 +96,8 @@ test "locations whose names begin alike are told apart" {
     for at in 0..3 { _ = report(edit state, location, at, true, now: 3) }
   }
 
-  expect locations(state, "api") == ["eu", "eu-1", "eu-10"] and locations(state, "ap") == []
+  expect saved_checks.locations(state, "api") == ["eu", "eu-1", "eu-10"]
+    and saved_checks.locations(state, "ap") == []
 }
 
 type Place = paris | oslo | lima
