@@ -2,7 +2,7 @@
 import time
 import ./history { has_true_dates }
 import ./proofs/past { keeps_history }
-import ./saved_checks { has_last_checks, keeps_checks, latest_check, SavedChecks }
+import ./saved_checks { check_as_of, is_index_complete, keeps_checks, SavedChecks }
 import ./seconds { second_of, Second, Span }
 import ./state { max_delay, State }
 
@@ -26,7 +26,7 @@ pub fn record(
   spec cutoff = (old state).present(now) - max_delay
   claim keeps_history(old state.history, state.history, cutoff)
   claim if has_true_dates(old state.history) { has_true_dates(state.history) }
-  claim if has_last_checks(old state) { has_last_checks(state) }
+  claim if is_index_complete(old state) { is_index_complete(state) }
 
   // No check is forgotten while it can still matter, whether it was saved before or has just come.
   claim keeps_checks(old state, state)
@@ -39,7 +39,7 @@ pub fn record(
     invariant every _, span in reopened { span.from >= cutoff }
     invariant state.present(now) == (old state).present(now)
     invariant keeps_checks(old state, state)
-    invariant if has_last_checks(old state) { has_last_checks(state) }
+    invariant if is_index_complete(old state) { is_index_complete(state) }
     invariant every earlier in checks[..index] {
       if is_acceptable(old state, earlier, now) { is_saved(state.checks, location, earlier) }
     }
@@ -52,17 +52,17 @@ pub fn record(
     // A check was made no later than it arrived.
     dated = second_of(check.at)
     made = min(dated, now)
-    if seconds_reached(state, check, location, made) is some(span) {
+    if seconds_affected(state, check, location, made) is some(span) {
       reopened[check.component] = span.joined(reopened.get(check.component) else span)
     }
 
     saved_checks.save(edit state.checks, check.component, location, check.passed, dated, made)
     saved_checks.index_location(edit state, check.component, location)
-    state.newest_check = max(state.newest_check, made)
+    state.clock_floor = max(state.clock_floor, made)
 
     // Operators see the latest check however old it is, and an early pass hasn't replaced it yet.
     stale_before = state.settled() - state.policy_of(check.component).fresh_seconds
-    latest = latest_check(state, check.component, location, now)?.at else now
+    latest = check_as_of(state, check.component, location, now)?.at else now
     saved_checks.forget(edit state, check.component, location, min(stale_before, latest))
   }
 
@@ -79,7 +79,7 @@ fn refusal(state: State, check: ReportedCheck, now: Second) -> Refusal? {
 
 // The seconds in which saving a check could change its location's vote, if there are any. It lasts
 // until it's stale or the next one is made, and adds nothing while the one before says the same.
-fn seconds_reached(state: State, check: ReportedCheck, location: Str, made: Second) -> Span? {
+fn seconds_affected(state: State, check: ReportedCheck, location: Str, made: Second) -> Span? {
   require made <= second_of(check.at)
   claim if result is some(span) { span.from >= made }
 
@@ -90,7 +90,7 @@ fn seconds_reached(state: State, check: ReportedCheck, location: Str, made: Seco
   // A failure also counts for the seconds before its date, so the one before it may be dated after
   // `from`, as when it's sent again with the clock set back. That says nothing of `from` itself.
   var from = if check.passed { dated } else { made }
-  if latest_check(state, component, location, dated) is some(previous)
+  if check_as_of(state, component, location, dated) is some(previous)
       and previous.passed == check.passed
       and previous.at <= from {
     from = max(from, previous.at + fresh_seconds)
@@ -104,7 +104,7 @@ fn seconds_reached(state: State, check: ReportedCheck, location: Str, made: Seco
 spec fn is_acceptable(state: State, check: ReportedCheck, now: Second) -> Bool {
   state.components.row(check.component) is not none
     and second_of(check.at) <= now + max_clock_lead
-    and min(second_of(check.at), now) >= max(now, state.newest_check) - max_delay
+    and min(second_of(check.at), now) >= max(now, state.clock_floor) - max_delay
 }
 
 // Whether the check is saved under its date, unless a failure stands there in its place.

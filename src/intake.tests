@@ -224,7 +224,7 @@ test "each location's latest check is remembered, however old it is" (
 
     for place in Place.all {
       so_far = counted.filter(((by, at)) => by == place and at <= now).map(((_, at)) => at)
-      expect latest_check(state, "api", place.name, now)?.at == so_far.max()
+      expect check_as_of(state, "api", place.name, now)?.at == so_far.max()
     }
   }
 }

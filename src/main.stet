@@ -38,7 +38,7 @@ fn main() {
 
   // A late batch can rewrite 900,000 changes of condition, which is over the usual limit.
   with saved_state.Store = database.open(saved_state.Options { max_change_bytes: 256 << 20 }) {
-    saved_checks.restore_last_checks()
+    saved_checks.build_index()
     cores.each(config.core_count(port), _ => {
       http.serve(
         host,

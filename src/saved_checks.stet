@@ -78,9 +78,9 @@ pub fn locations(state: State, component: Str) -> List<Text> {
 }
 
 // A location's latest check of a component as of `second`, whether or not it's still fresh.
-pub fn latest_check(state: State, component: Str, location: Str, second: Second) -> Check? {
-  made = state.checks.all().under((component, location)).through((component, location, second))
-  [((_, _, at), passed)] = made.reversed().limit(1).to_list() else return none
+pub fn check_as_of(state: State, component: Str, location: Str, second: Second) -> Check? {
+  so_far = state.checks.all().under((component, location)).through((component, location, second))
+  [((_, _, at), passed)] = so_far.reversed().limit(1).to_list() else return none
   Check { at, passed }
 }
 
@@ -92,7 +92,7 @@ pub fn next_date(state: State, component: Str, location: Str, second: Second) ->
 
 // The checks of each location that could have a vote on a component in the seconds of `span`.
 pub fn bearing_on(state: State, component: Str, policy: Policy, span: Span) -> List<Checks> {
-  fresh = last_checks_after(state, component, span.from - policy.fresh_seconds)
+  fresh = locations_after(state, component, span.from - policy.fresh_seconds)
   var checks: List<Checks> = fresh.map((((_, location), last)) => {
     if last.at <= span.from { [last] } else { checks_in(state, component, location, span) }
   })
@@ -103,9 +103,9 @@ pub fn bearing_on(state: State, component: Str, policy: Policy, span: Span) -> L
 
 // A location's checks of a component that bear on the seconds of `span`.
 fn checks_in(state: State, component: Str, location: Str, span: Span) -> Checks {
-  made = state.checks.all().under((component, location)).before((component, location, span.to))
+  so_far = state.checks.all().under((component, location)).before((component, location, span.to))
   var found = List<Check>()
-  for row in made.reversed() {
+  for row in so_far.reversed() {
     (_, _, at) = row.key()
     found.push(Check { at, passed: row.value() })
     if at <= span.from { break }
@@ -114,17 +114,16 @@ fn checks_in(state: State, component: Str, location: Str, span: Span) -> Checks 
   found.reversed()
 }
 
-// `State.last_checks` finds a component's locations by the date of their last check.
-pub data LastCheckIndexes { dated: store.Index<(Text, Second)> }
+pub data LocationIndexes { dated: store.Index<(Text, Second)> }
 
-pub LastCheckIndexes is store.Indexes<(Text, Text), Check> {
+pub LocationIndexes is store.Indexes<(Text, Text), Check> {
   fn add_keys(edit self, key: (Text, Text), check: Check) { @dated.add((key.0, check.at)) }
 }
 
 // Lists the locations that have a check of a component that's dated after `second`, each with its
 // last one, oldest first.
-fn last_checks_after(state: State, component: Str, second: Second) -> List<((Text, Text), Check)> {
-  claim if has_last_checks(state) {
+fn locations_after(state: State, component: Str, second: Second) -> List<((Text, Text), Check)> {
+  claim if is_index_complete(state) {
     every key: (Text, Text, Second) {
       if state.checks.row(key) is not none and key.0 == component and key.2 > second {
         any ((_, location), _) in result { location == key.1 }
@@ -132,24 +131,25 @@ fn last_checks_after(state: State, component: Str, second: Second) -> List<((Tex
     }
   }
 
-  state.last_checks.all_by(it => it.dated).under(component).after((component, second)).to_list()
+  state.location_index.all_by(it => it.dated).under(component).after((component, second)).to_list()
 }
 
+// Brings a location's row of `location_index` up to date with its checks.
 pub fn index_location(edit state: State, component: Str, location: Str) {
-  claim state.last_checks.differs_only_at(old state.last_checks, (component, location))
+  claim state.location_index.differs_only_at(old state.location_index, (component, location))
   claim every at: Second {
     if state.checks.row((component, location, at)) is not none {
-      state.last_checks.row((component, location)) is some(last) and at <= last.at
+      state.location_index.row((component, location)) is some(last) and at <= last.at
     }
   }
 
   newest_first = state.checks.all().under((component, location)).reversed()
   [((_, _, at), passed)] = newest_first.limit(1).to_list() else return
-  state.last_checks.put((component, location), Check { at, passed })
+  state.location_index.put((component, location), Check { at, passed })
 }
 
-// Fills in `last_checks`, which isn't saved. The server calls this before it takes any checks.
-pub fn restore_last_checks() {
+// Fills in `location_index`, which isn't saved. The server calls this before it takes any checks.
+pub fn build_index() {
   // All of the components at once could be too much for one change.
   for component in database.state().components.all().keys() {
     database.change(rules.no_caller(), (state, tx) => {
@@ -166,7 +166,7 @@ pub fn restore_last_checks() {
 // Whether a check made at `at` is fresh in some second that a late check could still reopen.
 spec fn can_matter(state: State, component: Str, at: Int) -> Bool {
   state.components.row(component) is some(found)
-    and at + found.policy.fresh_seconds > state.newest_check - max_delay
+    and at + found.policy.fresh_seconds > state.clock_floor - max_delay
 }
 
 // Whether every check that can still matter is still saved, and no failure has become a pass.
@@ -178,11 +178,11 @@ pub spec fn keeps_checks(before: State, after: State) -> Bool {
   }
 }
 
-// Whether no check is dated after the one that's kept as its location's last.
-pub spec fn has_last_checks(state: State) -> Bool {
+// Whether no check is dated after the one that `location_index` has for its location.
+pub spec fn is_index_complete(state: State) -> Bool {
   every key: (Text, Text, Second) {
     if state.checks.row(key) is not none {
-      state.last_checks.row((key.0, key.1)) is some(last) and key.2 <= last.at
+      state.location_index.row((key.0, key.1)) is some(last) and key.2 <= last.at
     }
   }
 }

@@ -8,7 +8,7 @@ import ./history { has_true_dates, History }
 import ./keys { IssuedKey, KeyIndexes }
 import ./products { Component }
 import ./proofs/past
-import ./saved_checks { has_last_checks, keeps_checks, LastCheckIndexes, SavedChecks }
+import ./saved_checks { is_index_complete, keeps_checks, LocationIndexes, SavedChecks }
 import ./seconds { Second }
 import ./windows { Window, WindowIndexes }
 
@@ -16,7 +16,6 @@ import ./windows { Window, WindowIndexes }
 pub const max_delay = 900
 
 pub type State {
-  // by id
   pub keys: store.Table<Text, IssuedKey, store.InMemory, KeyIndexes> = store.Table(),     // by id
   pub components: store.Table<Text, Component> = store.Table(),                           // by name
   pub windows: store.Table<Text, Window, store.InMemory, WindowIndexes> = store.Table(),  // by id
@@ -27,33 +26,38 @@ pub type State {
   // Whether each recent check passed, by component, location and date.
   pub checks: SavedChecks = store.Table(),
 
-  // A copy of each location's last check, by component and location, so that those that have gone
-  // stale can be passed over. It's filled in from `checks` at each start.
-  pub last_checks: store.Table<(Text, Text), Check, store.Unsaved, LastCheckIndexes> =
+  // Finds a component's locations by the date of their last check, so that those that have gone
+  // stale can be passed over. It has a copy of that check, and is built from `checks` at each
+  // start.
+  pub location_index: store.Table<(Text, Text), Check, store.Unsaved, LocationIndexes> =
     store.Table(),
 
   // Each change in a component's condition, by component and time.
   pub history: History = store.Table(),
 
-  // When the newest check was made. It can't run ahead unless a probe's clock and ours both do.
-  pub newest_check: Second = 0,
+  // The time has reached this second, whatever the clock says, since the newest check was made
+  // then. It can't run ahead unless a probe's clock and ours both do.
+  pub clock_floor: Second = 0,
 }
 
-pub State is store.Tables { catalog as store.flat }
+pub State is store.Tables {
+  catalog as store.flat
+  clock_floor as "newest_check"
+}
 
 pub fn State.policy_of(self, component: Str) -> Policy {
   @components.get(component)?.policy else panic("checks of unknown components are refused")
 }
 
 // The time is at least this, even if the clock says `now` because it has been set back.
-pub fn State.present(self, now: Second) -> Second { max(now, @newest_check) }
+pub fn State.present(self, now: Second) -> Second { max(now, @clock_floor) }
 
 // The seconds before this one are final. It goes by saved checks, since the clock can be set back.
-pub fn State.settled(self) -> Second { @newest_check - max_delay }
+pub fn State.settled(self) -> Second { @clock_floor - max_delay }
 
 // Refuses a change that would be dated `now`, and so reach into a past that's already known.
 pub fn State.check_clock(self, now: Second) {
-  if now < @newest_check {
+  if now < @clock_floor {
     fail error.conflict("The server's clock is behind the newest check.", code: "clock_behind")
   }
 }
@@ -76,15 +80,15 @@ pub State is saved_state.Stored {
       catalog,
       windows,
       checks: _,
-      last_checks: _,
+      location_index: _,
       history,
-      newest_check,
+      clock_floor,
     } = after
 
     now = tx.now.seconds()
     present = after.present(now)
 
-    tx.guard_rule("the newest check never gets older", newest_check >= before.newest_check)
+    tx.guard_rule("the newest check never gets older", clock_floor >= before.clock_floor)
 
     // A late check is judged by the component's settings, so new ones would reach into the past.
     are_components_fixed = components.all_old_rows(before.components, _ => false)
@@ -119,9 +123,9 @@ pub State is saved_state.Stored {
     // These are proved of every route, and never run.
     if not tx.skips_proof {
       proved require if has_true_dates(before.history) { has_true_dates(history) }
-      proved require if has_last_checks(before) { has_last_checks(after) }
+      proved require if is_index_complete(before) { is_index_complete(after) }
       proved require keeps_checks(before, after)
-      proved require past.is_kept(before, after, max(now, before.newest_check) - max_delay)
+      proved require past.is_kept(before, after, max(now, before.clock_floor) - max_delay)
     }
   }
 }

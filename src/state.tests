@@ -38,7 +38,7 @@ test "maintenance is only announced, moved or canceled as of now" {
 
 test "maintenance is never dated before a check that's been saved" {
   expect not is_allowed(state => {
-    state.newest_check = now + 1
+    state.clock_floor = now + 1
     state.windows.put("new", announced_at(now))
   })
 }
@@ -63,9 +63,9 @@ test "a window that's over is never moved" {
 }
 
 test "a clock that's behind the newest check doesn't reopen the past" {
-  expect not is_allowed(state => state.newest_check = -1)
+  expect not is_allowed(state => state.clock_floor = -1)
   expect not is_allowed(state => {
-    state.newest_check = now + 1
+    state.clock_floor = now + 1
     match each(0..4) {
       0 => _ = state.windows.update("w", it => it.canceled = now)
       1 => state.catalog.add("shop", revision(now, :all, ["api"]))

@@ -43,7 +43,7 @@ ComponentView is Json { writes_null = true }
 fn view(state: State, name: Str, component: Component, now: Second) -> ComponentView {
   condition = history.condition_at(state, name, now)
   latest_checks = saved_checks.locations(state, name).filter_map(location => {
-    check = try saved_checks.latest_check(state, name, location, now)
+    check = try saved_checks.check_as_of(state, name, location, now)
     CheckView { location, at: timestamp(check.at), passed: check.passed }
   })
 

@@ -146,7 +146,7 @@ fn save_end(edit state: State, id: Str, ends: Second, now: Second) -> Window {
   claim succeeds
     == ((old state).windows.row(id) is some(was)
       and was.canceled is none
-      and (old state).newest_check <= now < was.ends
+      and (old state).clock_floor <= now < was.ends
       and max(was.starts, now) < ends)
   claim if succeeds { state.windows.row(id) == result and result.ends == ends }
 

@@ -157,9 +157,9 @@ pub proof fn final_figures_stay(
   now: Second,
   later: Second,
 ) {
-  spec settled = before.newest_check - max_delay
+  spec settled = before.clock_floor - max_delay
 
-  require before.newest_check <= after.newest_check, past.is_kept(before, after, settled)
+  require before.clock_floor <= after.clock_floor, past.is_kept(before, after, settled)
   require before.catalog.has_product(name, was)
 
   claim after.catalog.has(name)
