@@ -113,24 +113,20 @@ pub fn find(
     }
 
     is_counted = past.second < counted_until
-    stretch = past.next(state, product, limit: if is_counted { counted_until } else { now + 1 })
-    prove stretch.outage_began == began_at(state, product, stretch.from)
-      and stretch.status == timeline.status_at(state, product, month_start, stretch.from)
-    proof timeline.down_is_in_an_outage(state, product, month_start, stretch.from)
-    proof timeline.counts_stretch(
-      state, product, month_start, stretch.status, from, stretch.from, stretch.to,
-    )
-    if stretch.outage_began is some(began) {
+    run = past.next(state, product, limit: if is_counted { counted_until } else { now + 1 })
+    prove run.outage_began == began_at(state, product, run.from)
+      and run.status == timeline.status_at(state, product, month_start, run.from)
+    proof timeline.down_is_in_an_outage(state, product, month_start, run.from)
+    proof timeline.counts_run(state, product, month_start, run.status, from, run.from, run.to)
+    if run.outage_began is some(began) {
       if incidents.size == limit { return Found { incidents, next: began } }
       var incident = open else Incident { began }
       spec first = max(began, from)
-      proof timeline.counts_stretch(
-        state, product, month_start, stretch.status, first, stretch.from, stretch.to,
-      )
-      if is_counted { incident.seconds.add(stretch) }
+      proof timeline.counts_run(state, product, month_start, run.status, first, run.from, run.to)
+      if is_counted { incident.seconds.add(run) }
       open = incident
     } else if open.take() is some(incident) {
-      incidents.push(Incident { ..incident, ended: stretch.from })
+      incidents.push(Incident { ..incident, ended: run.from })
     }
   }
 

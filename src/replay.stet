@@ -1,4 +1,4 @@
-// Goes through a product's past, one stretch of seconds at a time. Nothing about products is worked
+// Goes through a product's past, one run of seconds at a time. Nothing about products is worked
 // out in advance, so every figure comes straight from the components' histories.
 part proofs/replay
 
@@ -15,7 +15,7 @@ import ./status { Part, Plan, Status }
 import ./windows { Window }
 
 // Seconds that all count alike, from `from` up to but not including `to`.
-pub data Stretch { from: Second, to: Second, status: Status, outage_began: Second? }
+pub data Run { from: Second, to: Second, status: Status, outage_began: Second? }
 
 // Where a Part comes from. It has to be looked up again at the second `until`.
 data Source { component: Text, plans: List<Plan>, until: Second }
@@ -32,7 +32,7 @@ pub type Replay {
   parts: List<Part> = [],  // one for each source
 }
 
-// Returns a replay whose next stretch begins at `from`. An outage that's under way then keeps its
+// Returns a replay whose next run begins at `from`. An outage that's under way then keeps its
 // true beginning, however long ago that was. It can follow an outage past the end of the month, but
 // the statuses there go by the wrong terms.
 pub fn starting_at(state: State, product: Product, month_start: Second, from: Second) -> Replay {
@@ -91,8 +91,8 @@ fn was_up(state: State, product: Product, second: Second) -> Bool {
   status.product_health(parts, definition.needed()) is :up
 }
 
-// Returns the next stretch, which ends at `limit` or before. The one after it may be just the same.
-pub fn Replay.next(edit self, state: State, product: Product, limit: Second) -> Stretch {
+// Returns the next run, which ends at `limit` or before. The one after it may be just the same.
+pub fn Replay.next(edit self, state: State, product: Product, limit: Second) -> Run {
   require @second < limit <= end_of_time
   proved require @is_true_to(state, product)
   claim @is_true_to(state, product) and @month_start == old @month_start
@@ -101,31 +101,29 @@ pub fn Replay.next(edit self, state: State, product: Product, limit: Second) -> 
       and result.outage_began == began_at(state, product, second)
   }
 
-  // The stretches leave no gap, and never overlap.
+  // The runs leave no gap, and never overlap.
   claim result.from == old @second and result.to == @second
   claim result.from < result.to <= limit
 
   is_used_up = @allowance_left == 0
-  var stretch = @advance(state, product, limit, if is_used_up { none } else { @allowance_left })
-  proof timeline.spends_stretch(
-    state, product, @month_start, stretch.status, stretch.from, stretch.to,
-  )
-  prove every second in stretch.from..stretch.to {
+  var run = @advance(state, product, limit, if is_used_up { none } else { @allowance_left })
+  proof timeline.spends_run(state, product, @month_start, run.status, run.from, run.to)
+  prove every second in run.from..run.to {
     (timeline.allowance_left(state, product, @month_start, second) == 0) == is_used_up
   } by {
-    timeline.spends_stretch(state, product, @month_start, stretch.status, stretch.from, second)
+    timeline.spends_run(state, product, @month_start, run.status, run.from, second)
   }
 
   if is_used_up {
-    stretch.status = status.by_probes(@condition.health)
-  } else if stretch.status is :maintenance and @allowance_left is some(left) {
-    @allowance_left = left - (stretch.to - stretch.from)
+    run.status = status.by_probes(@condition.health)
+  } else if run.status is :maintenance and @allowance_left is some(left) {
+    @allowance_left = left - (run.to - run.from)
   }
 
-  stretch
+  run
 }
 
-// Like `next`, but ignores the allowance. A stretch of maintenance is cut off after
+// Like `next`, but ignores the allowance. A run of maintenance is cut off after
 // `max_maintenance` seconds.
 fn Replay.advance(
   edit self,
@@ -133,7 +131,7 @@ fn Replay.advance(
   product: Product,
   limit: Second,
   max_maintenance: Size?,
-) -> Stretch {
+) -> Run {
   require @second < limit <= end_of_time, max_maintenance != 0
   proved require @is_in_step(state, product)
   claim @is_in_step(state, product)
@@ -189,7 +187,7 @@ fn Replay.advance(
   prove every i in 0..@sources.size { is_source(state, @notice, @sources[i], @parts[i], end) }
 
   @second = end
-  Stretch { from, to: end, status: counts_as, outage_began: @condition.outage_began }
+  Run { from, to: end, status: counts_as, outage_began: @condition.outage_began }
 }
 
 // Looks up the parts that are out of date, and returns when the next one will be.
@@ -308,11 +306,11 @@ pub spec fn Tally.counts(
     and @unknown == seconds_with(state, product, month_start, :unknown, from, to)
 }
 
-pub fn Tally.add(edit self, stretch: Stretch) {
-  require stretch.from < stretch.to
+pub fn Tally.add(edit self, run: Run) {
+  require run.from < run.to
 
-  length = stretch.to - stretch.from
-  match stretch.status {
+  length = run.to - run.from
+  match run.status {
     :up => @up += length
     :down => @down += length
     :maintenance => @maintenance += length
@@ -333,11 +331,11 @@ pub fn tally(state: State, product: Product, month_start: Second, to: Second) ->
     // The seconds that have been replayed are the ones that have been counted.
     invariant total.counts(state, product, month_start, month_start, replay.second)
 
-    stretch = replay.next(state, product, limit: to)
-    proof timeline.counts_stretch(
-      state, product, month_start, stretch.status, month_start, stretch.from, stretch.to,
+    run = replay.next(state, product, limit: to)
+    proof timeline.counts_run(
+      state, product, month_start, run.status, month_start, run.from, run.to,
     )
-    total.add(stretch)
+    total.add(run)
   }
 
   total

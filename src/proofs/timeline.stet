@@ -212,7 +212,7 @@ pub spec fn seconds_with(
 }
 
 // Seconds that all have one status add to its count, and to no other.
-pub proof fn counts_stretch(
+pub proof fn counts_run(
   state: State,
   product: Product,
   month_start: Int,
@@ -231,12 +231,12 @@ pub proof fn counts_stretch(
   }
 
   if middle < to {
-    counts_stretch(state, product, month_start, status, from, middle, to - 1)
+    counts_run(state, product, month_start, status, from, middle, to - 1)
   }
 }
 
 // Seconds that would all be maintenance spend the allowance until it's gone, and others spend none.
-pub proof fn spends_stretch(
+pub proof fn spends_run(
   state: State,
   product: Product,
   month_start: Int,
@@ -259,7 +259,7 @@ pub proof fn spends_stretch(
   }
 
   if from < to {
-    spends_stretch(state, product, month_start, status, from, to - 1)
+    spends_run(state, product, month_start, status, from, to - 1)
   }
 }
 

@@ -33,9 +33,9 @@ fn show_status(caller: SignedIn<Text>, request: Request, name: Str) -> StatusVie
     product = access.product(state, caller, name)
     if now < product.created() { fail error.not_found("The product didn't exist then.") }
     var current = replay.starting_at(state, product, period_of(state, product, none, now).from, now)
-    stretch = current.next(state, product, limit: now + 1)
-    outage_began_at = stretch.outage_began.map(began => timestamp(began))
-    StatusView { at: timestamp(now), status: stretch.status, outage_began_at }
+    run = current.next(state, product, limit: now + 1)
+    outage_began_at = run.outage_began.map(began => timestamp(began))
+    StatusView { at: timestamp(now), status: run.status, outage_began_at }
   })
 }
 
