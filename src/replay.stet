@@ -11,14 +11,14 @@ import ./proofs/timeline {
 }
 import ./seconds { end_of_time, Second }
 import ./state { State }
-import ./status { Part, Plan, Status }
-import ./windows { Window }
+import ./status { Part, Status }
+import ./windows { Stretch, Window }
 
 // Seconds that all count alike, from `from` up to but not including `to`.
 pub data Run { from: Second, to: Second, status: Status, outage_began: Second? }
 
 // Where a Part comes from. It has to be looked up again at the second `until`.
-data Source { component: Text, plans: List<Plan>, until: Second }
+data Source { component: Text, stretches: List<Stretch>, until: Second }
 
 pub type Replay {
   pub readonly second: Second,          // the first that hasn't been replayed
@@ -223,7 +223,7 @@ fn Replay.follow(edit self, state: State, definition: Definition) {
     List.filled(definition.components.size, Part { condition: Condition {}, announced: none })
   windows = windows_from(state, @second)
   @sources = definition.components.map(component => {
-    Source { component, plans: plans_for(windows, component, @notice), until: @second }
+    Source { component, stretches: stretches_for(windows, component, @notice), until: @second }
   })
 }
 
@@ -235,54 +235,40 @@ fn windows_from(state: State, from: Second) -> List<Window> {
 }
 
 // Leaves out the time that had too little notice, so that it can't hide a window that gave enough.
-fn plans_for(windows: [Window], component: Str, notice: Size) -> List<Plan> {
-  claim every plan in result {
-    any window in windows { is_plan_of(plan, window, component, notice) }
+fn stretches_for(windows: [Window], component: Str, notice: Size) -> List<Stretch> {
+  claim every stretch in result {
+    any window in windows { is_stretch_of(stretch, window, component, notice) }
   }
 
-  claim every window in windows { has_plans_of(result, window, component, notice) }
+  claim every window in windows { has_stretches_of(result, window, component, notice) }
 
-  windows.flat_map(window => plans_of(window, component, notice))
+  windows.flat_map(window => stretches_of(window, component, notice))
 }
 
-// A plan for the time that was first announced, and one for each extension.
-fn plans_of(window: Window, component: Str, notice: Size) -> List<Plan> {
-  claim every plan in result { is_plan_of(plan, window, component, notice) }
-  claim has_plans_of(result, window, component, notice)
+// The stretches of a window that cover a component, each from when its own notice has passed.
+fn stretches_of(window: Window, component: Str, notice: Size) -> List<Stretch> {
+  claim every stretch in result { is_stretch_of(stretch, window, component, notice) }
+  claim has_stretches_of(result, window, component, notice)
 
   if not window.components.any(name => name == component) { return [] }
   if not window.gave_notice(notice) { return [] }
 
-  var plans = List<Plan>(), ends = window.until()
-  for index, extension in reverse window.extensions {
-    // The seconds from `ends` on have their plans, and no extension that's done reaches before it.
-    invariant ends == min(window.until(), window.extensions.get(index)?.starts else window.until())
-    invariant every plan in plans { is_plan_of(plan, window, component, notice) }
-    invariant every second in ends..window.until() {
-      if covers(window, component, notice, second) {
-        any plan in plans {
-          plan.starts <= second < plan.ends and plan.announced == announced_for(window, second)
-        }
-      }
-    }
-
-    starts = max(max(window.starts, extension.starts), extension.announced + notice)
-    plans.push(Plan { announced: extension.announced, starts, ends })
-    ends = min(ends, extension.starts)
+  var stretches = window.stretches(window.until())
+  for edit stretch in stretches {
+    stretch.starts = max(max(window.starts, stretch.starts), stretch.announced + notice)
   }
 
-  plans.push(Plan { announced: window.announced, starts: window.starts, ends })
-  plans
+  stretches
 }
 
 fn Source.look_up(edit self, state: State, notice: ProofOnly<Int>, second: Second) -> Part {
   require second < end_of_time
-  proved require are_plans(state, @component, notice, second, @plans)
+  proved require are_stretches(state, @component, notice, second, @stretches)
   claim second < @until
-  claim @component == old @component and @plans == old @plans
+  claim @component == old @component and @stretches == old @stretches
   claim every later in second..@until { result == part_at(state, @component, notice, later) }
 
-  cover = status.cover(@plans, second)
+  cover = status.cover(@stretches, second)
   @until = min(cover.until, history.next_change(state, @component, second))
   Part { condition: history.condition_at(state, @component, second), announced: cover.announced }
 }

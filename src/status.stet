@@ -1,43 +1,41 @@
 // Decides what one second counts as for a product, from its components and their maintenance.
 import ./health { Condition, Health }
 import ./seconds { end_of_time, Second }
+import ./windows { Stretch }
 
 pub type Status = up | down | maintenance | unknown
-
-// Maintenance from the second `starts` up to but not including `ends`.
-pub data Plan { announced: Second, starts: Second, ends: Second }
 
 // When the maintenance that's under way was announced, if there is any. It stands until `until`.
 pub data Cover { announced: Second?, until: Second }
 
 // Where windows overlap, the earliest announcement counts, since it excuses all that a later one
 // would.
-pub fn cover(plans: [Plan], second: Second) -> Cover {
+pub fn cover(stretches: [Stretch], second: Second) -> Cover {
   require second < end_of_time
   claim second < result.until
   claim every later in second..result.until {
     if result.announced is some(announced) {
-      any plan in plans {
-        plan.starts <= later < plan.ends and plan.announced == announced
+      any stretch in stretches {
+        stretch.starts <= later < stretch.ends and stretch.announced == announced
       }
     }
   }
 
   claim every later in second..result.until {
-    every plan in plans {
-      if plan.starts <= later < plan.ends {
-        result.announced is some(first) and first <= plan.announced
+    every stretch in stretches {
+      if stretch.starts <= later < stretch.ends {
+        result.announced is some(first) and first <= stretch.announced
       }
     }
   }
 
   var announced: Second? = none, until = end_of_time
-  for plan in plans {
-    if second < plan.starts {
-      until = min(until, plan.starts)
-    } else if second < plan.ends {
-      until = min(until, plan.ends)
-      announced = min(plan.announced, announced else plan.announced)
+  for stretch in stretches {
+    if second < stretch.starts {
+      until = min(until, stretch.starts)
+    } else if second < stretch.ends {
+      until = min(until, stretch.ends)
+      announced = min(stretch.announced, announced else stretch.announced)
     }
   }
 

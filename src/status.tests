@@ -70,9 +70,12 @@ test "the notice has to pass before both the product's outage and the component'
 }
 
 test "the earliest announcement among overlapping windows counts" {
-  plans = [Plan { announced: 5, starts: 10, ends: 30 }, Plan { announced: 1, starts: 20, ends: 40 }]
-  expect cover(plans, 9) == Cover { announced: none, until: 10 }
-  expect cover(plans, 10) == Cover { announced: 5, until: 20 }
-  expect cover(plans, 20) == Cover { announced: 1, until: 30 }
-  expect cover(plans, 40) == Cover { announced: none, until: end_of_time }
+  stretches = [
+    Stretch { announced: 5, starts: 10, ends: 30 },
+    Stretch { announced: 1, starts: 20, ends: 40 },
+  ]
+  expect cover(stretches, 9) == Cover { announced: none, until: 10 }
+  expect cover(stretches, 10) == Cover { announced: 5, until: 20 }
+  expect cover(stretches, 20) == Cover { announced: 1, until: 30 }
+  expect cover(stretches, 40) == Cover { announced: none, until: end_of_time }
 }

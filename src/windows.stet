@@ -7,8 +7,11 @@ import ./seconds { Second }
 
 pub type Note = Text where it.size <= 2000
 
-// Time that was added to a window by moving its end. It runs from the second `starts` until the
-// next extension does, or the window ends.
+// The seconds of a window from `starts` up to but not including `ends`, which were all announced at
+// once.
+pub data Stretch { announced: Second, starts: Second, ends: Second }
+
+// How a stretch that a move added is saved. Use `Window.stretches` to find where it ends.
 pub data Extension { announced: Second, starts: Second }
 
 pub type Extensions = List<Extension>
@@ -44,11 +47,36 @@ pub fn Window.with_end(self, ends: Second, now: Second) -> Window {
   Window { ..self, ends, extensions: kept + [Extension { announced: now, starts: added_from }] }
 }
 
-// The seconds from `starts` up to but not including `ends`, which one move added to a window.
-pub data Added { announced: Second, starts: Second, ends: Second }
+// The stretch that was first announced, and then one for each extension, as far as the second
+// `until`. Any that starts after that is empty.
+pub fn Window.stretches(self, until: Second) -> List<Stretch> {
+  claim result.size == @extensions.size + 1 and result[0].announced == @announced
+  claim every stretch in result {
+    stretch.ends <= until and every second in stretch.starts..stretch.ends {
+      announced_for(self, second) == stretch.announced
+    }
+  }
+
+  claim every second in @starts..until {
+    any stretch in result { stretch.starts <= second < stretch.ends }
+  } by {
+    index = @extensions.partition_point(extension => extension.starts <= second)
+    prove result[index].starts <= second < result[index].ends
+  }
+
+  List.filled_by(@extensions.size + 1, index => {
+    ends = min(@extensions.get(index)?.starts else until, until)
+    if index == 0 {
+      return Stretch { announced: @announced, starts: @starts, ends }
+    }
+
+    Extension { announced, starts } = @extensions[index - 1]
+    Stretch { announced, starts, ends }
+  })
+}
 
 // What moves have added and not taken off again, oldest first. Canceling makes no difference.
-pub fn Window.added(self) -> List<Added> {
+pub fn Window.added(self) -> List<Stretch> {
   // Each second is shown with the announcement that it's counted by.
   claim every stretch in result {
     every second in stretch.starts..stretch.ends {
@@ -61,10 +89,7 @@ pub fn Window.added(self) -> List<Added> {
       or any stretch in result { stretch.starts <= second < stretch.ends }
   }
 
-  List.filled_by(@extensions.size, index => {
-    Extension { announced, starts } = @extensions[index]
-    Added { announced, starts, ends: @extensions.get(index + 1)?.starts else @ends }
-  })
+  @stretches(until: @ends)[1..]
 }
 
 // Whether this component was one of the product's during the window, or when it was canceled.

@@ -46,7 +46,7 @@ spec fn are_sources(
 
 spec fn is_source(state: State, notice: Int, source: Source, part: Part, from: Int) -> Bool {
   opaque
-  are_plans(state, source.component, notice, from, source.plans)
+  are_stretches(state, source.component, notice, from, source.stretches)
     and every later in from..source.until {
       part == part_at(state, source.component, notice, later)
     }
@@ -79,34 +79,48 @@ spec fn are_windows_from(state: State, from: Int, windows: [Window]) -> Bool {
     }
 }
 
-// Whether the window covers each of the plan's seconds, and they were announced when the plan says.
-spec fn is_plan_of(plan: Plan, window: Window, component: Str, notice: Int) -> Bool {
-  every second in plan.starts..plan.ends {
-    covers(window, component, notice, second) and plan.announced == announced_for(window, second)
+// Whether the window covers each of the stretch's seconds, and they were announced when the stretch
+// says.
+spec fn is_stretch_of(stretch: Stretch, window: Window, component: Str, notice: Int) -> Bool {
+  every second in stretch.starts..stretch.ends {
+    covers(window, component, notice, second) and stretch.announced == announced_for(window, second)
   }
 }
 
-// Whether each second that the window covers is in one of the plans, with its true announcement.
-spec fn has_plans_of(plans: [Plan], window: Window, component: Str, notice: Int) -> Bool {
+// Whether each second that the window covers is in one of the stretches, with its true
+// announcement.
+spec fn has_stretches_of(
+  stretches: [Stretch],
+  window: Window,
+  component: Str,
+  notice: Int,
+) -> Bool {
   every second: Int {
     if covers(window, component, notice, second) {
-      any plan in plans {
-        plan.starts <= second < plan.ends and plan.announced == announced_for(window, second)
+      any stretch in stretches {
+        stretch.starts <= second < stretch.ends
+          and stretch.announced == announced_for(window, second)
       }
     }
   }
 }
 
 // Whether these are all of a component's windows that matter from the second `from` on.
-spec fn are_plans(state: State, component: Str, notice: Int, from: Int, plans: [Plan]) -> Bool {
-  (every plan in plans {
+spec fn are_stretches(
+  state: State,
+  component: Str,
+  notice: Int,
+  from: Int,
+  stretches: [Stretch],
+) -> Bool {
+  (every stretch in stretches {
     any id: Text {
-      state.windows.row(id) is some(window) and is_plan_of(plan, window, component, notice)
+      state.windows.row(id) is some(window) and is_stretch_of(stretch, window, component, notice)
     }
   })
     and every id: Text {
       if state.windows.row(id) is some(window) and window.until() > from {
-        has_plans_of(plans, window, component, notice)
+        has_stretches_of(stretches, window, component, notice)
       }
     }
 }

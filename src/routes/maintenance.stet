@@ -1,5 +1,6 @@
 // The routes for announcing maintenance, reading about it, moving its end and calling it off.
 import error
+import format { Flat }
 import json { Json }
 import time
 import server/http { Created, Reply, Request, Response, SignedIn, Staff }
@@ -23,7 +24,11 @@ pub fn add_routes(edit router: http.Router<Text>) {
   router.read("GET /products/:name/maintenance", list_for_product)
 }
 
-data AddedView { announced_at: time.Timestamp, starts_at: time.Timestamp, ends_at: time.Timestamp }
+data StretchView {
+  announced_at: time.Timestamp,
+  starts_at: time.Timestamp,
+  ends_at: time.Timestamp,
+}
 
 data WindowView {
   id: Text,
@@ -33,8 +38,7 @@ data WindowView {
   starts_at: time.Timestamp,
   ends_at: time.Timestamp,
   canceled_at: time.Timestamp?,
-  added: List<AddedView>,
-  is_short_notice: Bool?? = none,  // left out, except in a product's list
+  added: List<StretchView>,
 }
 
 WindowView is Json { writes_null = true }
@@ -48,7 +52,7 @@ fn view(id: Str, window: Window) -> WindowView {
     starts_at: timestamp(window.starts),
     ends_at: timestamp(window.ends),
     canceled_at: window.canceled.map(second => timestamp(second)),
-    added: window.added().map(stretch => AddedView {
+    added: window.added().map(stretch => StretchView {
       announced_at: timestamp(stretch.announced),
       starts_at: timestamp(stretch.starts),
       ends_at: timestamp(stretch.ends),
@@ -87,11 +91,17 @@ fn announce(operator: Staff<Text>, request: Request, new: Announcement) -> Respo
   })
 }
 
+// A window in a list. Only a product's list has terms by which to say if it `is_short_notice`.
+data ListedWindow is Json { window: Flat<WindowView>, is_short_notice: Bool? = none }
+
 // Newest first.
-fn list(_: Staff<Text>, request: Request, wanted: WantedPage) -> Page<WindowView> {
+fn list(_: Staff<Text>, request: Request, wanted: WantedPage) -> Page<ListedWindow> {
   database.read(request, state => {
     rows = state.windows.all().reversed()
-    page = rows.page(wanted.from, wanted.limit, (id, window) => some(view(id, window)))
+    page = rows.page(wanted.from, wanted.limit, (id, window) => {
+      some(ListedWindow { window: Flat(view(id, window)) })
+    })
+
     Page { items: page.items, next: page.next }
   })
 }
@@ -102,13 +112,15 @@ fn list_for_product(
   request: Request,
   name: Str,
   wanted: WantedPage,
-) -> Page<WindowView> {
+) -> Page<ListedWindow> {
   database.read(request, state => {
     product = access.product(state, caller, name)
     page = state.windows.all().reversed().page(wanted.from, wanted.limit, (id, window) => {
       own = try Names.of(window.components.filter(component => window.concerns(product, component)))
-      is_short_notice = some(some(is_short_notice_for(product, window)))
-      some(WindowView { ..view(id, window), components: own, is_short_notice })
+      ListedWindow {
+        window: Flat(WindowView { ..view(id, window), components: own }),
+        is_short_notice: is_short_notice_for(product, window),
+      }
     })
 
     Page { items: page.items, next: page.next }
