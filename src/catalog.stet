@@ -126,6 +126,8 @@ pub fn Catalog.add(edit self, name: Str, revision: Revision) {
 // Saves a new product in one row. Given several revisions, that's what earlier versions did.
 pub fn Catalog.add_whole(edit self, name: Str, product: Product) {
   revisions = product.revisions.map(revision => FirstRevision.of(revision))
+
+  // allow(slow-guard): the line above has been through the same list.
   @products.insert(name, FirstRevisions { revisions })
 }
 

@@ -129,5 +129,3 @@ pub State is saved_state.Stored {
     }
   }
 }
-
-pub proof fn new_history_has_true_dates() { claim has_true_dates(State {}.history) }

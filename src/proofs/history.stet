@@ -46,3 +46,5 @@ proof fn keeps_true_dates(
   if not has_true_dates(was) { return }
   prove every name: Text { is_dated(now, name) }
 }
+
+pub proof fn new_history_has_true_dates() { claim has_true_dates(State {}.history) }

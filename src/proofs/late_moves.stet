@@ -5,6 +5,7 @@ import ../seconds { Second }
 import ../state { State }
 import ../status { came_in_time, is_failing }
 import ../windows { Window }
+import ./past
 import ./timeline { announced_for, began_at, parts_at, unlimited_status_at }
 
 // Whether news at `now` is too late for a second. It is if the product's outage had begun, or if
@@ -48,7 +49,19 @@ spec fn only_moves_ends(before: State, after: State, now: Int) -> Bool {
   }
 }
 
-pub proof fn added_time_is_too_late(before: State, after: State, product: Product, now: Int) {
+// The old end and the new are both still to come, so the window is the same through `now`.
+pub proof fn move_is_fair(before: State, after: State, now: Int) {
+  require past.is_kept(before, after, now + 1), only_moves_ends(before, after, now)
+  claim every product: Product { past.counts_alike(before, after, product, now + 1) } by {
+    past.kept_counts_alike(before, after, product, now + 1)
+  }
+
+  claim every product: Product { excuses_nothing_late(before, after, product, now) } by {
+    added_time_is_too_late(before, after, product, now)
+  }
+}
+
+proof fn added_time_is_too_late(before: State, after: State, product: Product, now: Int) {
   require only_moves_ends(before, after, now)
   claim excuses_nothing_late(before, after, product, now) by {
     prove every notice: Size {

@@ -180,19 +180,7 @@ fn save_end(edit state: State, id: Str, ends: Second, now: Second) -> Window {
 
   moved = window.with_end(ends, now)
   state.windows.put(id, moved)
-
-  // The old end and the new are both still to come, so the window is the same so far.
-  prove past.is_kept(old state, state, now + 1)
-  prove every product: Product { past.counts_alike(old state, state, product, now + 1) } by {
-    past.kept_counts_alike(old state, state, product, now + 1)
-  }
-
-  prove every product: Product {
-    late_moves.excuses_nothing_late(old state, state, product, now)
-  } by {
-    late_moves.added_time_is_too_late(old state, state, product, now)
-  }
-
+  proof late_moves.move_is_fair(old state, state, now)
   moved
 }
 
