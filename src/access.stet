@@ -49,12 +49,6 @@ pub fn Viewer.may_see(self, product_name: Str) -> Bool {
   }
 }
 
-spec fn is_granted(state: State, caller: http.SignedIn<Text>, product_name: Str) -> Bool {
-  caller.role == operator_role
-    or (state.keys.row(caller.id)?.holder is some(:customer(customer))
-      and any name in customer.products { name == product_name })
-}
-
 // Another customer's product gets 404, as if it didn't exist.
 pub fn product(state: State, caller: http.SignedIn<Text>, name: Str) -> Product {
   claim succeeds == (is_granted(state, caller, name) and state.catalog.has(name))
@@ -62,4 +56,12 @@ pub fn product(state: State, caller: http.SignedIn<Text>, name: Str) -> Product 
 
   if not viewer(state, caller).may_see(name) { fail error.not_found() }
   error.found(state.catalog.product(name))
+}
+
+// Only claims use the rest of this file.
+
+spec fn is_granted(state: State, caller: http.SignedIn<Text>, product_name: Str) -> Bool {
+  caller.role == operator_role
+    or (state.keys.row(caller.id)?.holder is some(:customer(customer))
+      and any name in customer.products { name == product_name })
 }

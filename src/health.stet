@@ -17,25 +17,6 @@ pub data Check { at: Second, passed: Bool }
 // One location's checks of one component, oldest first.
 pub type Checks = List<Check> where every i in 1..it.size { it[i - 1].at < it[i].at }
 
-// Whether a location's latest check as of `second` is still fresh, and has this result.
-spec fn says(checks: [Check], passed: Bool, policy: Policy, second: Int) -> Bool {
-  any check in checks {
-    check.passed == passed
-      and check.at <= second < check.at + policy.fresh_seconds
-      and every other in checks { not (check.at < other.at <= second) }
-  }
-}
-
-spec fn saying(locations: [Checks], passed: Bool, policy: Policy, second: Int) -> Int {
-  locations.count(checks => says(checks, passed, policy, second))
-}
-
-// If there's a quorum on both sides then it's down, since some customers can't reach it.
-spec fn health_at(locations: [Checks], policy: Policy, second: Int) -> Health {
-  if saying(locations, false, policy, second) >= policy.quorum { return :down }
-  if saying(locations, true, policy, second) >= policy.quorum { :up } else { :unknown }
-}
-
 // `passed` is none for a location that's silent. The vote stands until the second `until`, and the
 // location is then silent until its `next_check`.
 data Vote { passed: Bool?, until: Second, next_check: Second }
@@ -130,28 +111,6 @@ pub fn Condition.followed_by(self, health: Health, second: Second) -> Condition 
 }
 
 pub data Change { at: Second, condition: Condition }
-
-pub spec fn recorded_at(history: [Change], before: Condition, second: Int) -> Condition {
-  last = history.last() else return before
-  if last.at <= second { return last.condition }
-  recorded_at(history[..history.size - 1], before, second)
-}
-
-// The first second of the outage that's open at `second`, given the one that was open just before.
-pub spec fn outage_at(open_before: Int?, health: Health, second: Int) -> Int? {
-  if health is :up { return none }
-  if open_before is none and health is :down { second } else { open_before }
-}
-
-pub spec fn dates_outages(history: [Change], before: Condition, from: Int, to: Int) -> Bool {
-  recorded_at(history, before, from - 1) == before and every second in from..to {
-    recorded_at(history, before, second).outage_began == outage_at(
-      recorded_at(history, before, second - 1).outage_began,
-      recorded_at(history, before, second).health,
-      second,
-    )
-  }
-}
 
 // Returns each change in a component's condition from the second `from` up to but not including
 // `to`, given its condition just before. That includes those still to come if no more checks
@@ -259,4 +218,47 @@ pub fn carry_on(found: [Change], later: [Change], before: Condition, from: Secon
   }
 
   all
+}
+
+// Only claims use the rest of this file.
+
+// Whether a location's latest check as of `second` is still fresh, and has this result.
+spec fn says(checks: [Check], passed: Bool, policy: Policy, second: Int) -> Bool {
+  any check in checks {
+    check.passed == passed
+      and check.at <= second < check.at + policy.fresh_seconds
+      and every other in checks { not (check.at < other.at <= second) }
+  }
+}
+
+spec fn saying(locations: [Checks], passed: Bool, policy: Policy, second: Int) -> Int {
+  locations.count(checks => says(checks, passed, policy, second))
+}
+
+// If there's a quorum on both sides then it's down, since some customers can't reach it.
+spec fn health_at(locations: [Checks], policy: Policy, second: Int) -> Health {
+  if saying(locations, false, policy, second) >= policy.quorum { return :down }
+  if saying(locations, true, policy, second) >= policy.quorum { :up } else { :unknown }
+}
+
+pub spec fn recorded_at(history: [Change], before: Condition, second: Int) -> Condition {
+  last = history.last() else return before
+  if last.at <= second { return last.condition }
+  recorded_at(history[..history.size - 1], before, second)
+}
+
+// The first second of the outage that's open at `second`, given the one that was open just before.
+pub spec fn outage_at(open_before: Int?, health: Health, second: Int) -> Int? {
+  if health is :up { return none }
+  if open_before is none and health is :down { second } else { open_before }
+}
+
+pub spec fn dates_outages(history: [Change], before: Condition, from: Int, to: Int) -> Bool {
+  recorded_at(history, before, from - 1) == before and every second in from..to {
+    recorded_at(history, before, second).outage_began == outage_at(
+      recorded_at(history, before, second - 1).outage_began,
+      recorded_at(history, before, second).health,
+      second,
+    )
+  }
 }

@@ -12,44 +12,6 @@ pub data Incident { began: Second, ended: Second? = none, seconds: Tally = Tally
 // If there are more than were asked for, `next` is the `from` that finds the rest.
 pub data Found { incidents: List<Incident>, next: Second? = none }
 
-// Whether the incident's outage was open from `from`, or from when it began, until the second `to`,
-// and its seconds before `counted_until` are counted as what they were.
-spec fn Incident.lasts(
-  self,
-  state: State,
-  product: Product,
-  month_start: Int,
-  from: Int,
-  to: Int,
-  counted_until: Int,
-) -> Bool {
-  opaque
-  first = max(@began, from)
-  first < to
-    and (every second in first..to { began_at(state, product, second) == @began })
-    and @seconds.counts(state, product, month_start, first, min(to, counted_until))
-}
-
-// Whether it was open in the period, and lasted until the first second that was up, or until now.
-spec fn Incident.is_true(
-  self,
-  state: State,
-  product: Product,
-  month_start: Int,
-  from: Int,
-  end: Int,
-  now: Int,
-) -> Bool {
-  opaque
-  @lasts(state, product, month_start, from, @ended else now + 1, min(end, now))
-    and max(@began, from) < end
-    and (@ended is not some(ended) or ended <= now and health_at(state, product, ended) is :up)
-}
-
-pub spec fn downtime(incidents: [Incident]) -> Int {
-  incidents.sum(incident => incident.seconds.down)
-}
-
 // Finds the first `limit` outages that were open at some time from `from` up to but not including
 // `end`, within the month that starts at `month_start`. The second `now` can begin or end one, but
 // isn't counted until it has passed.
@@ -132,4 +94,44 @@ pub fn find(
 
   if open is some(incident) { incidents.push(incident) }
   Found { incidents }
+}
+
+// Only claims use the rest of this file.
+
+// Whether the incident's outage was open from `from`, or from when it began, until the second `to`,
+// and its seconds before `counted_until` are counted as what they were.
+spec fn Incident.lasts(
+  self,
+  state: State,
+  product: Product,
+  month_start: Int,
+  from: Int,
+  to: Int,
+  counted_until: Int,
+) -> Bool {
+  opaque
+  first = max(@began, from)
+  first < to
+    and (every second in first..to { began_at(state, product, second) == @began })
+    and @seconds.counts(state, product, month_start, first, min(to, counted_until))
+}
+
+// Whether it was open in the period, and lasted until the first second that was up, or until now.
+spec fn Incident.is_true(
+  self,
+  state: State,
+  product: Product,
+  month_start: Int,
+  from: Int,
+  end: Int,
+  now: Int,
+) -> Bool {
+  opaque
+  @lasts(state, product, month_start, from, @ended else now + 1, min(end, now))
+    and max(@began, from) < end
+    and (@ended is not some(ended) or ended <= now and health_at(state, product, ended) is :up)
+}
+
+pub spec fn downtime(incidents: [Incident]) -> Int {
+  incidents.sum(incident => incident.seconds.down)
 }

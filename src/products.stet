@@ -50,10 +50,6 @@ pub fn Product.created(self) -> Second { @revisions[0].since }
 
 pub fn Product.latest(self) -> Revision { @revisions[@revisions.size - 1] }
 
-pub spec fn revision_in_force(product: Product, second: Int) -> Revision {
-  product.revisions.last_where(revision => revision.since <= second) else product.revisions[0]
-}
-
 pub fn Product.revision_at(self, second: Second) -> Revision {
   require @created() <= second
   claim result == revision_in_force(self, second)
@@ -81,4 +77,10 @@ pub fn Component.as_product(self, name: Name) -> Product {
   definition = Frozen.of(Definition { components: [name], needs: :all })
   description = Description { definition, target: 100, terms: Terms {} }
   Product { revisions: [Revision { since: @created, description }] }
+}
+
+// Only claims use the rest of this file.
+
+pub spec fn revision_in_force(product: Product, second: Int) -> Revision {
+  product.revisions.last_where(revision => revision.since <= second) else product.revisions[0]
 }

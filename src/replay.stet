@@ -277,21 +277,6 @@ fn Source.look_up(edit self, state: State, notice: ProofOnly<Int>, second: Secon
 pub data Tally { up: Int = 0, down: Int = 0, maintenance: Int = 0, unknown: Int = 0 }
   where up >= 0, down >= 0, maintenance >= 0, unknown >= 0
 
-// Whether each second from `from` up to but not including `to` is counted as what it was.
-pub spec fn Tally.counts(
-  self,
-  state: State,
-  product: Product,
-  month_start: Int,
-  from: Int,
-  to: Int,
-) -> Bool {
-  @up == seconds_with(state, product, month_start, :up, from, to)
-    and @down == seconds_with(state, product, month_start, :down, from, to)
-    and @maintenance == seconds_with(state, product, month_start, :maintenance, from, to)
-    and @unknown == seconds_with(state, product, month_start, :unknown, from, to)
-}
-
 pub fn Tally.add(edit self, run: Run) {
   require run.from < run.to
 
@@ -325,4 +310,21 @@ pub fn tally(state: State, product: Product, month_start: Second, to: Second) ->
   }
 
   total
+}
+
+// Only claims use the rest of this file.
+
+// Whether each second from `from` up to but not including `to` is counted as what it was.
+pub spec fn Tally.counts(
+  self,
+  state: State,
+  product: Product,
+  month_start: Int,
+  from: Int,
+  to: Int,
+) -> Bool {
+  @up == seconds_with(state, product, month_start, :up, from, to)
+    and @down == seconds_with(state, product, month_start, :down, from, to)
+    and @maintenance == seconds_with(state, product, month_start, :maintenance, from, to)
+    and @unknown == seconds_with(state, product, month_start, :unknown, from, to)
 }

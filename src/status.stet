@@ -73,17 +73,6 @@ fn is_in_time(announced: Second, outage_began: Second?, notice: Size) -> Bool {
   announced < began and began - announced >= notice
 }
 
-pub spec fn came_in_time(part: Part, product_outage_began: Int?, notice: Int) -> Bool {
-  part.announced is some(announced)
-    and not (part.condition.outage_began is some(began) and began < announced + max(notice, 1))
-    and not (product_outage_began is some(began) and began < announced + max(notice, 1))
-}
-
-// Whether its own outage is open, even if its probes are silent, and no maintenance counts for it.
-pub spec fn is_failing(part: Part, product_outage_began: Int?, notice: Int) -> Bool {
-  part.condition.outage_began is not none and not came_in_time(part, product_outage_began, notice)
-}
-
 // `product` is the product's own condition. The second is maintenance if the announced work alone
 // leaves too few components, unless the failures outside it would have done that anyway. If that
 // takes a failure whose probes have gone silent, the second is unknown.
@@ -135,4 +124,17 @@ pub fn by_probes(health: Health) -> Status {
     :down => :down
     :unknown => :unknown
   }
+}
+
+// Only claims use the rest of this file.
+
+pub spec fn came_in_time(part: Part, product_outage_began: Int?, notice: Int) -> Bool {
+  part.announced is some(announced)
+    and not (part.condition.outage_began is some(began) and began < announced + max(notice, 1))
+    and not (product_outage_began is some(began) and began < announced + max(notice, 1))
+}
+
+// Whether its own outage is open, even if its probes are silent, and no maintenance counts for it.
+pub spec fn is_failing(part: Part, product_outage_began: Int?, notice: Int) -> Bool {
+  part.condition.outage_began is not none and not came_in_time(part, product_outage_began, notice)
 }

@@ -24,13 +24,6 @@ pub fn availability(tally: Tally) -> Percent? {
 // `remaining_seconds` is negative once the budget is overspent.
 pub data Budget { total_seconds: Int, spent_seconds: Int, remaining_seconds: Int }
 
-// Whether the month would meet its target if `more` of the seconds to come were lost, and the rest
-// were up.
-spec fn meets(target: Target, so_far: Tally, to_come: Int, more: Int) -> Bool {
-  up = so_far.up + to_come - more
-  up * 1_000_000 >= target.units * (up + more + so_far.down + so_far.unknown)
-}
-
 // `to_come` is how many of the month's seconds haven't passed yet.
 pub fn budget(target: Target, so_far: Tally, to_come: Size) -> Budget {
   // What remains is exactly how much more failure the target allows.
@@ -51,4 +44,13 @@ pub fn allowance(terms: Terms, so_far: Tally) -> Budget? {
   total_seconds = try terms.allowance
   spent_seconds = so_far.maintenance
   Budget { total_seconds, spent_seconds, remaining_seconds: total_seconds - spent_seconds }
+}
+
+// Only claims use the rest of this file.
+
+// Whether the month would meet its target if `more` of the seconds to come were lost, and the rest
+// were up.
+spec fn meets(target: Target, so_far: Tally, to_come: Int, more: Int) -> Bool {
+  up = so_far.up + to_come - more
+  up * 1_000_000 >= target.units * (up + more + so_far.down + so_far.unknown)
 }
