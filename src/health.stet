@@ -120,7 +120,7 @@ pub fn changes(
   policy: Policy,
   before: Condition,
   from: Second,
-  to: Second = end_of_time,
+  to: Second,
 ) -> List<Change> {
   require from < to <= end_of_time
   claim every second in from..to {

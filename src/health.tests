@@ -3,7 +3,7 @@ fn failed(at: Second) -> Check { Check { at, passed: false } }
 
 // Describes the changes for a component whose checks are fresh for 60 seconds.
 fn story(quorum: Quorum, locations: List<Checks>) -> Text {
-  found = changes(locations, Policy { quorum, fresh_seconds: 60 }, Condition {}, 0)
+  found = changes(locations, Policy { quorum, fresh_seconds: 60 }, Condition {}, 0, end_of_time)
   lines = found.map(change => {
     outage = if change.condition.outage_began is some(began) { " since {began}" } else { "" }
     "{change.at} {change.condition.health.name}{outage}"

@@ -1,7 +1,7 @@
 import ./health { Change, Check, Checks, Condition, Policy }
 import ./history { condition_at }
 import ./products { Component }
-import ./seconds { timestamp }
+import ./seconds { end_of_time, timestamp }
 
 fn with_api(quorum: health.Quorum, fresh_seconds: health.Freshness = 60) -> State {
   var state = State {}
@@ -148,7 +148,7 @@ test "the history is that of every accepted check, whatever the clock does" (
   })
 
   saved = state.history.all().to_list().map((((_, at), condition)) => Change { at, condition })
-  expect saved == health.changes(all_checks, policy, Condition {}, from: 0)
+  expect saved == health.changes(all_checks, policy, Condition {}, from: 0, to: end_of_time)
 }
 
 // A batch that's sent `pause` seconds after the last. Each check is dated `tick` - 10 seconds
@@ -176,7 +176,7 @@ test "each batch leaves the history that judging every check afresh would" (
     })
 
     saved = state.history.all().to_list().map((((_, at), condition)) => Change { at, condition })
-    expect saved == health.changes(all_checks, policy, Condition {}, from: 0)
+    expect saved == health.changes(all_checks, policy, Condition {}, from: 0, to: end_of_time)
   }
 }
 

@@ -12,6 +12,7 @@ import ../saved_checks
 import ../seconds { timestamp, Second }
 import ../state { database, State }
 import ./paging { Page, WantedPage }
+import ./refusals { bad_field }
 
 pub fn add_routes(edit router: http.Router<Text>) {
   router.write("POST /components", create)
@@ -22,7 +23,7 @@ pub fn add_routes(edit router: http.Router<Text>) {
 // Refuses a request whose field "components" names one that doesn't exist.
 pub fn check_exist(state: State, names: [Name]) {
   if not names.all(name => state.components.has(name)) {
-    fail error.with_field(error.bad_request("names one that doesn't exist"), "components")
+    fail bad_field("components", "names one that doesn't exist")
   }
 }
 
@@ -76,11 +77,9 @@ fn create(operator: Staff<Text>, request: Request, new: NewComponent) -> Respons
 fn list(_: Staff<Text>, request: Request, wanted: WantedPage) -> Page<ComponentView> {
   now = Clock.now().seconds()
   database.read(request, state => {
-    page = state.components.all().page(wanted.from, wanted.limit, (name, component) => {
+    Page(state.components.all().page(wanted.from, wanted.limit, (name, component) => {
       some(view(state, name, component, now))
-    })
-
-    Page { items: page.items, next: page.next }
+    }))
   })
 }
 

@@ -10,6 +10,7 @@ import ../keys { Holder, IssuedKey }
 import ../seconds { timestamp }
 import ../state { database }
 import ./paging { Page, WantedPage }
+import ./refusals { bad_field }
 
 pub fn add_routes(edit router: http.Router<Text>) {
   router.write("POST /keys", issue)
@@ -28,7 +29,7 @@ fn issue(operator: Staff<Text>, request: Request, holder: Holder) -> Response {
   response = database.write(request, operator, (state, tx) => {
     if holder is :customer(customer)
         and not customer.products.all(name => state.catalog.has(name)) {
-      fail error.with_field(error.bad_request("names one that doesn't exist"), "products")
+      fail bad_field("products", "names one that doesn't exist")
     }
 
     id = tx.new_id()
@@ -42,8 +43,7 @@ fn issue(operator: Staff<Text>, request: Request, holder: Holder) -> Response {
 
 fn list(_: Staff<Text>, request: Request, wanted: WantedPage) -> Page<KeyView> {
   database.read(request, state => {
-    page = state.keys.all().page(wanted.from, wanted.limit, (id, key) => some(view(id, key)))
-    Page { items: page.items, next: page.next }
+    Page(state.keys.all().page(wanted.from, wanted.limit, (id, key) => some(view(id, key))))
   })
 }
 

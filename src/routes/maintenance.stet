@@ -15,6 +15,7 @@ import ../state { database, State }
 import ../windows { Note, Window }
 import ./components
 import ./paging { Page, WantedPage }
+import ./refusals { bad_field }
 
 pub fn add_routes(edit router: http.Router<Text>) {
   router.write("POST /maintenance", announce)
@@ -76,13 +77,8 @@ fn announce(operator: Staff<Text>, request: Request, new: Announcement) -> Respo
 
     starts = new.starts_at.map(stamp => second_of(stamp)) else now
     ends = second_of(new.ends_at)
-    if starts < now {
-      fail error.with_field(error.bad_request("is in the past"), "starts_at")
-    }
-
-    if ends <= starts {
-      fail error.with_field(error.bad_request("must be after the start"), "ends_at")
-    }
+    if starts < now { fail bad_field("starts_at", "is in the past") }
+    if ends <= starts { fail bad_field("ends_at", "must be after the start") }
 
     id = tx.new_id()
     window = Window { components: new.components, note: new.note, announced: now, starts, ends }
@@ -98,11 +94,9 @@ data ListedWindow is Json { window: Flat<WindowView>, is_short_notice: Bool? = n
 fn list(_: Staff<Text>, request: Request, wanted: WantedPage) -> Page<ListedWindow> {
   database.read(request, state => {
     rows = state.windows.all().reversed()
-    page = rows.page(wanted.from, wanted.limit, (id, window) => {
+    Page(rows.page(wanted.from, wanted.limit, (id, window) => {
       some(ListedWindow { window: Flat(view(id, window)) })
-    })
-
-    Page { items: page.items, next: page.next }
+    }))
   })
 }
 
@@ -115,15 +109,13 @@ fn list_for_product(
 ) -> Page<ListedWindow> {
   database.read(request, state => {
     product = access.product(state, caller, name)
-    page = state.windows.all().reversed().page(wanted.from, wanted.limit, (id, window) => {
+    Page(state.windows.all().reversed().page(wanted.from, wanted.limit, (id, window) => {
       own = try Names.of(window.components.filter(component => window.concerns(product, component)))
       ListedWindow {
         window: Flat(WindowView { ..view(id, window), components: own }),
         is_short_notice: is_short_notice_for(product, window),
       }
-    })
-
-    Page { items: page.items, next: page.next }
+    }))
   })
 }
 
@@ -172,10 +164,7 @@ fn save_end(edit state: State, id: Str, ends: Second, now: Second) -> Window {
 
   window = window_to_change(state, id, now)
   if ends <= max(window.starts, now) {
-    fail error.with_field(
-      error.bad_request("must be after the start, and in the future"),
-      "ends_at",
-    )
+    fail bad_field("ends_at", "must be after the start, and in the future")
   }
 
   moved = window.with_end(ends, now)

@@ -12,6 +12,7 @@ import ../seconds { second_of, timestamp, Second }
 import ../state { database, State }
 import ./components
 import ./paging { Page, PageSize, WantedPage }
+import ./refusals { bad_field }
 
 pub fn add_routes(edit router: http.Router<Text>) {
   router.write("PUT /products/:name", describe)
@@ -56,7 +57,7 @@ data NewDescription is Json {
 // Adds a product, or revises it from this second on.
 fn describe(operator: Staff<Text>, request: Request, name: Name, new: NewDescription) -> Response {
   if new.needs is :at_least(count) and count > new.components.size {
-    fail error.with_field(error.bad_request("is more than there are components"), "needs")
+    fail bad_field("needs", "is more than there are components")
   }
 
   database.write(request, operator, (state, tx) => {
@@ -92,12 +93,10 @@ fn save(edit state: State, name: Str, description: Description, now: Second) -> 
 fn list(caller: SignedIn<Text>, request: Request, wanted: WantedPage) -> Page<ProductView> {
   database.read(request, state => {
     viewer = access.viewer(state, caller)
-    page = state.catalog.page(wanted.from, wanted.limit, name => {
+    Page(state.catalog.page(wanted.from, wanted.limit, name => {
       if not viewer.may_see(name) { return none }
       state.catalog.latest(name).map(latest => view(name, latest))
-    })
-
-    Page { items: page.items, next: page.next }
+    }))
   })
 }
 

@@ -14,6 +14,7 @@ import ../seconds { second_of, timestamp, Second }
 import ../state { database, State }
 import ../status { Status }
 import ./paging { Page, PageSize }
+import ./refusals { bad_field }
 
 pub fn add_routes(edit router: http.Router<Text>) {
   router.read("GET /products/:name/status", show_status)
@@ -101,7 +102,7 @@ fn incident_page(
   period = period_of(state, product, wanted.month, now)
   from = wanted.from.map(stamp => second_of(stamp)) else period.from
   if not (period.from <= from <= period.to) {
-    fail error.with_field(error.bad_request("is outside the month's figures"), "from")
+    fail bad_field("from", "is outside the month's figures")
   }
 
   found =
