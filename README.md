@@ -173,11 +173,11 @@ Checked on every write: a component's history that's over 15 minutes old doesn't
 product's past, and the time of the newest check never goes back.
 
 Only tested:
-- The whole path from checks to replies. src/main.tests compares the server's figures, statuses,
+- The whole path from checks to replies. src/scenes/slow_model.tests compares the server's figures, statuses,
   incidents and revisions with a model that works out every second from scratch, given batches of
   early, late and refused checks, and windows that are moved and canceled.
 - The `status` route, including that it goes by the current month's terms.
-- `is_short_notice`, and that data from before there were terms keeps its figures (src/terms.tests).
+- `is_short_notice`, and that data from before there were terms keeps its figures (src/scenes/terms.tests).
 - That the history is that of every accepted check, whatever the clock does, that a location's
   latest check is remembered however old it is, and that checks are safe to repeat, even early ones
   (src/history.tests).
@@ -185,7 +185,7 @@ Only tested:
   but repeats its location's last result (src/effort.tests). That the built server accepts the
   largest batches, and a product's 10,000th revision (test/ and slow/).
 - That a month does become final, and that its replies stay the same through other requests,
-  restarts and a clock that's set back (src/routes/reports.tests, src/final.tests).
+  restarts and a clock that's set back (src/routes/reports.tests, src/scenes/final.tests).
 - Who may call what, and that a customer's replies are the same whatever happens to other customers'
   products (src/access.tests). How long a reply takes isn't compared, and a window's note is shown
   to every customer whose components it covers.

@@ -2,7 +2,7 @@ import server/access_test { Customer }
 import server/request_search
 import server/scenarios { anonymous, wait }
 import server/two_worlds
-import ./scene {
+import ./helpers/scene {
   add_component, describe_product, holder_of, issue_customer_key, move_end, now, operator,
   plan_maintenance, probe, report, with_server,
 }

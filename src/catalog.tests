@@ -1,5 +1,5 @@
-import ./edits { is_allowed, now }
-import ./world { revision }
+import ./helpers/edits { is_allowed, now }
+import ./helpers/states { revision }
 
 fn description() -> Description { revision(0, :all, ["api"]).description }
 

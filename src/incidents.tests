@@ -1,4 +1,4 @@
-import ./world { flip_at, needing, plan, three_components }
+import ./helpers/states { flip_at, needing, plan, three_components }
 
 fn down(began: Second, ended: Second?, seconds: Int) -> Incident {
   Incident { began, ended, seconds: Tally { down: seconds } }

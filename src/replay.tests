@@ -1,5 +1,5 @@
+import ./helpers/states { flip_at, move_end, needing, plan, revision, three_components }
 import ./intake
-import ./world { flip_at, move_end, needing, plan, revision, three_components }
 
 test "overlapping failures cost a product their time only once" {
   var state = three_components()

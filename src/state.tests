@@ -1,9 +1,9 @@
 // These tests break each rule in `State.rules` on purpose. The routes never do, so nothing else
 // would notice if a rule were weakened.
 
-import ./edits { announced_at, is_allowed, now, sample }
 import ./health { Condition }
-import ./world { revision }
+import ./helpers/edits { announced_at, is_allowed, now, sample }
+import ./helpers/states { revision }
 
 test "a component is never changed or removed" {
   expect not is_allowed(state => state.components.remove("api"))

@@ -1,10 +1,12 @@
 import tasks
 import server/scenarios { kill, start, wait }
-import ../scene {
+import ../helpers/scene {
   add_component, go_to, holder_of, issue_probe_key, now, operator, probe, report, stamp,
   with_server,
 }
-import ../shop { april, counts, counts_at, expect_incident, open_shop, report_at, status_at }
+import ../helpers/shop {
+  april, counts, counts_at, expect_incident, open_shop, report_at, status_at,
+}
 
 with scenarios
 

@@ -1,5 +1,5 @@
 import server/scenarios { anonymous, kill, start }
-import ../scene { add_component, operator, with_server }
+import ../helpers/scene { add_component, operator, with_server }
 
 with scenarios
 

@@ -1,5 +1,5 @@
 import server/scenarios { as_user, count_writes_containing }
-import ../scene { holder_of, issue_probe_key, operator, with_server }
+import ../helpers/scene { holder_of, issue_probe_key, operator, with_server }
 
 with scenarios
 

@@ -1,10 +1,10 @@
 import tasks
 import server/scenarios { move_clock, wait }
-import ../scene {
+import ../helpers/scene {
   add_component, go_to, holder_of, issue_customer_key, now, operator, plan_maintenance, probe,
   report, stamp, with_server,
 }
-import ../shop { april, open_shop }
+import ../helpers/shop { april, open_shop }
 
 with scenarios
 

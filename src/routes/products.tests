@@ -1,9 +1,9 @@
 import server/scenarios { count_writes_containing, kill, move_clock, start, wait }
-import ../scene {
+import ../helpers/scene {
   add_component, describe_product, go_to, holder_of, issue_customer_key, now, operator, report,
   stamp, with_saved_files, with_server,
 }
-import ../shop { april, counts, counts_at, expect_incident, open_shop }
+import ../helpers/shop { april, counts, counts_at, expect_incident, open_shop }
 
 with scenarios
 

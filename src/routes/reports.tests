@@ -1,6 +1,6 @@
 import tasks
 import server/scenarios { Reply, power_loss, set_disk_fault, start, wait }
-import ../scene {
+import ../helpers/scene {
   add_component, describe_product, go_to, now, operator, plan_maintenance, probe, report, stamp,
   with_server,
 }

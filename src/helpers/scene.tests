@@ -1,8 +1,8 @@
 // Helpers for the tests that run the real server on a simulated network, disk and clock.
 import json
 import server/scenarios { Reply, TestClient, as_user, checkpoint, move_clock }
-import ./main
-import ./seconds { timestamp, Second }
+import ../main
+import ../seconds { timestamp, Second }
 
 const operator_token = "a-long-token-for-the-operator"
 

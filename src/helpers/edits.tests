@@ -1,11 +1,11 @@
 // Helpers that try an edit of a sample State against `State.rules`, as of the second `now`.
 import server/saved_state
-import ./health { Condition, Policy }
-import ./products { Component }
-import ./seconds { Second }
-import ./state { State }
-import ./windows { Window }
-import ./world { revision }
+import ../health { Condition, Policy }
+import ../products { Component }
+import ../seconds { Second }
+import ../state { State }
+import ../windows { Window }
+import ./states { revision }
 
 pub const now = 10_000
 

@@ -2,11 +2,11 @@
 // the same batches on 1,000 components to the built server. Offsets are from the start of April.
 import json { Json }
 import server/scenarios { TestClient, kill, start }
-import ./scene {
+import ../helpers/scene {
   add_component, describe_product, go_to, holder_of, issue_probe_key, operator, probe, stamp,
   with_server,
 }
-import ./shop { april, counts, figures, status_at }
+import ../helpers/shop { april, counts, figures, status_at }
 
 with scenarios
 

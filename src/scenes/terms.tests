@@ -1,11 +1,11 @@
 // How a product's notice and allowance limit the maintenance that counts for it.
 import json
 import server/scenarios
-import ./scene {
+import ../helpers/scene {
   add_component, describe_product, go_to, operator, plan_maintenance, probe, report,
   with_saved_files, with_server,
 }
-import ./shop { april, counts, figures, may, open_api, report_at, set_terms, status_at }
+import ../helpers/shop { april, counts, figures, may, open_api, report_at, set_terms, status_at }
 
 with scenarios
 
@@ -208,7 +208,7 @@ test "a late check moves the moment when the allowance ran out" {
 
 // The last version without terms saved this. It has a window that was announced with no notice, and
 // an outage that outlasted it. The figures below are the ones that it gave.
-const before_terms: [u8] = embed "testdata/before_terms.state"
+const before_terms: [u8] = embed "../testdata/before_terms.state"
 
 test "a product that was saved before there were terms has none, and keeps its figures" {
   with_saved_files([("data/state.1", before_terms)], () => {

@@ -1,11 +1,11 @@
 // Helpers that build a State directly, with no server.
-import ./health { Policy }
-import ./intake { ReportedCheck }
-import ./names { Names }
-import ./products { Component, Definition, Description, Needs, Product, Revision, Terms }
-import ./seconds { timestamp, Second }
-import ./state { State }
-import ./windows { Window }
+import ../health { Policy }
+import ../intake { ReportedCheck }
+import ../names { Names }
+import ../products { Component, Definition, Description, Needs, Product, Revision, Terms }
+import ../seconds { timestamp, Second }
+import ../state { State }
+import ../windows { Window }
 
 // Has components a, b and c. One location decides for each, and its checks are fresh for an hour.
 pub fn three_components() -> State {

@@ -1,6 +1,6 @@
 // Components that go silent while others are in maintenance.
 import server/scenarios { Reply, TestClient }
-import ./scene {
+import ../helpers/scene {
   add_component, describe_product, go_to, operator, plan_maintenance, probe, report, stamp,
   with_server,
 }

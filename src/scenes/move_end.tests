@@ -2,11 +2,11 @@
 import json
 import tasks
 import server/scenarios { Reply, TestClient, anonymous, kill, start }
-import ./scene {
+import ../helpers/scene {
   go_to, holder_of, issue_customer_key, move_end, operator, plan_maintenance, probe, stamp,
   with_saved_files, with_server,
 }
-import ./shop { april, counts, figures, open_api, report_at, set_terms, status_at }
+import ../helpers/shop { april, counts, figures, open_api, report_at, set_terms, status_at }
 
 with scenarios
 
@@ -245,7 +245,7 @@ test "a move that races with a cancellation never brings the window back" {
 
 // The last version that couldn't move a window saved this. It has api, shop with a notice of 100,
 // and a window from 100 to 200 that was announced months before.
-const before_moves: [u8] = embed "testdata/before_moves.state"
+const before_moves: [u8] = embed "../testdata/before_moves.state"
 
 test "a window that was saved before there were moves counts as it did, and can be moved" {
   with_saved_files([("data/state.1", before_moves)], () => {
@@ -326,7 +326,7 @@ test "making a window shorter cuts what was added, and canceling it doesn't" {
 
 // The last version that didn't show `added` saved this. It has a window from 100 to 200, whose end
 // was moved to 500, 400 and 450, a second apart.
-const before_added: [u8] = embed "testdata/before_added.state"
+const before_added: [u8] = embed "../testdata/before_added.state"
 
 test "a window that was moved by an earlier version shows what was added" {
   with_saved_files([("data/state.1", before_added)], () => {

@@ -4,7 +4,7 @@
 import json { Json }
 import random
 import server/scenarios { TestClient, kill, start }
-import ./scene {
+import ../helpers/scene {
   add_component, describe_product, go_to, move_end, operator, plan_maintenance, probe, stamp,
   with_server,
 }

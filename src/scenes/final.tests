@@ -1,6 +1,6 @@
 // Once a month has been called final, tries to change its figures by every route that writes.
 import server/scenarios { Reply, TestClient, kill, move_clock, start, wait }
-import ./scene {
+import ../helpers/scene {
   add_component, describe_product, go_to, move_end, now, operator, plan_maintenance, probe, report,
   with_server,
 }
