@@ -1,5 +1,5 @@
 // Helpers for the tests that run the real server on a simulated network, disk and clock.
-import json
+import json { Json }
 import server/scenarios { Reply, TestClient, as_user, checkpoint, move_clock }
 import ../main
 import ../seconds { timestamp, Second }
@@ -46,10 +46,20 @@ pub fn go_to(second: Second) {
 
 pub fn stamp(second: Second) -> Text { "{timestamp(second)}" }
 
+// A check as a probe sends it.
+pub data Sent is Json { component: Text, at: Text, passed: Bool }
+
+// With no `at`, it's dated now.
+pub fn check_of(component: Str, passed: Bool, at: Second? = none) -> Sent {
+  Sent { component, at: stamp(at else now()), passed }
+}
+
+pub fn send_batch(client: TestClient, checks: List<Sent>) -> Reply {
+  client.post("/checks", json.object().put("checks", checks).finish())
+}
+
 pub fn report(client: TestClient, component: Str, passed: Bool, at: Second? = none) -> Reply {
-  check =
-    json.object().put("component", component).put("passed", passed).put("at", stamp(at else now()))
-  client.post("/checks", "\{\"checks\":[{check.finish()}]}")
+  send_batch(client, [check_of(component, passed, at)])
 }
 
 // `needs`, `target` and the terms are JSON. A term that's none is left out.

@@ -7,12 +7,19 @@ pub const april = 1_806_537_600  // 2027-04-01T00:00:00Z
 pub const may = april + 30 * 86_400
 
 // Adds api, which passes at this second. Returns the probe.
-pub fn open_api(at: Int = april) -> TestClient {
+pub fn open_api(at: Int = april, fresh_seconds: Int = 3600) -> TestClient {
   go_to(at)
-  _ = add_component("api", fresh_seconds: 3600)
+  _ = add_component("api", fresh_seconds: fresh_seconds)
   paris = probe("paris")
   _ = report(paris, "api", true)
   paris
+}
+
+// Adds api and shop at this second, with no check yet.
+pub fn add_shop(at: Int, fresh_seconds: Int, target: Str = "99.9") {
+  go_to(at)
+  _ = add_component("api", fresh_seconds: fresh_seconds)
+  expect describe_product("shop", ["api"], `"all"`, target).status() == 201
 }
 
 // Describes a product that needs api alone.
@@ -28,9 +35,9 @@ pub fn open_shop(notice: Str? = none, allowance: Str? = none) -> TestClient {
   paris
 }
 
-pub fn report_at(second: Int, client: TestClient, passed: Bool) {
+pub fn report_at(second: Int, client: TestClient, passed: Bool, component: Str = "api") {
   go_to(second)
-  expect report(client, "api", passed).int_at("accepted") == 1
+  expect report(client, component, passed).int_at("accepted") == 1
 }
 
 pub fn figures(product: Str, month: Str = "") -> Reply {

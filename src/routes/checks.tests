@@ -1,16 +1,14 @@
 import tasks
 import server/scenarios { kill, start, wait }
 import ../helpers/scene {
-  add_component, go_to, holder_of, issue_probe_key, now, operator, probe, report, stamp,
-  with_server,
+  add_component, check_of, go_to, holder_of, issue_probe_key, now, operator, probe, report,
+  send_batch, stamp, with_server, Sent,
 }
 import ../helpers/shop {
   april, counts, counts_at, expect_incident, open_shop, report_at, status_at,
 }
 
 with scenarios
-
-data Sent is Json { component: Text, at: Text, passed: Bool = false }
 
 test "two locations declare an outage, and silence leaves it open" {
   with_server(() => {
@@ -36,17 +34,12 @@ test "two locations declare an outage, and silence leaves it open" {
 test "a bad check doesn't stop the rest of its batch" {
   with_server(() => {
     _ = add_component("api")
-    receipt = probe("paris").post(
-      "/checks",
-      """
-        \{"checks":[
-          \{"component":"typo","at":"{stamp(now())}","passed":true},
-          \{"component":"api","at":"{stamp(now())}","passed":true},
-          \{"component":"api","at":"9999-12-31T23:59:59Z","passed":false},
-          \{"component":"api","at":"0000-01-01T00:00:00Z","passed":false}
-        ]}
-        """,
-    )
+    receipt = send_batch(probe("paris"), [
+      check_of("typo", true),
+      check_of("api", true),
+      Sent { component: "api", at: "9999-12-31T23:59:59Z", passed: false },
+      Sent { component: "api", at: "0000-01-01T00:00:00Z", passed: false },
+    ])
 
     expect receipt.int_at("accepted") == 1
     expect receipt.json_at("refused.0") == `{"index":0,"reason":"no_such_component"}`
@@ -59,11 +52,7 @@ test "a bad check doesn't stop the rest of its batch" {
 test "a check of API, when the component is api, doesn't hide the failure beside it" {
   with_server(() => {
     _ = add_component("api")
-    checks = [
-      Sent { component: "API", at: stamp(now()) },
-      Sent { component: "api", at: stamp(now()) },
-    ]
-    receipt = probe("paris").post("/checks", json.object().put("checks", checks).finish())
+    receipt = send_batch(probe("paris"), [check_of("API", false), check_of("api", false)])
     expect receipt.body == `{"accepted":1,"refused":[{"index":0,"reason":"no_such_component"}]}`
     expect operator().get("/components/api").text_at("health") == "down"
   })
@@ -75,8 +64,8 @@ test "whatever a check calls its component, the rest of its batch counts" (name:
 
     // The longer one is more than a table's key can hold.
     odd = each(name, name + "-".repeat(10_000))
-    checks = [odd[..], "api"].map(component => Sent { component, at: stamp(now()) })
-    receipt = probe("paris").post("/checks", json.object().put("checks", checks).finish())
+    checks = [odd[..], "api"].map(component => check_of(component, false))
+    receipt = send_batch(probe("paris"), checks)
     expect receipt.int_at("accepted") == checks.count(check => check.component == "api")
     expect operator().get("/components/api").text_at("health") == "down"
   })
@@ -141,12 +130,12 @@ test "a batch that can't be read, or is too long, is refused whole" {
   with_server(() => {
     paris = open_shop()
     go_to(april + 10)
-    failure = json.encode(Sent { component: "api", at: stamp(april + 10) })
-    no_result = json.object().put("component", "api").put("at", stamp(april + 10)).finish()
-    no_time = json.encode(Sent { component: "api", at: "yesterday" })
-    for rest in [List.filled(1, no_result), [no_time], List.filled(1000, failure)] {
-      expect paris.post("/checks", "\{\"checks\":[{failure},{rest.join(",")}]}").status() == 400
-    }
+    failure = check_of("api", false)
+    no_result = json.object().put("component", "api").put("at", failure.at).finish()
+    expect paris.post("/checks", "\{\"checks\":[{json.encode(failure)},{no_result}]}").status()
+      == 400
+    expect send_batch(paris, [failure, Sent { ..failure, at: "yesterday" }]).status() == 400
+    expect send_batch(paris, List.filled(1001, failure)).status() == 400
 
     expect counts_at(april + 20) == counts(up: 20)
     expect operator().get("/products/shop/incidents").json_at("items") == "[]"
@@ -157,9 +146,8 @@ test "a check's time may have an offset and a fraction" {
   with_server(() => {
     paris = open_shop()
     go_to(april + 60)
-    checks = [Sent { component: "api", at: "2027-04-01T02:00:10.9+02:00" }]
-    expect paris.post("/checks", json.object().put("checks", checks).finish()).int_at("accepted")
-      == 1
+    check = Sent { component: "api", at: "2027-04-01T02:00:10.9+02:00", passed: false }
+    expect send_batch(paris, [check]).int_at("accepted") == 1
     expect counts_at(april + 100) == counts(up: 10, down: 90)
     expect operator().get("/components/api").json_at("latest_checks")
       == `[{"location":"paris","at":"2027-04-01T00:00:10Z","passed":false}]`

@@ -1,32 +1,25 @@
 // The figures after a break, a late batch or locations that have gone. The scripts in test/ send
 // the same batches on 1,000 components to the built server. Offsets are from the start of April.
-import json { Json }
 import server/scenarios { TestClient, kill, start }
 import ../helpers/scene {
-  add_component, describe_product, go_to, holder_of, issue_probe_key, operator, probe, stamp,
+  add_component, check_of, go_to, holder_of, issue_probe_key, operator, probe, send_batch, stamp,
   with_server,
 }
-import ../helpers/shop { april, counts, figures, status_at }
+import ../helpers/shop { add_shop, april, counts, figures, status_at }
 
 with scenarios
 
-fn open_shop(fresh_seconds: Int) {
-  go_to(april)
-  for name in ["c0", "c1"] { _ = add_component(name, fresh_seconds: fresh_seconds) }
-  _ = describe_product("shop", ["c0"], `"all"`)
+fn add_shop_and_db(fresh_seconds: Int) {
+  add_shop(at: april, fresh_seconds)
+  _ = add_component("db", fresh_seconds: fresh_seconds)
 }
-
-data Sent is Json { component: Text, at: Text, passed: Bool }
 
 // Sends a check of both components at the offset `at`. The first `failures` of them fail.
 fn send(client: TestClient, at: Int, failures: Int = 0, dated: Int? = none) {
   go_to(april + at)
-  checks = List.filled_by(2, index => {
-    Sent { component: "c{index}", at: stamp(april + (dated else at)), passed: index >= failures }
-  })
-
-  expect client.post("/checks", json.object().put("checks", checks).finish()).body
-    == `{"accepted":2,"refused":[]}`
+  date = april + (dated else at)
+  checks = [check_of("api", failures < 1, date), check_of("db", failures < 2, date)]
+  expect send_batch(client, checks).body == `{"accepted":2,"refused":[]}`
 }
 
 fn expect_outage(began: Int, at: Int, seconds: Text) {
@@ -38,7 +31,7 @@ fn expect_outage(began: Int, at: Int, seconds: Text) {
 
 test "a busy probe's failure counts after the server has been off" {
   with_server(() => {
-    open_shop(fresh_seconds: 30)
+    add_shop_and_db(fresh_seconds: 30)
     paris = probe("paris")
     for at in 0..900 { send(paris, at) }
     kill()
@@ -51,7 +44,7 @@ test "a busy probe's failure counts after the server has been off" {
 
 test "a busy probe's failure counts after it has been silent for over an hour" {
   with_server(() => {
-    open_shop(fresh_seconds: 3600)
+    add_shop_and_db(fresh_seconds: 3600)
     paris = probe("paris")
     for at in 0..=4500 by 5 { send(paris, at) }
     send(paris, at: 9200, failures: 1)
@@ -61,7 +54,7 @@ test "a busy probe's failure counts after it has been silent for over an hour" {
 
 test "the checks from before a restart still vote, to their last fresh second" {
   with_server(() => {
-    open_shop(fresh_seconds: 30)
+    add_shop_and_db(fresh_seconds: 30)
     (paris, oslo) = (probe("paris"), probe("oslo"))
     send(paris, at: 0)
     send(paris, at: 10, failures: 1)
@@ -75,7 +68,7 @@ test "the checks from before a restart still vote, to their last fresh second" {
 
 test "a new location's failure counts after many others have gone, and theirs are still shown" {
   with_server(() => {
-    open_shop(fresh_seconds: 30)
+    add_shop_and_db(fresh_seconds: 30)
     for at in 0..375 {
       key = issue_probe_key("host-{at}")
       send(holder_of(key), at)
@@ -89,7 +82,7 @@ test "a new location's failure counts after many others have gone, and theirs ar
     kill()
     start([])
     send(paris, at: each(520, 86_400), failures: 2)
-    shown = operator().get("/components/c0")
+    shown = operator().get("/components/api")
     expect shown.int_at("latest_checks.size") == 376
     expect shown.text_at("latest_checks.0.at") == stamp(april)
   })
@@ -97,7 +90,7 @@ test "a new location's failure counts after many others have gone, and theirs ar
 
 test "a failure that's 11 minutes late counts among 59 other locations' passes" {
   with_server(() => {
-    open_shop(fresh_seconds: 3600)
+    add_shop_and_db(fresh_seconds: 3600)
     probes = List.filled_by(60, place => probe("p{place}"))
     for turn in 0..20 {
       for place in 0..59 { send(probes[place], at: 30 + place / 2 + 30 * turn) }

@@ -1,13 +1,12 @@
 // Once a month has been called final, tries to change its figures by every route that writes.
-import server/scenarios { Reply, TestClient, kill, move_clock, start, wait }
+import server/scenarios { TestClient, kill, move_clock, start, wait }
 import ../helpers/scene {
   add_component, describe_product, go_to, move_end, now, operator, plan_maintenance, probe, report,
   with_server,
 }
+import ../helpers/shop { april, counts, figures }
 
 with scenarios
-
-const april = 1_806_537_600  // 2027-04-01T00:00:00Z
 
 type Part = api | db
 
@@ -51,12 +50,10 @@ fn play_march() -> TestClient {
   paris
 }
 
-fn figures() -> Reply { operator().get("/products/shop/availability?month=2027-03") }
-
 fn march() -> (Text, Text) {
-  shown = figures()
+  shown = figures("shop", "2027-03")
   expect shown.json_at("is_final") == "true"
-  expect shown.json_at("seconds") == `{"up":200,"down":100,"maintenance":200,"unknown":100}`
+  expect shown.json_at("seconds") == counts(up: 200, down: 100, maintenance: 200, unknown: 100)
 
   // The incident is still open, so its end may change.
   incidents = operator().get("/products/shop/incidents?month=2027-03")
@@ -150,11 +147,11 @@ test "with the clock set back, no cancellation, move, revision or check reaches 
 test "a month isn't called final if setting the clock back could change it" {
   with_server(() => {
     paris = play_march()
-    shown = figures()
+    shown = figures("shop", "2027-03")
     move_clock(-18m)
     make(each(Attempt.revise(:db), :check(:api, true, :current)), paris)
     move_clock(18m)
-    expect shown.json_at("is_final") == "false" or figures().body == shown.body
+    expect shown.json_at("is_final") == "false" or figures("shop", "2027-03").body == shown.body
   })
 }
 

@@ -6,14 +6,15 @@ import ../helpers/scene {
   go_to, holder_of, issue_customer_key, move_end, operator, plan_maintenance, probe, stamp,
   with_saved_files, with_server,
 }
-import ../helpers/shop { april, counts, figures, open_api, report_at, set_terms, status_at }
+import ../helpers/shop {
+  april, counts, counts_at, figures, open_shop, report_at, set_terms, status_at,
+}
 
 with scenarios
 
 // Opens shop, with a window from 100 to 200. Returns the probe and the window's id.
-fn open_shop(notice: Str? = none, allowance: Str? = none) -> (TestClient, Text) {
-  paris = open_api()
-  set_terms("shop", notice, allowance)
+fn open_with_window(notice: Str? = none, allowance: Str? = none) -> (TestClient, Text) {
+  paris = open_shop(notice, allowance)
   (paris, plan_maintenance(["api"], april + 100, april + 200).text_at("id"))
 }
 
@@ -22,14 +23,9 @@ fn move(id: Str, at: Int, to: Int) -> Reply {
   move_end(operator(), id, april + to)
 }
 
-fn seconds_by_600(product: Str = "shop") -> Text {
-  go_to(april + 600)
-  figures(product).json_at("seconds")
-}
-
 test "a window that's moved before it starts stays one window, even after a restart" {
   with_server(() => {
-    (paris, id) = open_shop()
+    (paris, id) = open_with_window()
     moved = move(id, at: 50, to: 300)
     expect moved.status() == 200 and moved.text_at("id") == id
     expect moved.text_at("announced_at") == stamp(april)
@@ -46,7 +42,7 @@ test "a window that's moved before it starts stays one window, even after a rest
       start([])
     }
 
-    expect seconds_by_600() == counts(up: 400, maintenance: 200)
+    expect counts_at(april + 600) == counts(up: 400, maintenance: 200)
     incidents = operator().get("/products/shop/incidents")
     expect incidents.int_at("items.size") == 1
     expect incidents.json_at("items.0.seconds") == counts(maintenance: 160)
@@ -58,23 +54,23 @@ test "a window that's moved before it starts stays one window, even after a rest
 
 test "a window can be made longer while it's under way" {
   with_server(() => {
-    (paris, id) = open_shop()
+    (paris, id) = open_with_window()
     expect move(id, at: 150, to: 300).status() == 200
     report_at(april + 250, paris, false)
     expect status_at(april + 299) == "maintenance" and status_at(april + 300) == "down"
     report_at(april + 350, paris, true)
-    expect seconds_by_600() == counts(up: 350, down: 50, maintenance: 200)
+    expect counts_at(april + 600) == counts(up: 350, down: 50, maintenance: 200)
     expect figures("shop").json_at("availability_percent") == "87.5000"
   })
 }
 
 test "a window that's made shorter keeps its notice" {
   with_server(() => {
-    (paris, id) = open_shop(notice: "100")
+    (paris, id) = open_with_window(notice: "100")
     expect move(id, at: 50, to: 150).status() == 200
     report_at(april + 120, paris, false)
     report_at(april + 180, paris, true)
-    expect seconds_by_600() == counts(up: 520, down: 30, maintenance: 50)
+    expect counts_at(april + 600) == counts(up: 520, down: 30, maintenance: 50)
     expect operator().get("/products/shop/maintenance").json_at("items.0.is_short_notice")
       == "false"
   })
@@ -82,18 +78,18 @@ test "a window that's made shorter keeps its notice" {
 
 test "added time spends the allowance" {
   with_server(() => {
-    (paris, id) = open_shop(allowance: "150")
+    (paris, id) = open_with_window(allowance: "150")
     expect move(id, at: 50, to: 300).status() == 200
     report_at(april + 120, paris, false)
     report_at(april + 280, paris, true)
-    expect seconds_by_600() == counts(up: 420, down: 30, maintenance: 150)
+    expect counts_at(april + 600) == counts(up: 420, down: 30, maintenance: 150)
     expect figures("shop").int_at("allowance.remaining_seconds") == 0
   })
 }
 
 test "a window can be moved twice and then canceled, but not moved after that" {
   with_server(() => {
-    (_, id) = open_shop()
+    (_, id) = open_with_window()
     expect move(id, at: 10, to: 500).status() == 200 and move(id, at: 20, to: 400).status() == 200
     go_to(april + 250)
     canceled = operator().post("/maintenance/{id}/cancel", "")
@@ -101,13 +97,13 @@ test "a window can be moved twice and then canceled, but not moved after that" {
     expect canceled.text_at("canceled_at") == stamp(april + 250)
     refused = move(id, at: 260, to: each(0, 400, 500))
     expect refused.status() == 409 and refused.text_at("error") == "already_over"
-    expect seconds_by_600() == counts(up: 450, maintenance: 150)
+    expect counts_at(april + 600) == counts(up: 450, maintenance: 150)
   })
 }
 
 test "a move that's refused changes nothing" {
   with_server(() => {
-    (paris, id) = open_shop()
+    (paris, id) = open_with_window()
     at_start = move(id, at: 50, to: 100)
     expect at_start.status() == 400 and at_start.text_at("field") == "ends_at"
     for client in [holder_of(issue_customer_key("ann", ["shop"])), paris] {
@@ -128,13 +124,13 @@ test "a move that's refused changes nothing" {
     }
 
     expect operator().get("/maintenance").text_at("items.0.ends_at") == stamp(april + 200)
-    expect seconds_by_600() == counts(up: 500, maintenance: 100)
+    expect counts_at(april + 600) == counts(up: 500, maintenance: 100)
   })
 }
 
 test "setting the clock back doesn't get a move in ahead of a known outage" {
   with_server(() => {
-    (paris, id) = open_shop()
+    (paris, id) = open_with_window()
     report_at(april + 120, paris, false)
     refused = move(id, at: 50, to: each(150, 200, 300))
     expect refused.status() == 409 and refused.text_at("error") == "clock_behind"
@@ -144,11 +140,12 @@ test "setting the clock back doesn't get a move in ahead of a known outage" {
 // The store's time stands still through a step back of up to a minute, so this move is dated 120.
 test "nor does setting it back by a second, though the move is accepted" {
   with_server(() => {
-    (paris, id) = open_shop()
+    (paris, id) = open_with_window()
     report_at(april + 120, paris, false)
     (to, maintenance) = each((150, 50), (200, 100), (300, 100))
     expect move(id, at: 119, to).status() == 200
-    expect seconds_by_600() == counts(up: 100, down: 500 - maintenance, maintenance: maintenance)
+    expect counts_at(april + 600)
+      == counts(up: 100, down: 500 - maintenance, maintenance: maintenance)
   })
 }
 
@@ -161,7 +158,7 @@ fn once_moved(shown: Str, at: Int, from: Int, to: Int) -> Text {
 
 test "a moved window keeps its place in the lists, however far off its end is" {
   with_server(() => {
-    _ = open_shop()
+    _ = open_with_window()
     id = plan_maintenance(["api"], april + 100, april + 250).text_at("id")
     _ = plan_maintenance(["api"], april + 100, april + 300)
     path = each("/maintenance", "/products/shop/maintenance")
@@ -174,7 +171,7 @@ test "a moved window keeps its place in the lists, however far off its end is" {
 
 test "a move doesn't excuse an outage that has begun, but does excuse the next" {
   with_server(() => {
-    (paris, id) = open_shop()
+    (paris, id) = open_with_window()
     report_at(april + 120, paris, false)
     expect move(id, at: each(120, 199), to: 400).text_at("ends_at") == stamp(april + 400)
     expect status_at(april + 199) == "maintenance" and status_at(april + 200) == "down"
@@ -182,7 +179,7 @@ test "a move doesn't excuse an outage that has begun, but does excuse the next" 
       report_at(april + offset, paris, passed)
     }
 
-    expect seconds_by_600() == counts(up: 300, down: 80, maintenance: 220)
+    expect counts_at(april + 600) == counts(up: 300, down: 80, maintenance: 220)
     incidents = operator().get(each("/products/shop/incidents", "/components/api/incidents"))
     expect incidents.json_at("items.0.seconds") == counts(down: 80, maintenance: 80)
     expect incidents.json_at("items.1.seconds") == counts(maintenance: 50)
@@ -191,22 +188,22 @@ test "a move doesn't excuse an outage that has begun, but does excuse the next" 
 
 test "sending the same end again during an outage doesn't announce it afresh" {
   with_server(() => {
-    (paris, id) = open_shop()
+    (paris, id) = open_with_window()
     moved = move(id, at: 50, to: 300)
     report_at(april + 120, paris, false)
     expect move(id, at: 130, to: 300).body == moved.body
-    expect seconds_by_600() == counts(up: 100, down: 300, maintenance: 200)
+    expect counts_at(april + 600) == counts(up: 100, down: 300, maintenance: 200)
   })
 }
 
 test "added time counts once a product's notice has passed, if the window gave it too" {
   with_server(() => {
-    (_, id) = open_shop(notice: "100")
+    (_, id) = open_with_window(notice: "100")
     set_terms("strict", notice: "101")
     (at, maintenance) = each((0, 200), (100, 200), (101, 199), (199, 101))
     expect move(id, at, to: 300).status() == 200
-    expect seconds_by_600() == counts(up: 600 - maintenance, maintenance: maintenance)
-    expect seconds_by_600("strict") == counts(up: 600)
+    expect counts_at(april + 600) == counts(up: 600 - maintenance, maintenance: maintenance)
+    expect counts_at(april + 600, "strict") == counts(up: 600)
     expect operator().get("/products/shop/maintenance").json_at("items.0.is_short_notice")
       == "false"
   })
@@ -214,7 +211,7 @@ test "added time counts once a product's notice has passed, if the window gave i
 
 test "a move's notice has to pass before the outage begins" {
   with_server(() => {
-    (paris, id) = open_shop(notice: "100")
+    (paris, id) = open_with_window(notice: "100")
     _ = move(id, at: 50, to: 300)
     (began, status) = each((149, "down"), (150, "maintenance"))
     report_at(april + began, paris, false)
@@ -224,7 +221,7 @@ test "a move's notice has to pass before the outage begins" {
 
 test "a move that races with a cancellation never brings the window back" {
   with_server(() => {
-    (_, id) = open_shop()
+    (_, id) = open_with_window()
     replies = simulate(only: [], () => tasks.map_index(3, turn => {
       if turn == 0 { return operator().post("/maintenance/{id}/cancel", "") }
       move_end(operator(), id, april + 150 * turn)
@@ -239,7 +236,7 @@ test "a move that races with a cancellation never brings the window back" {
       }
     }
 
-    expect seconds_by_600() == counts(up: 600)
+    expect counts_at(april + 600) == counts(up: 600)
   })
 }
 
@@ -265,7 +262,7 @@ test "a window that was saved before there were moves counts as it did, and can 
     kill()
     start([])
     maintenance = ends - 100
-    expect seconds_by_600()
+    expect counts_at(april + 600)
       == counts(up: 600 - down - maintenance, down: down, maintenance: maintenance)
   })
 }
@@ -288,8 +285,7 @@ fn expect_listed(added: Text) {
 
 test "a customer can see that part of a window was only announced during the outage" {
   with_server(() => {
-    paris = open_api()
-    set_terms("shop")
+    paris = open_shop()
     announced = plan_maintenance(["api"], april + 100, april + 200)
     expect announced.json_at("added") == "[]"
     expect_listed("[]")
@@ -300,13 +296,13 @@ test "a customer can see that part of a window was only announced during the out
     expect moved.text_at("announced_at") == stamp(april)
     expect moved.json_at("added") == stretches([(150, 200, 300)])
     expect_listed(stretches([(150, 200, 300)]))
-    expect seconds_by_600() == counts(up: 400, down: 80, maintenance: 120)
+    expect counts_at(april + 600) == counts(up: 400, down: 80, maintenance: 120)
   })
 }
 
 test "making a window shorter cuts what was added, and canceling it doesn't" {
   with_server(() => {
-    (_, id) = open_shop()
+    (_, id) = open_with_window()
     _ = move(id, at: 10, to: 500)
     _ = move(id, at: 20, to: 400)
     twice = stretches([(10, 200, 400), (30, 400, 450)])

@@ -5,11 +5,11 @@ import json { Json }
 import random
 import server/scenarios { TestClient, kill, start }
 import ../helpers/scene {
-  add_component, describe_product, go_to, move_end, operator, plan_maintenance, probe, stamp,
-  with_server,
+  add_component, check_of, describe_product, go_to, move_end, operator, plan_maintenance, probe,
+  send_batch, stamp, with_server, Sent,
 }
+import ../helpers/shop { april }
 
-const april = 1_806_537_600  // 2027-04-01T00:00:00Z
 const opened = april - 700
 const first_check = opened - 60
 const places = ["lima", "oslo", "paris"]
@@ -344,7 +344,6 @@ fn Model.move_window(edit self, edit rng: random.Rng, step: Int, now: Int) {
   }
 }
 
-data Sent is Json { component: Text, at: Text, passed: Bool }
 data Refused { index: Int, reason: Text }
 data Receipt is Json { accepted: Int, refused: List<Refused> }
 
@@ -362,7 +361,7 @@ fn Model.send_checks(edit self, edit rng: random.Rng, client: TestClient, place:
   for index in 0..[1, 1, 2, 6][rng.below(4)] {
     component = if rng.below(20) == 0 { "typo" } else { specs[rng.below(3)].name[..] }
     (at, passed) = (max(first_check, now + some_lead(edit rng)), rng.below(4) > 0)
-    sent.push(Sent { component, at: stamp(at), passed })
+    sent.push(check_of(component, passed, at))
     if component == "typo" {
       refused.push(Refused { index, reason: "no_such_component" })
     } else if now - at > 15 * 60 {
@@ -377,7 +376,7 @@ fn Model.send_checks(edit self, edit rng: random.Rng, client: TestClient, place:
     }
   }
 
-  expect client.post("/checks", json.object().put("checks", sent).finish()).body
+  expect send_batch(client, sent).body
     == json.encode(Receipt { accepted: sent.size - refused.size, refused })
 }
 

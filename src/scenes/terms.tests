@@ -5,7 +5,9 @@ import ../helpers/scene {
   add_component, describe_product, go_to, operator, plan_maintenance, probe, report,
   with_saved_files, with_server,
 }
-import ../helpers/shop { april, counts, figures, may, open_api, report_at, set_terms, status_at }
+import ../helpers/shop {
+  april, counts, figures, may, open_api, open_shop, report_at, set_terms, status_at,
+}
 
 with scenarios
 
@@ -21,8 +23,7 @@ fn short_notices(product: Str) -> List<Bool> {
 
 test "a window can give enough notice for one product, and too little for another" {
   with_server(() => {
-    paris = open_api()
-    set_terms("shop", notice: "100")
+    paris = open_shop(notice: "100")
     set_terms("strict", notice: "101")
     _ = plan_maintenance(["api"], april + 100, april + 200)
     report_at(april + 120, paris, false)
@@ -70,8 +71,7 @@ test "the notice has to pass before the outage begins" {
 
 test "overlapping windows are each judged by their own notice" {
   with_server(() => {
-    paris = open_api()
-    set_terms("shop", notice: "100")
+    paris = open_shop(notice: "100")
     _ = plan_maintenance(["api"], april + 10, april + 500)
     go_to(april + 50)
     _ = plan_maintenance(["api"], april + 200, april + 300)
@@ -107,8 +107,7 @@ test "short notice goes by the terms of the month in which a window starts" {
 
 test "maintenance stops counting when the allowance runs out, even if the terms are dropped" {
   with_server(() => {
-    paris = open_api()
-    set_terms("shop", allowance: "120")
+    paris = open_shop(allowance: "120")
     set_terms("free")
     set_terms("strict", allowance: "0")
     _ = plan_maintenance(["api"], april + 100, april + 400)
@@ -179,8 +178,7 @@ test "a window that runs into the next month is judged there by that month's ter
 
 test "a month begins with the terms of its first second, as it does with the target" {
   with_server(() => {
-    _ = open_api()
-    set_terms("shop", allowance: "10")
+    _ = open_shop(allowance: "10")
     for (offset, value) in [(0, "20"), (1, "30")] {
       go_to(may + offset)
       _ = describe_product("shop", ["api"], `"all"`, target: value, allowance: value)
@@ -193,8 +191,7 @@ test "a month begins with the terms of its first second, as it does with the tar
 
 test "a late check moves the moment when the allowance ran out" {
   with_server(() => {
-    paris = open_api()
-    set_terms("shop", notice: "50", allowance: "120")
+    paris = open_shop(notice: "50", allowance: "120")
     _ = plan_maintenance(["api"], april + 100, april + 400)
     expect status_at(april + 250) == "up"
 
