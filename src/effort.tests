@@ -2,37 +2,28 @@
 // past is, these tests give a check only a little CPU time. A test's CPU time is a count of steps,
 // so it's the same on every machine.
 import tasks
-import ./health { Freshness, Policy }
-import ./intake { ReportedCheck }
-import ./products { Component }
-import ./seconds { timestamp, Second }
+import ./health { Freshness }
+import ./helpers/states { record_one, reported, with_api }
+import ./intake
+import ./seconds { Second }
 import ./state { State }
 
-fn with_api(fresh_seconds: Freshness) -> State {
-  var state = State {}
-  policy = Policy { quorum: 1, fresh_seconds }
-  state.components.insert("api", Component { policy, created: 0 })
-  state
-}
-
 // Saves a location's checks as if they had come in on time. They're in order.
-fn report(edit state: State, location: Str, times: [Second], passed: fn(Second) -> Bool) {
+fn record_on_time(edit state: State, location: Str, times: [Second], passed: fn(Second) -> Bool) {
   for several in times.chunks_by(at => at / 600) {
-    checks =
-      several.map(at => ReportedCheck { component: "api", at: timestamp(at), passed: passed(at) })
+    checks = several.map(at => reported(at, passed(at)))
     expect intake.record(edit state, location, checks, several[several.size - 1]).is_empty()
   }
 }
 
 // The test fails if this takes over a millisecond, which is about what it takes to drop 300 checks.
-fn report_quickly(state: State, location: Str, at: Second, passed: Bool, now: Second) {
+fn record_quickly(state: State, location: Str, at: Second, passed: Bool, now: Second) {
   refused = tasks.isolated(limits: tasks.Limits { cpu: :total(1ms) }, () => {
     var after = copy state
-    check = ReportedCheck { component: "api", at: timestamp(at), passed }
-    intake.record(edit after, location, [check], now)
+    record_one(edit after, location, at, passed, now)
   })
 
-  expect refused.is_empty()
+  expect refused is none
 }
 
 type Spacing = Int where 1 <= it <= 10
@@ -45,15 +36,15 @@ test "a check after a break is quick, however many came before the break" (
   silent: Minutes,
   passed: Bool,
 ) {
-  var state = with_api(fresh_seconds)
-  report(
+  var state = with_api(quorum: 1, fresh_seconds)
+  record_on_time(
     edit state,
     "paris",
     List.filled_by(busy * 60 / spacing, turn => turn * spacing),
     _ => true,
   )
   now = (busy + silent) * 60
-  report_quickly(state, "paris", now, passed, now)
+  record_quickly(state, "paris", now, passed, now)
 }
 
 type Gone = Int where 0 <= it <= 1000
@@ -66,13 +57,13 @@ test "a check is quick, however many locations had gone stale by its date" (
   lateness: Lateness,
   passed: Bool,
 ) {
-  var state = with_api(fresh_seconds)
+  var state = with_api(quorum: 1, fresh_seconds)
   for turn in 0..gone {
-    report(edit state, "host-{turn}", [turn * fresh_seconds], _ => true)
+    record_on_time(edit state, "host-{turn}", [turn * fresh_seconds], _ => true)
   }
 
   at = gone * fresh_seconds + silent * 60
-  report_quickly(state, each("paris", "host-0"), at, passed, now: at + lateness)
+  record_quickly(state, each("paris", "host-0"), at, passed, now: at + lateness)
 }
 
 type Others = Int where 0 <= it <= 4
@@ -85,14 +76,14 @@ test "a late check that only repeats its location's last result is quick, whatev
   lateness: Lateness,
   flaps: Bool,
 ) {
-  var state = with_api(fresh_seconds)
-  report(edit state, "paris", [0], _ => true)
+  var state = with_api(quorum: 1, fresh_seconds)
+  record_on_time(edit state, "paris", [0], _ => true)
   since = List.filled_by(lateness + 1, offset => spacing + offset)
   for other in 0..others {
-    report(edit state, "host-{other}", since, at => not flaps or at % 2 == 0)
+    record_on_time(edit state, "host-{other}", since, at => not flaps or at % 2 == 0)
   }
 
-  report_quickly(state, "paris", at: spacing, passed: true, now: spacing + lateness)
+  record_quickly(state, "paris", at: spacing, passed: true, now: spacing + lateness)
 }
 
 type Voters = Int where 0 <= it <= 250
@@ -101,7 +92,10 @@ test "a check that's on time is quick, even if each other location goes stale in
   voters: Voters,
   passed: Bool,
 ) {
-  var state = with_api(fresh_seconds: 3600)
-  for turn in 0..voters { report(edit state, "host-{turn}", [turn], at => at % 2 == 0) }
-  report_quickly(state, "paris", at: voters + each(0, 10), passed, now: voters)
+  var state = with_api(quorum: 1, fresh_seconds: 3600)
+  for turn in 0..voters {
+    record_on_time(edit state, "host-{turn}", [turn], at => at % 2 == 0)
+  }
+
+  record_quickly(state, "paris", at: voters + each(0, 10), passed, now: voters)
 }

@@ -1,70 +1,63 @@
 import ./health { Change, Check, Checks, Condition, Policy }
+import ./helpers/states { record_one, reported, with_api }
 import ./history { condition_at }
-import ./products { Component }
-import ./seconds { end_of_time, timestamp }
-
-fn with_api(quorum: health.Quorum, fresh_seconds: health.Freshness = 60) -> State {
-  var state = State {}
-  policy = Policy { quorum, fresh_seconds }
-  state.components.insert("api", Component { policy, created: 0 })
-  state
-}
-
-fn report(edit state: State, location: Str, at: Second, passed: Bool, now: Second) -> Refusal? {
-  check = ReportedCheck { component: "api", at: timestamp(at), passed }
-  record(edit state, location, [check], now).first()?.reason
-}
+import ./seconds { end_of_time }
 
 test "a check may be 15 minutes late or 10 seconds early, and no more" {
   var state = with_api(quorum: 1)
-  expect report(edit state, "paris", 99, false, now: 1000) == :too_late
-  expect report(edit state, "paris", 1011, false, now: 1000) == :in_the_future
+  expect record_one(edit state, "paris", 99, false, now: 1000) == :too_late
+  expect record_one(edit state, "paris", 1011, false, now: 1000) == :in_the_future
   expect state.history.size() == 0
-  expect report(edit state, "paris", 100, true, now: 1000) is none
-  expect report(edit state, "paris", 1010, false, now: 1000) is none
+  expect record_one(edit state, "paris", 100, true, now: 1000) is none
+  expect record_one(edit state, "paris", 1010, false, now: 1000) is none
   expect condition_at(state, "api", 100).health is :up
   expect condition_at(state, "api", 1000).outage_began == 1000
 }
 
 test "with the clock set back, a check can be 15 minutes older than the newest, and no more" {
   var state = with_api(quorum: 1)
-  _ = report(edit state, "paris", 1000, false, now: 1000)
-  expect report(edit state, "paris", 99, true, now: 500) == :too_late
-  expect report(edit state, "paris", 100, true, now: 99) == :too_late  // It would count from 99.
-  expect report(edit state, "paris", 100, true, now: 100) is none
+  _ = record_one(edit state, "paris", 1000, false, now: 1000)
+  expect record_one(edit state, "paris", 99, true, now: 500) == :too_late
+
+  // It would count from 99.
+  expect record_one(edit state, "paris", 100, true, now: 99) == :too_late
+  expect record_one(edit state, "paris", 100, true, now: 100) is none
   expect condition_at(state, "api", 1000).outage_began == 1000
 }
 
 test "a failure that's sent again with the clock set back counts from the earlier second" {
   var state = with_api(quorum: 1)
-  for now in [120, 115] { expect report(edit state, "paris", 120, false, now) is none }
+  for now in [120, 115] {
+    expect record_one(edit state, "paris", 120, false, now) is none
+  }
+
   expect condition_at(state, "api", 115) == Condition { health: :down, outage_began: 115 }
 }
 
 test "a late check moves an outage's beginning, even past a silence" {
   var state = with_api(quorum: 1)
-  _ = report(edit state, "paris", 500, false, now: 500)
-  _ = report(edit state, "paris", 100, false, now: 510)
+  _ = record_one(edit state, "paris", 500, false, now: 500)
+  _ = record_one(edit state, "paris", 100, false, now: 510)
   expect condition_at(state, "api", 300) == Condition { health: :unknown, outage_began: 100 }
   expect condition_at(state, "api", 505) == Condition { health: :down, outage_began: 100 }
 }
 
 test "old checks are forgotten, but not one that the latest check allowed could agree with" {
   var state = with_api(quorum: 2)
-  for at in [10, 41, 1000] { _ = report(edit state, "paris", at, false, now: at) }
+  for at in [10, 41, 1000] { _ = record_one(edit state, "paris", at, false, now: at) }
   expect state.checks.size() == 2
-  _ = report(edit state, "oslo", 100, false, now: 1000)
+  _ = record_one(edit state, "oslo", 100, false, now: 1000)
   expect condition_at(state, "api", 100).health is :down
 }
 
 test "the checks from before a break are all forgotten in the end, even by a fast probe" {
   var state = with_api(quorum: 1)
-  for at in 0..900 { _ = report(edit state, "paris", at, true, now: at) }
+  for at in 0..900 { _ = record_one(edit state, "paris", at, true, now: at) }
 
   // Each of these is saved for 11 seconds.
   for turn in 0..50 {
     now = 2000 + turn * 11
-    _ = report(edit state, "paris", now + 10, false, now)
+    _ = record_one(edit state, "paris", now + 10, false, now)
   }
 
   expect state.checks.size() == 50 * 11
@@ -75,25 +68,25 @@ test "at every freshness, the latest check allowed can agree with one in its las
   for fresh_seconds in 1..=3600 {
     var state = with_api(quorum: 2, fresh_seconds)
     (last_fresh, now) = (fresh_seconds - 1, fresh_seconds - 1 + 15 * 60)
-    _ = report(edit state, "paris", 0, passed, now: 0)
-    _ = report(edit state, "paris", now, not passed, now)
-    _ = report(edit state, "oslo", last_fresh, passed, now)
+    _ = record_one(edit state, "paris", 0, passed, now: 0)
+    _ = record_one(edit state, "paris", now, not passed, now)
+    _ = record_one(edit state, "oslo", last_fresh, passed, now)
     expect condition_at(state, "api", last_fresh).health == if passed { :up } else { :down }
   }
 }
 
 test "a clock that was fast for a moment doesn't let a late check erase an outage" {
   var state = with_api(quorum: 2)
-  for location in ["paris", "oslo"] { _ = report(edit state, location, 1000, false, now: 1000) }
-  _ = report(edit state, "paris", 1200, true, now: 2000)  // The server's clock is 800 s fast.
-  _ = report(edit state, "lima", 990, true, now: 1210)
+  for location in ["paris", "oslo"] { _ = record_one(edit state, location, 1000, false, now: 1000) }
+  _ = record_one(edit state, "paris", 1200, true, now: 2000)  // The server's clock is 800 s fast.
+  _ = record_one(edit state, "lima", 990, true, now: 1210)
   expect condition_at(state, "api", 1000) == Condition { health: :down, outage_began: 1000 }
 }
 
 test "locations whose names begin alike are told apart" {
   var state = with_api(quorum: 1)
   for location in ["eu-1", "eu", "eu-10"] {
-    for at in 0..3 { _ = report(edit state, location, at, true, now: 3) }
+    for at in 0..3 { _ = record_one(edit state, location, at, true, now: 3) }
   }
 
   expect saved_checks.locations(state, "api") == ["eu", "eu-1", "eu-10"]
@@ -107,7 +100,7 @@ data Sent { place: Place, tick: Tick, passed: Bool }
 fn history_after(sent: [Sent]) -> List<((Text, Second), Condition)> {
   var state = with_api(quorum: 2)
   for one in sent {
-    _ = report(edit state, one.place.name, one.tick * 20, one.passed, now: 300)
+    _ = record_one(edit state, one.place.name, one.tick * 20, one.passed, now: 300)
   }
 
   state.history.all().to_list()
@@ -137,7 +130,8 @@ test "the history is that of every accepted check, whatever the clock does" (
   var state = with_api(policy.quorum, policy.fresh_seconds), accepted = List<Arrival>()
   for one in arrivals {
     if one.at() < 0 { continue }
-    refused = report(edit state, one.place.name, one.at(), one.passed, now: one.clock * long_tick)
+    refused =
+      record_one(edit state, one.place.name, one.at(), one.passed, now: one.clock * long_tick)
     if refused is none { accepted.push(one) }
   }
 
@@ -165,10 +159,7 @@ test "each batch leaves the history that judging every check afresh would" (
   var state = with_api(policy.quorum, fresh_seconds), now = 10
   for batch in batches {
     now += batch.pause / 4
-    checks = batch.checks.map(one => {
-      ReportedCheck { component: "api", at: timestamp(now + one.tick - 10), passed: one.passed }
-    })
-
+    checks = batch.checks.map(one => reported(now + one.tick - 10, one.passed))
     expect record(edit state, batch.place.name, checks, now).is_empty()
     all_checks: List<Checks> = Place.all.map(place => {
       own = state.checks.all().under(("api", place.name)).to_list()
@@ -187,14 +178,14 @@ test "a fast probe's checks never flatter us, and are safe to repeat" (timed: Li
   var state = with_api(quorum: each(1, 2)), accepted = List<Timed>()
   var unhurried = copy state  // It gets each check once its date has passed.
   for one in timed.sorted_by(one => one.clock) {
-    if report(edit state, one.place.name, one.tick, one.passed, now: one.clock) is none {
+    if record_one(edit state, one.place.name, one.tick, one.passed, now: one.clock) is none {
       accepted.push(one)
-      _ = report(edit unhurried, one.place.name, one.tick, one.passed, now: 300)
+      _ = record_one(edit unhurried, one.place.name, one.tick, one.passed, now: 300)
     }
 
     so_far = state.history.all().to_list()
     for again in accepted {
-      _ = report(edit state, again.place.name, again.tick, again.passed, now: one.clock)
+      _ = record_one(edit state, again.place.name, again.tick, again.passed, now: one.clock)
       expect state.history.all().to_list() == so_far
     }
   }
@@ -218,7 +209,7 @@ test "each location's latest check is remembered, however old it is" (
   var state = with_api(quorum: 1, fresh_seconds), now = 10, counted = List<(Place, Second)>()
   for one in resumed {
     now += one.pause * long_tick
-    expect report(edit state, one.place.name, now + one.lead, one.passed, now) is none
+    expect record_one(edit state, one.place.name, now + one.lead, one.passed, now) is none
     counted.push((one.place, now + one.lead))
     if one.lead > 0 and not one.passed { counted.push((one.place, now)) }
 

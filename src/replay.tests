@@ -1,5 +1,4 @@
-import ./helpers/states { flip_at, move_end, needing, plan, revision, three_components }
-import ./intake
+import ./helpers/states { flip_at, move_end, needing, plan, record_one, revision, three_components }
 
 test "overlapping failures cost a product their time only once" {
   var state = three_components()
@@ -57,8 +56,7 @@ test "silencing the probes doesn't make room for an announcement" {
   var state = three_components()
   flip_at(edit state, "a", [100])
   plan(edit state, ["a"], announced: 4000, starts: 4000, ends: 9000)
-  check = intake.ReportedCheck { component: "a", at: seconds.timestamp(5000), passed: false }
-  _ = intake.record(edit state, "paris", [check], now: 5000)
+  _ = record_one(edit state, "paris", 5000, false, now: 5000, component: "a")
   expect tally(state, needing(:all, ["a"]), 0, 6000) == Tally { up: 100, down: 4600, unknown: 1300 }
 }
 

@@ -1,11 +1,10 @@
 // Helpers that try an edit of a sample State against `State.rules`, as of the second `now`.
 import server/saved_state
-import ../health { Condition, Policy }
-import ../products { Component }
+import ../health { Condition }
 import ../seconds { Second }
 import ../state { State }
 import ../windows { Window }
-import ./states { revision }
+import ./states { revision, with_api }
 
 pub const now = 10_000
 
@@ -14,9 +13,7 @@ pub fn announced_at(second: Second) -> Window {
 }
 
 pub fn sample() -> State {
-  var state = State {}
-  policy = Policy { quorum: 1, fresh_seconds: 60 }
-  state.components.insert("api", Component { policy, created: 0 })
+  var state = with_api(quorum: 1)
   for since in [0, 5] { state.catalog.add("shop", revision(since, :all, ["api"])) }
   state.windows.insert("w", announced_at(0))
   state.history.insert(("api", 0), Condition { health: :down, outage_began: 0 })

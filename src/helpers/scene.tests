@@ -8,7 +8,11 @@ const operator_token = "a-long-token-for-the-operator"
 
 pub fn with_server(scene: fn()) { with_saved_files([], scene) }
 
-pub fn with_saved_files(files: [(Str, [u8])], scene: fn()) {
+pub fn with_saved_state(saved: [u8], scene: fn()) {
+  with_saved_files([("data/state.1", saved)], scene)
+}
+
+fn with_saved_files(files: [(Str, [u8])], scene: fn()) {
   scenarios.run(main.main, settings: ["OPERATOR_TOKENS=olga:{operator_token}"], files: files, scene)
 }
 

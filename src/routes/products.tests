@@ -1,7 +1,8 @@
 import server/scenarios { count_writes_containing, kill, move_clock, start, wait }
+import ../helpers/old_data
 import ../helpers/scene {
   add_component, describe_product, go_to, holder_of, issue_customer_key, now, operator, report,
-  stamp, with_saved_files, with_server,
+  stamp, with_saved_state, with_server,
 }
 import ../helpers/shop { april, counts, counts_at, expect_incident, open_shop }
 
@@ -199,12 +200,8 @@ test "describing a product never saves an earlier description again" (descriptio
   })
 }
 
-// The last version that kept a product's revisions together saved this. shop needed api from
-// 08:48:24, both from the next second, and db from the one after.
-const before_added: [u8] = embed "../testdata/before_added.state"
-
 test "a product that an earlier version saved can be revised, even in its last revision's second" {
-  with_saved_files([("data/state.1", before_added)], () => {
+  with_saved_state(old_data.before_added, () => {
     last = 1_799_311_706  // 2027-01-07T08:48:26Z
     go_to(last - 1)
     expect describe_product("shop", ["db"], `"all"`).text_at("revised_at") == stamp(last)
@@ -228,12 +225,8 @@ test "a product that an earlier version saved can be revised, even in its last r
   })
 }
 
-// The first version that gave a revision its own row saved this, on top of before_added. It revised
-// shop and added blog at 10:02:08, revised blog a second later, and took a check at 10:02:11.
-const before_catalog: [u8] = embed "../testdata/before_catalog.state"
-
 test "revisions that two earlier versions saved are one history, and their cursors still work" {
-  with_saved_files([("data/state.1", before_catalog)], () => {
+  with_saved_state(old_data.before_catalog, () => {
     checked = 1_799_316_131  // 2027-01-07T10:02:11Z
     go_to(checked - 1)
     expect describe_product("shop", ["db"], `"all"`).text_at("error") == "clock_behind"

@@ -2,9 +2,10 @@
 import json
 import tasks
 import server/scenarios { Reply, TestClient, anonymous, kill, start }
+import ../helpers/old_data
 import ../helpers/scene {
   go_to, holder_of, issue_customer_key, move_end, operator, plan_maintenance, probe, stamp,
-  with_saved_files, with_server,
+  with_saved_state, with_server,
 }
 import ../helpers/shop {
   april, counts, counts_at, figures, open_shop, report_at, set_terms, status_at,
@@ -240,12 +241,8 @@ test "a move that races with a cancellation never brings the window back" {
   })
 }
 
-// The last version that couldn't move a window saved this. It has api, shop with a notice of 100,
-// and a window from 100 to 200 that was announced months before.
-const before_moves: [u8] = embed "../testdata/before_moves.state"
-
 test "a window that was saved before there were moves counts as it did, and can be moved" {
-  with_saved_files([("data/state.1", before_moves)], () => {
+  with_saved_state(old_data.before_moves, () => {
     go_to(april)
     paris = probe("paris")
     report_at(april, paris, true)
@@ -320,12 +317,8 @@ test "making a window shorter cuts what was added, and canceling it doesn't" {
   })
 }
 
-// The last version that didn't show `added` saved this. It has a window from 100 to 200, whose end
-// was moved to 500, 400 and 450, a second apart.
-const before_added: [u8] = embed "../testdata/before_added.state"
-
 test "a window that was moved by an earlier version shows what was added" {
-  with_saved_files([("data/state.1", before_added)], () => {
+  with_saved_state(old_data.before_added, () => {
     first_move = 1_799_311_704 - april  // 2027-01-07T08:48:24Z
     expect operator().get("/maintenance").json_at("items.0.added")
       == stretches([(first_move, 200, 400), (first_move + 2, 400, 450)])

@@ -1,9 +1,10 @@
 // How a product's notice and allowance limit the maintenance that counts for it.
 import json
 import server/scenarios
+import ../helpers/old_data
 import ../helpers/scene {
   add_component, describe_product, go_to, operator, plan_maintenance, probe, report,
-  with_saved_files, with_server,
+  with_saved_state, with_server,
 }
 import ../helpers/shop {
   april, counts, figures, may, open_api, open_shop, report_at, set_terms, status_at,
@@ -203,12 +204,9 @@ test "a late check moves the moment when the allowance ran out" {
   })
 }
 
-// The last version without terms saved this. It has a window that was announced with no notice, and
-// an outage that outlasted it. The figures below are the ones that it gave.
-const before_terms: [u8] = embed "../testdata/before_terms.state"
-
+// These figures are the ones that the version which saved it gave.
 test "a product that was saved before there were terms has none, and keeps its figures" {
-  with_saved_files([("data/state.1", before_terms)], () => {
+  with_saved_state(old_data.before_terms, () => {
     go_to(1_799_251_567)  // 2027-01-06T16:06:07Z
     shown = operator().get("/products/shop")
     expect shown.int_at("notice_seconds") == 0 and shown.json_at("allowance_seconds") == "null"
