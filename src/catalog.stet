@@ -40,7 +40,11 @@ fn FirstRevision.revision(self) -> Revision {
 
 pub fn Catalog.new() -> Catalog { Catalog {} }
 
-pub fn Catalog.has(self, name: Str) -> Bool { @products.has(name) }
+pub fn Catalog.has(self, name: Str) -> Bool {
+  claim result == (@products.row(name) is not none)
+
+  @products.has(name)
+}
 
 pub fn Catalog.product(self, name: Str) -> Product? {
   claim if result is some(product) { @has_product(name, product) } else { not @has(name) }
