@@ -49,9 +49,8 @@ pub fn Catalog.has(self, name: Str) -> Bool {
 pub fn Catalog.product(self, name: Str) -> Product? {
   claim if result is some(product) { @has_product(name, product) } else { not @has(name) }
 
-  first = try @products.get(name)
   later = @later_revisions(name)
-  earlier = first.before(later.first()?.since)
+  earlier = try @products.read(name, first => first.before(later.first()?.since))
   prove every revision in earlier { @has_revision(name, revision) }
   prove every revision in later { @has_revision(name, revision) }
   prove every revision: Revision {
