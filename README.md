@@ -113,8 +113,9 @@ and names the `field` if it's about one.
 | Anyone | `GET /healthz` | |
 
 Every reply that shows a window has `added`, which lists the stretches that moves added and that are
-still part of it, oldest first. Each is `{"announced_at", "starts_at", "ends_at"}`, and was announced
-by its move. Making the window shorter cuts or removes them, and canceling leaves them as they are.
+still part of it, oldest first. Each is `{"announced_at", "starts_at", "ends_at"}`, and was
+announced by its move. Making the window shorter cuts or removes them, and canceling leaves them as
+they are.
 
 Operators can read all that customers can. With no `month`, it's the current one. A list is
 `{"items", "next"}`, and takes `limit` (up to 1,000) and `from`, which is the last page's `next`.

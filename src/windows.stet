@@ -116,10 +116,6 @@ pub fn Window.concerns(self, product: Product, component: Name) -> Bool {
   in_force = product.revisions[from..to]
   prove every second in max(first, product.created())..=last {
     any revision in in_force { revision == revision_in_force(product, second) }
-  } by {
-    index = product.revisions.partition_point(revision => revision.since <= second) - 1
-    prove product.revisions[index] == revision_in_force(product, second)
-    prove from <= index < to
   }
 
   in_force.any(revision => revision.description.definition.components.has(component))

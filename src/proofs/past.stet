@@ -76,7 +76,6 @@ pub proof fn same_revisions(
     }
   }
 
-  prove product.revisions.has(was.revisions[0]) and product.created() <= was.created()
   prove every second in was.created()..cutoff {
     revision_in_force(product, second) == revision_in_force(was, second)
   } by {
